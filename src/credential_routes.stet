@@ -1,20 +1,30 @@
-// The routes that record changes to a customer's credentials.
+// The routes that record changes to a customer's credentials, and say which ones work.
 import error
 import json { Json }
-import server/http { Created, Reply, Request, Response, Staff }
+import server/http { Created, Reply, Request, Response, SignedIn }
 import server/verbs { Verbs }
 import ./credentials { Credential, Detail, Id, Kind }
-import ./history { Change }
+import ./recording
 import ./state { database }
+import ./views { CredentialView, credential_view }
 
 pub fn add_routes(edit router: http.Router<Text>) {
-  router.write("POST /customers/:customer/credentials", add)
+  router.write("POST /customers/:customer/credentials", add_credential)
+  router.read("GET /customers/:customer/credentials", list_active)
+  router.read("GET /customers/:customer/credentials/:id", show)
 }
 
-data Addition is Json { id: Id, kind: Kind, detail: Detail? }
+type ProofIds = List<Id> where it.size <= 16
+
+data Addition is Json { id: Id, kind: Kind, detail: Detail?, proofs: ProofIds = [] }
 data Recorded is Json { number: Int, at: Moment }
 
-fn add(caller: Staff<Text>, request: Request, customer: Id, new: Addition) -> Response {
+fn add_credential(
+  caller: SignedIn<Text>,
+  request: Request,
+  customer: Id,
+  new: Addition,
+) -> Response {
   credential = error.check_field(
     "detail",
     Credential(new.id, new.kind, new.detail),
@@ -22,13 +32,30 @@ fn add(caller: Staff<Text>, request: Request, customer: Id, new: Addition) -> Re
   )
 
   database.write(request, caller, (state, tx) => {
-    if state.changes.find(it => it.added, (customer, new.id)) is not none {
-      fail error.conflict("The customer has had a credential with this id.", code: "id_taken")
-    }
+    number = recording.add(edit state, tx, customer, credential, new.proofs)
+    Created(Recorded { number, at: state.change(customer, number).at }).respond()
+  })
+}
 
-    number = state.changes.count_under(customer)
-    change = Change { at: tx.now, credential, recorded_by: tx.user_id }
-    state.changes.insert((customer, number), change)
-    Created(Recorded { number, at: tx.now }).respond()
+data ActiveList is Json { active: List<CredentialView> }
+
+fn list_active(_: SignedIn<Text>, request: Request, customer: Id) -> ActiveList {
+  database.read(request, state => {
+    state.check_customer(customer)
+    numbers = state.active.all().under(customer).values().sorted()
+    ActiveList { active: numbers.map(number => credential_view(state.change(customer, number))) }
+  })
+}
+
+data Status is Json { credential: CredentialView, is_active: Bool }
+
+// The bank asks this before it honors a session, which is how ending one takes effect.
+fn show(_: SignedIn<Text>, request: Request, customer: Id, id: Id) -> Status {
+  database.read(request, state => {
+    (number, credential) = error.found(state.find_credential(customer, id))
+    Status {
+      credential: credential_view(state.change(customer, number)),
+      is_active: state.is_active(customer, number, credential),
+    }
   })
 }

@@ -1,5 +1,6 @@
-import server/scenarios { anonymous, kill, start }
-import ./scenes { staff, system, with_server }
+import tasks
+import server/scenarios { anonymous, kill, move_clock, start }
+import ./scenes { active, add, added, enroll, staff, system, with_server }
 
 with scenarios
 
@@ -20,5 +21,69 @@ test "a customer's credential id is never used again, even after a crash" {
     start([])
     expect staff().post("/customers/olena/credentials", passport).text_at("error") == "id_taken"
     expect staff().post("/customers/taras/credentials", passport).status() == 201
+  })
+}
+
+test "a new phone displaces the last, and a new device doesn't" {
+  with_server(() => {
+    enroll()
+    _ = added("tablet", "device", ["session"])
+    _ = added("laptop", "device", ["session"])
+    _ = added("polish", "phone", ["session"], "+48512345678")
+    expect active() == "passport password session tablet laptop polish"
+    expect system().get("/customers/olena/credentials/phone").json_at("is_active") == "false"
+    expect system().get("/customers/olena/credentials/polish").json_at("is_active") == "true"
+    expect system().get("/customers/taras/credentials/polish").status() == 404
+  })
+}
+
+test "a change is refused unless its proofs are the customer's, active and enough" {
+  with_server(() => {
+    expect add(system(), "s2", "session", []).text_at("error") == "unknown_customer"
+    enroll()
+    _ = added("home", "address", ["session"], "Львів, Ринок 1")
+    _ = added("polish", "phone", ["session"], "+48512345678")
+    _ = staff().post("/customers/taras/credentials", `{"id":"his","kind":"identity_document"}`)
+    before = active()
+
+    expect add(system(), "s2", "session", ["password"]).text_at("error") == "not_enough_proof"
+    expect add(system(), "s2", "session", ["password", "phone"]).text_at("error")
+      == "inactive_proof"
+    expect add(staff(), "s2", "session", ["his"]).text_at("error") == "unknown_proof"
+    expect add(system(), "d", "device", ["session", "home"]).text_at("error") == "not_a_proof"
+    expect add(system(), "d", "device", ["passport"]).text_at("error") == "staff_only"
+    expect add(system(), "p", "phone", ["session"], "067").text_at("field") == "detail"
+    expect active() == before
+  })
+}
+
+test "changes stay in order when the clock is set back" {
+  with_server(() => {
+    enroll()
+    first = added("tablet", "device", ["session"])
+    move_clock(-1h)
+    expect added("laptop", "device", ["session"]) > first
+  })
+}
+
+test "when two changes use up one phone at once, only one is accepted" {
+  with_server(() => {
+    enroll()
+    statuses = simulate(only: [], () => tasks.map_index(2, i => {
+      add(system(), "phone{i}", "phone", ["session", "phone"], "+4851234567{i}").status()
+    }))
+
+    expect statuses.sorted() == [201, 422]
+  })
+}
+
+test "whatever fails, a retry records a change once" {
+  with_server(() => {
+    enroll()
+    client = system().with_header("idempotency-key", "pairing-1")
+    first = simulate(() => add(client, "tablet", "device", ["session"]))
+    if first.end is :status(201) { expect active().ends_with("tablet") }
+    expect add(client, "tablet", "device", ["session"]).int_at("number") == 4
+    expect active() == "passport password phone session tablet"
   })
 }

@@ -1,5 +1,6 @@
 // Helpers for the tests that run the real server on a simulated network, disk and clock.
-import server/scenarios { TestClient, as_user }
+import json
+import server/scenarios { Reply, TestClient, as_user }
 import ./main
 
 pub fn with_server(scene: fn()) {
@@ -16,3 +17,31 @@ pub fn system() -> TestClient {
 pub fn staff() -> TestClient {
   as_user("iryna").with_header("authorization", "Bearer [REDACTED]")
 }
+
+pub fn add(client: TestClient, id: Str, kind: Str, proofs: [Str], detail: Str? = none) -> Reply {
+  var body = json.object().put("id", id).put("kind", kind).put("proofs", proofs)
+  if detail is some(text) { body = body.put("detail", text) }
+  client.post("/customers/olena/credentials", body.finish())
+}
+
+// Has the bank's system record an addition that has to be accepted, and returns its time.
+pub fn added(id: Str, kind: Str, proofs: [Str], detail: Str? = none) -> Text {
+  reply = add(system(), id, kind, proofs, detail)
+  expect reply.status() == 201
+  reply.text_at("at")
+}
+
+// Olena opens her account at a branch, and then signs in.
+pub fn enroll() {
+  expect add(staff(), "passport", "identity_document", []).status() == 201
+  expect add(staff(), "password", "password", ["passport"]).status() == 201
+  expect add(staff(), "phone", "phone", ["passport"], "+380671234567").status() == 201
+  _ = added("session", "session", ["password", "phone"])
+}
+
+// The ids in the list at this path, with spaces between them.
+pub fn ids(reply: Reply, path: Str) -> Text {
+  List.filled_by(reply.int_at("{path}.size"), i => reply.text_at("{path}.{i}.id")).join(" ")
+}
+
+pub fn active() -> Text { ids(system().get("/customers/olena/credentials"), "active") }

@@ -1,11 +1,17 @@
 // The stored data, and the rules that every change to it has to pass.
+import error
 import server/saved_state { Tx }
 import server/store
+import ./credentials { Credential }
 import ./history { Change }
 
 pub type State {
   // Each customer's history, by customer and number.
   pub changes: store.Table<(Text, Int), Change, store.InMemory, ChangeIndexes> = store.Table(),
+
+  // The numbers of the credentials that work now, by `active_key`. It follows from the history, and
+  // is kept so that a sign-in doesn't have to read all of that.
+  pub active: store.Table<(Text, Text, Text), Int> = store.Table(),
 }
 
 pub State is store.Tables
@@ -21,11 +27,51 @@ ChangeIndexes is store.Indexes<(Text, Int), Change> {
   }
 }
 
+pub fn active_key(customer: Str, credential: Credential) -> (Text, Text, Text) {
+  (customer, credential.kind.name, credential.name)
+}
+
+pub fn State.check_customer(self, customer: Str) {
+  if not @changes.has((customer, 0)) {
+    fail error.new(404, "No identity document is recorded for them.", code: "unknown_customer")
+  }
+}
+
+pub fn State.change(self, customer: Str, number: Int) -> Change {
+  @changes.get((customer, number)) else panic("changes are never removed")
+}
+
+// Returns its number too.
+pub fn State.find_credential(self, customer: Str, id: Str) -> (Int, Credential)? {
+  ((_, number), change) = try @changes.find(it => it.added, (customer, id))
+  (number, change.credential)
+}
+
+pub fn State.is_active(self, customer: Str, number: Int, credential: Credential) -> Bool {
+  @active.get(active_key(customer, credential)) == number
+}
+
+// Each change is later than the customer's last, even if the clock has been set back. So a theft
+// time cuts a history in one place, and can fall between any two changes.
+pub fn State.next_time(self, customer: Str, now: Moment) -> Moment {
+  last = @changes.get((customer, @changes.count_under(customer) - 1)) else return now
+  max(now, last.at + 1ms)
+}
+
 pub State is saved_state.Stored {
   fn rules(before: State, after: State, edit tx: Tx) {
-    State { changes } = after  // A new table won't compile until it's listed here.
+    State { changes, active: _ } = after  // A new table won't compile until it's listed here.
 
     only_added = changes.all_old_rows(before.changes, _ => false)
     tx.guard_rule("a recorded change is never edited or removed", only_added)
+
+    in_order = changes.all_changes(before.changes, ((customer, number), _, new) => {
+      change = new else return true
+      follows_last =
+        number == 0 or (changes.get((customer, number - 1)) is some(last) and last.at < change.at)
+      follows_last and change.proofs.all(proof => 0 <= proof < number)
+    })
+
+    tx.guard_rule("a change comes after the last one, and after its proofs", in_order)
   }
 }

@@ -1,0 +1,71 @@
+// Checks a change against the policy and the customer's active credentials, and records it.
+import error
+import server/saved_state { Tx }
+import ./access
+import ./credentials { Credential, Id, Kind }
+import ./history { Change }
+import ./policy { Need }
+import ./state { State, active_key }
+
+// Returns the change's number.
+pub fn add(
+  edit state: State,
+  tx: Tx,
+  customer: Str,
+  credential: Credential,
+  proof_ids: [Id],
+) -> Int {
+  check_handler(tx, credential.kind)
+
+  // A customer's history begins with an identity document.
+  if credential.kind is not :identity_document { state.check_customer(customer) }
+  if state.find_credential(customer, credential.id) is not none {
+    fail error.conflict("The customer has had a credential with this id.", code: "id_taken")
+  }
+
+  need = policy.first_policy.need_to_add(credential.kind)
+  proofs = checked_proofs(state, tx, customer, proof_ids, need)
+  number = state.changes.count_under(customer)
+  at = state.next_time(customer, tx.now)
+  change = Change { at, credential, proofs, need, recorded_by: tx.user_id }
+  state.changes.insert((customer, number), change)
+
+  if credential.kind.is_single {
+    _ = state.active.remove_range(:under((customer, credential.kind.name)))
+  }
+
+  state.active.put(active_key(customer, credential), number)
+  number
+}
+
+fn check_handler(tx: Tx, kind: Kind) {
+  if kind is :identity_document and tx.role < access.staff_role {
+    fail error.new(403, "Only staff can handle an identity document.", code: "staff_only")
+  }
+}
+
+// Returns the numbers of the credentials with these ids, if they're active and meet the need.
+fn checked_proofs(state: State, tx: Tx, customer: Str, ids: [Id], need: Need) -> List<Int> {
+  var numbers = List<Int>(), kinds = List<Kind>()
+  for at, id in ids {
+    (number, credential) = state.find_credential(customer, id)
+      else fail error.new(422, "proofs[{at}] isn't one of the customer's.", code: "unknown_proof")
+    check_handler(tx, credential.kind)
+    if not credential.kind.is_proof {
+      fail error.new(422, "proofs[{at}] can't be used as a proof.", code: "not_a_proof")
+    }
+
+    if not state.is_active(customer, number, credential) {
+      fail error.new(422, "proofs[{at}] is no longer active.", code: "inactive_proof")
+    }
+
+    numbers.push_unique(number)
+    kinds.push(credential.kind)
+  }
+
+  if not policy.is_enough(need, kinds) {
+    fail error.new(422, "The policy needs other proofs for this.", code: "not_enough_proof")
+  }
+
+  numbers
+}

@@ -1,0 +1,29 @@
+// These tests break each rule in `State.rules` on purpose. The routes never do, so nothing else
+// would notice if a rule were weakened or removed.
+
+fn change_at(second: Int, proofs: List<Int>) -> Change {
+  credential = Credential { id: "d{second}", kind: :device, name: "d{second}", detail: none }
+  Change { at: Moment.from_seconds(second), credential, proofs, need: [[]], recorded_by: "" }
+}
+
+// Returns whether the rules allow this edit, once Olena has made one change, at second 10.
+fn is_allowed(make_edit: fn(edit State), role: Int = 0) -> Bool {
+  var before = State {}
+  before.changes.insert(("olena", 0), change_at(10, []))
+  var after = copy before, tx = saved_state.fake_tx("someone", Moment.epoch(), role)
+  make_edit(edit after)
+  saved_state.run_rules(before, after, edit tx)
+  tx.broken_rule is none
+}
+
+test "a recorded change is never edited or removed" {
+  expect not is_allowed(state => state.changes.remove(("olena", 0)))
+  expect not is_allowed(state => state.changes.put(("olena", 0), change_at(9, [])))
+}
+
+test "a change comes after the last one, and after its proofs" {
+  expect is_allowed(state => state.changes.insert(("olena", 1), change_at(11, [0])))
+  expect not is_allowed(state => state.changes.insert(("olena", 1), change_at(9, [0])))
+  expect not is_allowed(state => state.changes.insert(("olena", 2), change_at(11, [0])))
+  expect not is_allowed(state => state.changes.insert(("olena", 1), change_at(11, [1])))
+}
