@@ -10,6 +10,7 @@ import ./views { CredentialView, credential_view }
 
 pub fn add_routes(edit router: http.Router<Text>) {
   router.write("POST /customers/:customer/credentials", add_credential)
+  router.write("POST /customers/:customer/credentials/:id/revocations", revoke_credential)
   router.read("GET /customers/:customer/credentials", list_active)
   router.read("GET /customers/:customer/credentials/:id", show)
 }
@@ -33,6 +34,21 @@ fn add_credential(
 
   database.write(request, caller, (state, tx) => {
     number = recording.add(edit state, tx, customer, credential, new.proofs)
+    Created(Recorded { number, at: state.change(customer, number).at }).respond()
+  })
+}
+
+data Revocation is Json { proofs: ProofIds = [] }
+
+fn revoke_credential(
+  caller: SignedIn<Text>,
+  request: Request,
+  customer: Id,
+  id: Id,
+  revocation: Revocation,
+) -> Response {
+  database.write(request, caller, (state, tx) => {
+    number = recording.revoke(edit state, tx, customer, id, revocation.proofs)
     Created(Recorded { number, at: state.change(customer, number).at }).respond()
   })
 }

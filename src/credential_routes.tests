@@ -1,6 +1,6 @@
 import tasks
 import server/scenarios { anonymous, kill, move_clock, start }
-import ./scenes { active, add, added, enroll, staff, system, with_server }
+import ./scenes { active, add, added, enroll, revoke, staff, system, with_server }
 
 with scenarios
 
@@ -85,5 +85,30 @@ test "whatever fails, a retry records a change once" {
     if first.end is :status(201) { expect active().ends_with("tablet") }
     expect add(client, "tablet", "device", ["session"]).int_at("number") == 4
     expect active() == "passport password phone session tablet"
+  })
+}
+
+test "a revocation needs proofs, unless it ends a session" {
+  with_server(() => {
+    enroll()
+    expect revoke(system(), "phone", []).text_at("error") == "not_enough_proof"
+    expect revoke(system(), "passport", ["session"]).text_at("error") == "staff_only"
+    expect revoke(system(), "tablet", ["session"]).status() == 404
+    expect revoke(system(), "phone", ["session"]).status() == 201
+    expect revoke(system(), "session", []).status() == 201
+    expect active() == "passport password"
+  })
+}
+
+test "revoking a displaced phone leaves the new one, unless it's the same number" {
+  with_server(() => {
+    enroll()
+    _ = added("polish", "phone", ["session"], "+48512345678")
+    expect revoke(system(), "phone", ["session"]).status() == 201
+    expect active() == "passport password session polish"
+
+    _ = added("polish-again", "phone", ["session"], "+48512345678")
+    expect revoke(system(), "polish", ["session"]).status() == 201
+    expect active() == "passport password session"
   })
 }

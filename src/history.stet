@@ -3,8 +3,12 @@
 import ./credentials { Credential }
 import ./policy { Need }
 
+// A revocation is of the thing itself, so it also covers a contact's earlier ids.
+pub type Action = add | revoke
+
 pub data Change {
   at: Moment,
+  action: Action,
   credential: Credential,
   proofs: List<Int>,  // the credentials that were presented
   need: Need,         // what the policy asked for at the time

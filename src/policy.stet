@@ -27,6 +27,7 @@ pub data Policy is Json {
   add_address: Ways,
   add_recovery_codes: Ways,
   add_device: Ways,
+  revoke: Ways,
 }
 
 const signed_in_or_in_person: Ways = [[:session], [:identity_document]]
@@ -44,6 +45,7 @@ pub const first_policy = Policy {
   add_address: signed_in_or_in_person,
   add_recovery_codes: signed_in_or_in_person,
   add_device: signed_in_or_in_person,
+  revoke: signed_in_or_in_person,
 }
 
 const no_proof: Need = [[]]
@@ -60,4 +62,9 @@ pub fn Policy.need_to_add(self, kind: Kind) -> Need {
     :device => @add_device
     :session => @sign_in
   }
+}
+
+// Ending a session needs no proof, so no theft can undo it and bring the session back.
+pub fn Policy.need_to_revoke(self, kind: Kind) -> Need {
+  if kind is :session | :identity_document { no_proof } else { @revoke }
 }

@@ -3,7 +3,7 @@ import error
 import server/saved_state { Tx }
 import ./access
 import ./credentials { Credential, Id, Kind }
-import ./history { Change }
+import ./history { Action, Change }
 import ./policy { Need }
 import ./state { State, active_key }
 
@@ -25,16 +25,40 @@ pub fn add(
 
   need = policy.first_policy.need_to_add(credential.kind)
   proofs = checked_proofs(state, tx, customer, proof_ids, need)
-  number = state.changes.count_under(customer)
-  at = state.next_time(customer, tx.now)
-  change = Change { at, credential, proofs, need, recorded_by: tx.user_id }
-  state.changes.insert((customer, number), change)
-
+  number = append(edit state, tx, customer, :add, credential, proofs, need)
   if credential.kind.is_single {
     _ = state.active.remove_range(:under((customer, credential.kind.name)))
   }
 
   state.active.put(active_key(customer, credential), number)
+  number
+}
+
+// Returns the change's number. A credential that's no longer active can be revoked too, so that a
+// customer can disown a phone that an intruder has displaced, and it won't be restored.
+pub fn revoke(edit state: State, tx: Tx, customer: Str, id: Id, proof_ids: [Id]) -> Int {
+  (_, credential) = error.found(state.find_credential(customer, id))
+  check_handler(tx, credential.kind)
+
+  need = policy.first_policy.need_to_revoke(credential.kind)
+  proofs = checked_proofs(state, tx, customer, proof_ids, need)
+  state.active.remove(active_key(customer, credential))
+  append(edit state, tx, customer, :revoke, credential, proofs, need)
+}
+
+fn append(
+  edit state: State,
+  tx: Tx,
+  customer: Str,
+  action: Action,
+  credential: Credential,
+  take proofs: List<Int>,
+  take need: Need,
+) -> Int {
+  number = state.changes.count_under(customer)
+  at = state.next_time(customer, tx.now)
+  change = Change { at, action, credential, proofs, need, recorded_by: tx.user_id }
+  state.changes.insert((customer, number), change)
   number
 }
 

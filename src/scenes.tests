@@ -31,6 +31,11 @@ pub fn added(id: Str, kind: Str, proofs: [Str], detail: Str? = none) -> Text {
   reply.text_at("at")
 }
 
+pub fn revoke(client: TestClient, id: Str, proofs: [Str]) -> Reply {
+  body = json.object().put("proofs", proofs).finish()
+  client.post("/customers/olena/credentials/{id}/revocations", body)
+}
+
 // Olena opens her account at a branch, and then signs in.
 pub fn enroll() {
   expect add(staff(), "passport", "identity_document", []).status() == 201

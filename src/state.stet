@@ -23,7 +23,7 @@ pub data ChangeIndexes { pub added: store.Index<(Text, Text)> }
 
 ChangeIndexes is store.Indexes<(Text, Int), Change> {
   fn add_keys(edit self, key: (Text, Int), change: Change) {
-    @added.add_unique((key.0, change.credential.id))
+    if change.action is :add { @added.add_unique((key.0, change.credential.id)) }
   }
 }
 

@@ -3,7 +3,14 @@
 
 fn change_at(second: Int, proofs: List<Int>) -> Change {
   credential = Credential { id: "d{second}", kind: :device, name: "d{second}", detail: none }
-  Change { at: Moment.from_seconds(second), credential, proofs, need: [[]], recorded_by: "" }
+  Change {
+    at: Moment.from_seconds(second),
+    action: :add,
+    credential,
+    proofs,
+    need: [[]],
+    recorded_by: "",
+  }
 }
 
 // Returns whether the rules allow this edit, once Olena has made one change, at second 10.
