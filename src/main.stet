@@ -9,10 +9,12 @@ import server/http
 import server/saved_state
 import ./access
 import ./credential_routes
+import ./policy_routes
 import ./state { database }
 
 fn add_routes(edit router: http.Router<Text>) {
   credential_routes.add_routes(edit router)
+  policy_routes.add_routes(edit router)
   router.health("/healthz", () => true)
 }
 

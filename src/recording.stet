@@ -23,7 +23,7 @@ pub fn add(
     fail error.conflict("The customer has had a credential with this id.", code: "id_taken")
   }
 
-  need = policy.first_policy.need_to_add(credential.kind)
+  need = state.policy.need_to_add(credential.kind)
   proofs = checked_proofs(state, tx, customer, proof_ids, need)
   number = append(edit state, tx, customer, :add, credential, proofs, need)
   if credential.kind.is_single {
@@ -40,7 +40,7 @@ pub fn revoke(edit state: State, tx: Tx, customer: Str, id: Id, proof_ids: [Id])
   (_, credential) = error.found(state.find_credential(customer, id))
   check_handler(tx, credential.kind)
 
-  need = policy.first_policy.need_to_revoke(credential.kind)
+  need = state.policy.need_to_revoke(credential.kind)
   proofs = checked_proofs(state, tx, customer, proof_ids, need)
   state.active.remove(active_key(customer, credential))
   append(edit state, tx, customer, :revoke, credential, proofs, need)

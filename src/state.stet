@@ -2,8 +2,10 @@
 import error
 import server/saved_state { Tx }
 import server/store
+import ./access
 import ./credentials { Credential }
 import ./history { Change }
+import ./policy { Policy, first_policy }
 
 pub type State {
   // Each customer's history, by customer and number.
@@ -12,6 +14,8 @@ pub type State {
   // The numbers of the credentials that work now, by `active_key`. It follows from the history, and
   // is kept so that a sign-in doesn't have to read all of that.
   pub active: store.Table<(Text, Text, Text), Int> = store.Table(),
+
+  pub policy: Policy = first_policy,
 }
 
 pub State is store.Tables
@@ -60,7 +64,8 @@ pub fn State.next_time(self, customer: Str, now: Moment) -> Moment {
 
 pub State is saved_state.Stored {
   fn rules(before: State, after: State, edit tx: Tx) {
-    State { changes, active: _ } = after  // A new table won't compile until it's listed here.
+    // A new table won't compile until it's listed here.
+    State { changes, active: _, policy: _ } = after
 
     only_added = changes.all_old_rows(before.changes, _ => false)
     tx.guard_rule("a recorded change is never edited or removed", only_added)
@@ -73,5 +78,8 @@ pub State is saved_state.Stored {
     })
 
     tx.guard_rule("a change comes after the last one, and after its proofs", in_order)
+
+    is_staff = tx.role >= access.staff_role
+    tx.guard_rule("only staff set the policy", is_staff or after.policy == before.policy)
   }
 }

@@ -34,3 +34,8 @@ test "a change comes after the last one, and after its proofs" {
   expect not is_allowed(state => state.changes.insert(("olena", 2), change_at(11, [0])))
   expect not is_allowed(state => state.changes.insert(("olena", 1), change_at(11, [1])))
 }
+
+test "only staff set the policy" {
+  role = each(0, access.staff_role)
+  expect is_allowed(state => state.policy.revoke = [[:device]], role) == (role != 0)
+}
