@@ -57,3 +57,7 @@ fn address_name(address: Str) -> Text? {
   name = unicode.name_key(unicode.trim(address)).words().list().join(" ")
   if name.is_empty() { none } else { name }
 }
+
+pub fn Credential.is_same_thing(self, other: Credential) -> Bool {
+  @kind == other.kind and @name == other.name
+}

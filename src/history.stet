@@ -14,3 +14,6 @@ pub data Change {
   need: Need,         // what the policy asked for at the time
   recorded_by: Text,
 }
+
+// Says that the credential with this number was in an intruder's hands from this time on.
+pub data Theft { number: Int, credential: Credential, from: Moment }

@@ -1,0 +1,129 @@
+import ./credentials { Credential, Kind }
+import ./history { Action }
+import ./policy { Policy, first_policy }
+
+// Builds a history in which change n is made at second n.
+type Story { changes: List<Change> = [], policy: Policy = first_policy }
+
+fn Story.number(self, id: Str) -> Int {
+  @changes.find_where(change => change.credential.id == id) else panic("no such credential")
+}
+
+fn Story.record(edit self, action: Action, credential: Credential, proofs: [Str]) {
+  @changes.push(Change {
+    at: Moment.from_seconds(@changes.size),
+    action,
+    credential,
+    proofs: proofs.map(id => @number(id)),
+    need: match action {
+      :add => @policy.need_to_add(credential.kind)
+      :revoke => @policy.need_to_revoke(credential.kind)
+    },
+    recorded_by: "",
+  })
+}
+
+fn Story.add(edit self, id: Str, kind: Kind, proofs: [Str], name: Str? = none) {
+  @record(:add, Credential { id, kind, name: name else id, detail: none }, proofs)
+}
+
+fn Story.revoke(edit self, id: Str, proofs: [Str]) {
+  credential = @changes[@number(id)].credential
+  @record(:revoke, credential, proofs)
+}
+
+fn Story.theft(self, id: Str, second: Int) -> Theft {
+  number = @number(id)
+  Theft { number, credential: @changes[number].credential, from: Moment.from_seconds(second) }
+}
+
+fn Story.ids(self, numbers: [Int]) -> Text {
+  numbers.map(number => copy @changes[number].credential.id).join(" ")
+}
+
+// Says what's removed and then what's restored, as in "a b / c".
+fn Story.unwound(self, id: Str, second: Int, known: [Theft] = []) -> Text {
+  outcome = unwind(@changes, known, [@theft(id, second)])
+  "{@ids(outcome.removed)} / {@ids(outcome.restored)}".trim()
+}
+
+// The next change is at second 5.
+fn enrolled() -> Story {
+  var story = Story {}
+  story.add("passport", :identity_document, [])
+  story.add("password", :password, ["passport"])
+  story.add("phone", :phone, ["passport"])
+  story.add("web", :session, ["password", "phone"])
+  story.add("app", :session, ["password", "phone"])
+  story
+}
+
+test "a theft is followed down every chain, from its very moment" {
+  var story = enrolled()
+  story.add("burner", :phone, ["web"])
+  story.add("laptop", :device, ["web"])
+  story.add("later", :session, ["laptop"])
+  story.add("codes", :recovery_codes, ["later"])
+  expect story.unwound("web", each(-100, 5)) == "web burner laptop later codes / phone"
+  expect story.unwound("web", 6) == "web laptop later codes /"
+  expect story.unwound("web", each(7, 1_000_000)) == "web /"
+}
+
+test "a credential survives if its other proofs were enough under the policy of its day" {
+  var story = enrolled()
+  story.add("tablet", :device, ["web", "app"])
+  story.policy.add_device = [[:session, :password], [:session, :phone]]
+  story.add("laptop", :device, ["app", "password"])
+  story.add("watch", :device, ["app", "password", "phone"])
+  story.policy.add_device = [[:session]]
+  expect story.unwound("web", 5) == "web /"
+  expect story.unwound("password", 5) == "password laptop /"
+}
+
+test "what the intruder revoked is restored, apart from a session" {
+  var story = enrolled()
+  story.revoke("password", ["web"])
+  story.revoke("app", ["web"])
+  expect story.unwound("web", 5) == "web / password"
+}
+
+test "a displaced phone isn't restored once the customer has revoked or replaced it" {
+  var story = enrolled()
+  story.add("burner", :phone, ["web"])
+  var disowned = copy story, replaced = copy story
+  disowned.revoke("phone", ["app"])
+  expect disowned.unwound("web", 5) == "web burner /"
+
+  replaced.add("polish", :phone, ["app"])
+  expect replaced.unwound("web", 5) == "web /"
+  replaced.revoke("polish", ["app"])
+  expect replaced.unwound("web", 5) == "web /"
+
+  story.revoke("burner", ["app"])
+  expect story.unwound("web", 5) == "web / phone"
+}
+
+test "a number that was revoked or stolen isn't restored under an earlier id" {
+  var story = enrolled()
+  story.add("again", :phone, ["web"], name: "phone")
+  expect story.unwound("web", 5, known: [story.theft("again", 6)]) == "web /"
+  story.revoke("again", ["app"])
+  expect story.unwound("web", 5) == "web /"
+}
+
+test "a stolen number that was added again at a branch is kept" {
+  var story = enrolled()
+  story.add("new-sim", :phone, ["passport"], name: "phone")
+  story.add("later", :session, ["password", "new-sim"])
+  expect story.unwound("phone", 5) == "/"
+}
+
+test "a password that the intruder presented is restored, and pointed out" {
+  var story = enrolled()
+  story.add("theirs", :password, ["web", "password"])
+  expect story.unwound("web", 5) == "web theirs / password"
+  outcome = unwind(story.changes, [], [story.theft("web", 5)])
+  expect story.ids(outcome.exposed) == "password" and outcome.undone == [5]
+}
+
+test "an empty history comes to nothing" { expect unwind([], [], []).active == [] }
