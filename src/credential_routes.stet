@@ -6,7 +6,7 @@ import server/verbs { Verbs }
 import ./credentials { Credential, Detail, Id, Kind }
 import ./recording
 import ./state { database }
-import ./views { CredentialView, credential_view }
+import ./views { CredentialView, credential_view, credential_views }
 
 pub fn add_routes(edit router: http.Router<Text>) {
   router.write("POST /customers/:customer/credentials", add_credential)
@@ -59,7 +59,7 @@ fn list_active(_: SignedIn<Text>, request: Request, customer: Id) -> ActiveList 
   database.read(request, state => {
     state.check_customer(customer)
     numbers = state.active.all().under(customer).values().sorted()
-    ActiveList { active: numbers.map(number => credential_view(state.change(customer, number))) }
+    ActiveList { active: credential_views(state, customer, numbers) }
   })
 }
 

@@ -36,6 +36,11 @@ pub fn revoke(client: TestClient, id: Str, proofs: [Str]) -> Reply {
   client.post("/customers/olena/credentials/{id}/revocations", body)
 }
 
+pub fn report(client: TestClient, stolen: [Str], from: Str) -> Reply {
+  body = json.object().put("stolen", stolen).put("from", from).finish()
+  client.post("/customers/olena/thefts", body)
+}
+
 // Olena opens her account at a branch, and then signs in.
 pub fn enroll() {
   expect add(staff(), "passport", "identity_document", []).status() == 201

@@ -4,15 +4,22 @@ import server/saved_state { Tx }
 import server/store
 import ./access
 import ./credentials { Credential }
-import ./history { Change }
+import ./history { Change, Theft }
 import ./policy { Policy, first_policy }
+import ./unwinding { Outcome }
+
+// A report of theft, and what it did when it was made.
+pub data Report { at: Moment, reported_by: Text, thefts: List<Theft>, outcome: Outcome }
 
 pub type State {
   // Each customer's history, by customer and number.
   pub changes: store.Table<(Text, Int), Change, store.InMemory, ChangeIndexes> = store.Table(),
 
-  // The numbers of the credentials that work now, by `active_key`. It follows from the history, and
-  // is kept so that a sign-in doesn't have to read all of that.
+  // Each customer's reports, in order.
+  pub reports: store.Table<(Text, Int), Report> = store.Table(),
+
+  // The numbers of the credentials that work now, by `active_key`. It follows from the tables
+  // above, and is kept so that a sign-in doesn't have to replay them.
   pub active: store.Table<(Text, Text, Text), Int> = store.Table(),
 
   pub policy: Policy = first_policy,
@@ -45,6 +52,14 @@ pub fn State.change(self, customer: Str, number: Int) -> Change {
   @changes.get((customer, number)) else panic("changes are never removed")
 }
 
+pub fn State.history(self, customer: Str) -> List<Change> {
+  @changes.all().under(customer).values()
+}
+
+pub fn State.thefts(self, customer: Str) -> List<Theft> {
+  @reports.all().under(customer).values().flat_map(report => copy report.thefts)
+}
+
 // Returns its number too.
 pub fn State.find_credential(self, customer: Str, id: Str) -> (Int, Credential)? {
   ((_, number), change) = try @changes.find(it => it.added, (customer, id))
@@ -65,7 +80,7 @@ pub fn State.next_time(self, customer: Str, now: Moment) -> Moment {
 pub State is saved_state.Stored {
   fn rules(before: State, after: State, edit tx: Tx) {
     // A new table won't compile until it's listed here.
-    State { changes, active: _, policy: _ } = after
+    State { changes, reports, active: _, policy: _ } = after
 
     only_added = changes.all_old_rows(before.changes, _ => false)
     tx.guard_rule("a recorded change is never edited or removed", only_added)
@@ -81,5 +96,8 @@ pub State is saved_state.Stored {
 
     is_staff = tx.role >= access.staff_role
     tx.guard_rule("only staff set the policy", is_staff or after.policy == before.policy)
+
+    only_filed = reports.all_changes(before.reports, (_, was, _) => is_staff and was is none)
+    tx.guard_rule("only staff report a theft, and a report is never edited or removed", only_filed)
   }
 }

@@ -13,10 +13,17 @@ fn change_at(second: Int, proofs: List<Int>) -> Change {
   }
 }
 
-// Returns whether the rules allow this edit, once Olena has made one change, at second 10.
+fn report_by(name: Str) -> Report {
+  outcome = Outcome { undone: [], removed: [], restored: [], active: [], exposed: [] }
+  Report { at: Moment.epoch(), reported_by: name, thefts: [], outcome }
+}
+
+// Returns whether the rules allow this edit, once Olena has made one change, at second 10, and
+// has one report.
 fn is_allowed(make_edit: fn(edit State), role: Int = 0) -> Bool {
   var before = State {}
   before.changes.insert(("olena", 0), change_at(10, []))
+  before.reports.insert(("olena", 0), report_by("iryna"))
   var after = copy before, tx = saved_state.fake_tx("someone", Moment.epoch(), role)
   make_edit(edit after)
   saved_state.run_rules(before, after, edit tx)
@@ -38,4 +45,11 @@ test "a change comes after the last one, and after its proofs" {
 test "only staff set the policy" {
   role = each(0, access.staff_role)
   expect is_allowed(state => state.policy.revoke = [[:device]], role) == (role != 0)
+}
+
+test "only staff report a theft, and a report is never edited or removed" {
+  role = each(0, access.staff_role)
+  expect is_allowed(state => state.reports.put(("olena", 1), report_by("x")), role) == (role != 0)
+  expect not is_allowed(state => state.reports.put(("olena", 0), report_by("x")), role)
+  expect not is_allowed(state => state.reports.remove(("olena", 0)), role)
 }

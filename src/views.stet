@@ -1,8 +1,10 @@
 // What several routes show. These have their own types, so that a field that's added to a stored
 // row isn't sent by accident.
 import json { Json }
+import server/http
 import ./credentials { Kind }
 import ./history { Change }
+import ./state { State }
 
 pub data CredentialView is Json { id: Text, kind: Kind, detail: Text?, added_at: Moment }
 
@@ -15,3 +17,10 @@ pub fn credential_view(added: Change) -> CredentialView {
     added_at: added.at,
   }
 }
+
+pub fn credential_views(state: State, customer: Str, numbers: [Int]) -> List<CredentialView> {
+  numbers.map(number => credential_view(state.change(customer, number)))
+}
+
+pub type PageSize = Int where 1 <= it <= 500
+pub data PageQuery is http.Query { cursor: Text = "", limit: PageSize = 100 }

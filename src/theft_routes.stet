@@ -1,0 +1,82 @@
+// The routes with which staff unwind a theft.
+import json { Json }
+import server/http { Created, Reply, Request, Response, Staff }
+import server/verbs { Verbs }
+import ./credentials { Id }
+import ./reporting
+import ./state { database, Report, State }
+import ./unwinding { Outcome }
+import ./views { CredentialView, credential_views }
+
+pub fn add_routes(edit router: http.Router<Text>) {
+  router.write("POST /customers/:customer/thefts", report_theft)
+  router.read("GET /customers/:customer/thefts", list_reports)
+}
+
+type StolenIds = List<Id> where 1 <= it.size <= 20
+
+data OutcomeView is Json {
+  removed: List<CredentialView>,
+  restored: List<CredentialView>,
+  active: List<CredentialView>,
+  exposed: List<CredentialView>,
+  undone_changes: List<Int>,
+}
+
+fn outcome_view(state: State, customer: Str, outcome: Outcome) -> OutcomeView {
+  OutcomeView {
+    removed: credential_views(state, customer, outcome.removed),
+    restored: credential_views(state, customer, outcome.restored),
+    active: credential_views(state, customer, outcome.active),
+    exposed: credential_views(state, customer, outcome.exposed),
+    undone_changes: outcome.undone,
+  }
+}
+
+data TheftView is Json { id: Text, from: Moment }
+
+data ReportView is Json {
+  at: Moment,
+  reported_by: Text,
+  stolen: List<TheftView>,
+  outcome: OutcomeView,
+}
+
+fn report_view(state: State, customer: Str, report: Report) -> ReportView {
+  ReportView {
+    at: report.at,
+    reported_by: report.reported_by,
+    stolen: report.thefts.map(theft => TheftView { id: theft.credential.id, from: theft.from }),
+    outcome: outcome_view(state, customer, report.outcome),
+  }
+}
+
+data NewReport is Json { stolen: StolenIds, from: Moment }
+
+fn report_theft(caller: Staff<Text>, request: Request, customer: Id, new: NewReport) -> Response {
+  database.write(request, caller, (state, tx) => {
+    report = reporting.report(edit state, tx, customer, new.stolen, new.from)
+    Created(report_view(state, customer, report)).respond()
+  })
+}
+
+data ReportPage { reports: List<ReportView>, next: Text? }
+ReportPage is Json { writes_null = true }
+
+fn list_reports(
+  _: Staff<Text>,
+  request: Request,
+  customer: Id,
+  query: views.PageQuery,
+) -> ReportPage {
+  database.read(request, state => {
+    state.check_customer(customer)
+    rows = state.reports.all().under(customer)
+    page = rows.page(
+      query.cursor,
+      query.limit,
+      (_, report) => some(report_view(state, customer, report)),
+    )
+    ReportPage { reports: page.items, next: page.next }
+  })
+}

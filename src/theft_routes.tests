@@ -1,0 +1,100 @@
+import tasks
+import server/scenarios { power_loss, start }
+import ./scenes { active, add, added, enroll, ids, report, revoke, staff, system, with_server }
+
+with scenarios
+
+// Olena pairs a tablet. Then an intruder who has her first session adds what they can, while she
+// adds an email from the tablet. Returns the time of the intruder's first change.
+fn take_over() -> Text {
+  enroll()
+  _ = added("tablet", "device", ["session"])
+  from = added("burner", "phone", ["session"], "+380501111111")
+  _ = added("codes", "recovery_codes", ["session"])
+  _ = added("laptop", "device", ["session"])
+  _ = added("theirs", "session", ["laptop"])
+  _ = added("hers", "session", ["tablet"])
+  _ = added("email", "email", ["hers"], "olena@example.com")
+  from
+}
+
+const hers_alone = "passport password phone tablet hers email"
+
+test "a report removes the intruder's credentials, ends their sessions and restores the phone" {
+  with_server(() => {
+    reply = report(staff(), ["session"], take_over())
+    expect ids(reply, "outcome.removed") == "session burner codes laptop theirs"
+    expect reply.text_at("outcome.restored.0.detail") == "+380671234567"
+    expect reply.json_at("outcome.undone_changes") == "[5,6,7,8]"
+
+    power_loss()
+    start([])
+    expect active() == hers_alone
+    expect add(system(), "back", "session", ["laptop"]).text_at("error") == "inactive_proof"
+    expect add(system(), "back", "session", ["password", "phone"]).status() == 201
+
+    listed = staff().get("/customers/olena/thefts")
+    expect listed.text_at("reports.0.reported_by") == "staff:iryna"
+    expect listed.json_at("reports.0.outcome") == reply.json_at("outcome")
+  })
+}
+
+test "a second report can move the time earlier, and never later" {
+  with_server(() => {
+    from = take_over()
+    later = added("watch", "device", ["session"])
+    expect ids(report(staff(), ["session"], later), "outcome.removed") == "session watch"
+    expect ids(report(staff(), ["session"], from), "outcome.restored") == "phone"
+    expect ids(report(staff(), ["session"], later), "outcome.restored") == ""
+    expect active() == hers_alone
+  })
+}
+
+test "a displaced phone that the customer disowned stays revoked" {
+  with_server(() => {
+    from = take_over()
+    expect revoke(system(), "phone", ["hers"]).status() == 201
+    expect ids(report(staff(), ["session"], from), "outcome.restored") == ""
+  })
+}
+
+test "a report has to be from staff, about the customer's credentials and about the past" {
+  with_server(() => {
+    from = take_over()
+    before = active()
+    expect report(system(), ["session"], from).status() == 403
+    expect system().get("/customers/olena/thefts").status() == 403
+    expect report(staff(), [], from).status() == 400
+    expect report(staff(), ["session", "other"], from).text_at("error") == "unknown_credential"
+    expect report(staff(), ["session"], "2027-03-01T11:00:00Z").text_at("error") == "future_theft"
+    expect active() == before
+    expect report(staff(), ["session"], "2027-03-01T11:00:00+02:00").status() == 201
+  })
+}
+
+test "an intruder who races the report keeps nothing" {
+  with_server(() => {
+    from = take_over()
+    _ = simulate(only: [], () => tasks.map_index(3, i => match i {
+      0 => add(system(), "spare", "device", ["theirs"])
+      1 => report(staff(), ["session"], from)
+      else => revoke(system(), "tablet", ["session"])
+    }))
+
+    expect active() == hers_alone
+  })
+}
+
+test "whatever fails, a theft is unwound completely or not at all" {
+  with_server(() => {
+    from = take_over()
+    before = active()
+    client = staff().with_header("idempotency-key", "case-1")
+    first = simulate(() => report(client, ["session"], from))
+    expect active() == hers_alone or (first.end is not :status(201) and active() == before)
+
+    expect ids(report(client, ["session"], from), "outcome.restored") == "phone"
+    expect active() == hers_alone
+    expect staff().get("/customers/olena/thefts").int_at("reports.size") == 1
+  })
+}
