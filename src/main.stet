@@ -9,12 +9,14 @@ import server/http
 import server/saved_state
 import ./access
 import ./credential_routes
+import ./history_routes
 import ./policy_routes
 import ./state { database }
 import ./theft_routes
 
 fn add_routes(edit router: http.Router<Text>) {
   credential_routes.add_routes(edit router)
+  history_routes.add_routes(edit router)
   policy_routes.add_routes(edit router)
   theft_routes.add_routes(edit router)
   router.health("/healthz", () => true)
