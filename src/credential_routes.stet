@@ -58,8 +58,7 @@ data ActiveList is Json { active: List<CredentialView> }
 fn list_active(_: SignedIn<Text>, request: Request, customer: Id) -> ActiveList {
   database.read(request, state => {
     state.check_customer(customer)
-    numbers = state.active.all().under(customer).values().sorted()
-    ActiveList { active: credential_views(state, customer, numbers) }
+    ActiveList { active: credential_views(state, customer, state.active_numbers(customer)) }
   })
 }
 

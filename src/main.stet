@@ -11,6 +11,7 @@ import ./access
 import ./credential_routes
 import ./history_routes
 import ./policy_routes
+import ./preview_routes
 import ./state { database }
 import ./theft_routes
 
@@ -18,6 +19,7 @@ fn add_routes(edit router: http.Router<Text>) {
   credential_routes.add_routes(edit router)
   history_routes.add_routes(edit router)
   policy_routes.add_routes(edit router)
+  preview_routes.add_routes(edit router)
   theft_routes.add_routes(edit router)
   router.health("/healthz", () => true)
 }

@@ -6,6 +6,8 @@ import ./history { Theft }
 import ./state { Report, State, active_key }
 import ./unwinding
 
+pub type StolenIds = List<Id> where 1 <= it.size <= 20
+
 // Turns what staff sent into thefts, or refuses it. A time in the future is a slip, such as Kyiv
 // time sent as UTC, and would leave all of the intruder's changes standing.
 pub fn checked_thefts(

@@ -70,6 +70,10 @@ pub fn State.is_active(self, customer: Str, number: Int, credential: Credential)
   @active.get(active_key(customer, credential)) == number
 }
 
+pub fn State.active_numbers(self, customer: Str) -> List<Int> {
+  @active.all().under(customer).values().sorted()
+}
+
 // Each change is later than the customer's last, even if the clock has been set back. So a theft
 // time cuts a history in one place, and can fall between any two changes.
 pub fn State.next_time(self, customer: Str, now: Moment) -> Moment {

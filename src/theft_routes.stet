@@ -3,34 +3,13 @@ import json { Json }
 import server/http { Created, Reply, Request, Response, Staff }
 import server/verbs { Verbs }
 import ./credentials { Id }
-import ./reporting
+import ./reporting { StolenIds }
 import ./state { database, Report, State }
-import ./unwinding { Outcome }
-import ./views { CredentialView, credential_views }
+import ./views { OutcomeView, PageQuery, outcome_view }
 
 pub fn add_routes(edit router: http.Router<Text>) {
   router.write("POST /customers/:customer/thefts", report_theft)
   router.read("GET /customers/:customer/thefts", list_reports)
-}
-
-type StolenIds = List<Id> where 1 <= it.size <= 20
-
-data OutcomeView is Json {
-  removed: List<CredentialView>,
-  restored: List<CredentialView>,
-  active: List<CredentialView>,
-  exposed: List<CredentialView>,
-  undone_changes: List<Int>,
-}
-
-fn outcome_view(state: State, customer: Str, outcome: Outcome) -> OutcomeView {
-  OutcomeView {
-    removed: credential_views(state, customer, outcome.removed),
-    restored: credential_views(state, customer, outcome.restored),
-    active: credential_views(state, customer, outcome.active),
-    exposed: credential_views(state, customer, outcome.exposed),
-    undone_changes: outcome.undone,
-  }
 }
 
 data TheftView is Json { id: Text, from: Moment }
@@ -63,12 +42,7 @@ fn report_theft(caller: Staff<Text>, request: Request, customer: Id, new: NewRep
 data ReportPage { reports: List<ReportView>, next: Text? }
 ReportPage is Json { writes_null = true }
 
-fn list_reports(
-  _: Staff<Text>,
-  request: Request,
-  customer: Id,
-  query: views.PageQuery,
-) -> ReportPage {
+fn list_reports(_: Staff<Text>, request: Request, customer: Id, query: PageQuery) -> ReportPage {
   database.read(request, state => {
     state.check_customer(customer)
     rows = state.reports.all().under(customer)

@@ -5,6 +5,7 @@ import server/http
 import ./credentials { Kind }
 import ./history { Change }
 import ./state { State }
+import ./unwinding { Outcome }
 
 pub data CredentialView is Json { id: Text, kind: Kind, detail: Text?, added_at: Moment }
 
@@ -20,6 +21,24 @@ pub fn credential_view(added: Change) -> CredentialView {
 
 pub fn credential_views(state: State, customer: Str, numbers: [Int]) -> List<CredentialView> {
   numbers.map(number => credential_view(state.change(customer, number)))
+}
+
+pub data OutcomeView is Json {
+  removed: List<CredentialView>,
+  restored: List<CredentialView>,
+  active: List<CredentialView>,
+  exposed: List<CredentialView>,
+  undone_changes: List<Int>,
+}
+
+pub fn outcome_view(state: State, customer: Str, outcome: Outcome) -> OutcomeView {
+  OutcomeView {
+    removed: credential_views(state, customer, outcome.removed),
+    restored: credential_views(state, customer, outcome.restored),
+    active: credential_views(state, customer, outcome.active),
+    exposed: credential_views(state, customer, outcome.exposed),
+    undone_changes: outcome.undone,
+  }
 }
 
 pub type PageSize = Int where 1 <= it <= 500

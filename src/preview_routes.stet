@@ -1,0 +1,73 @@
+// The routes that show staff what a report would do, and how the customer could then sign in.
+import error
+import json { Json }
+import server/http { Request, Staff }
+import server/verbs { Verbs }
+import ./credentials { Credential, Id }
+import ./reporting { StolenIds }
+import ./sign_in { Prospects }
+import ./state { database, State }
+import ./unwinding
+import ./views { OutcomeView, outcome_view }
+
+pub fn add_routes(edit router: http.Router<Text>) {
+  router.read("GET /customers/:customer/preview", preview)
+  router.read("GET /customers/:customer/sign-in", show_sign_in)
+}
+
+// `out_of_reach` lists what the customer can't use, such as a tablet that they left at home.
+fn prospects_with(state: State, customer: Str, active: [Int], out_of_reach: [Id]) -> Prospects {
+  var missing = List<Credential>()
+  for at, id in out_of_reach {
+    (_, credential) = state.find_credential(customer, id) else fail error.new(
+      422,
+      "out_of_reach[{at}] isn't one of the customer's.",
+      code: "unknown_credential",
+    )
+    missing.push(credential)
+  }
+
+  var at_hand = active.map(number => state.change(customer, number).credential)
+  at_hand.retain(credential => not missing.any(other => other.is_same_thing(credential)))
+  sign_in.prospects(state.policy.sign_in, at_hand)
+}
+
+type StartingTimes = List<Moment> where 1 <= it.size <= 10
+type MissingIds = List<Id> where it.size <= 100
+
+data PreviewQuery is http.Query {
+  stolen: StolenIds,
+  from: StartingTimes,
+  out_of_reach: MissingIds = [],
+}
+
+data Preview is Json { from: Moment, outcome: OutcomeView, sign_in: Prospects }
+data Previews is Json { previews: List<Preview> }
+
+fn preview(_: Staff<Text>, request: Request, customer: Id, query: PreviewQuery) -> Previews {
+  now = Clock.now()
+  database.read(request, state => {
+    (history, known) = (state.history(customer), state.thefts(customer))
+    var previews = List<Preview>()
+    for from in query.from {
+      thefts = reporting.checked_thefts(state, customer, query.stolen, from, now)
+      outcome = unwinding.unwind(history, known, thefts)
+      previews.push(Preview {
+        from,
+        outcome: outcome_view(state, customer, outcome),
+        sign_in: prospects_with(state, customer, outcome.active, query.out_of_reach),
+      })
+    }
+
+    Previews { previews }
+  })
+}
+
+data SignInQuery is http.Query { out_of_reach: MissingIds = [] }
+
+fn show_sign_in(_: Staff<Text>, request: Request, customer: Id, query: SignInQuery) -> Prospects {
+  database.read(request, state => {
+    state.check_customer(customer)
+    prospects_with(state, customer, state.active_numbers(customer), query.out_of_reach)
+  })
+}

@@ -1,0 +1,51 @@
+import server/scenarios { Reply }
+import ./scenes { active, added, enroll, ids, report, staff, system, with_server }
+
+with scenarios
+
+fn ask(query: Str) -> Reply { staff().get("/customers/olena/preview?{query}") }
+
+test "a preview compares starting times, changes nothing, and matches the report" {
+  with_server(() => {
+    enroll()
+    early = added("tablet", "device", ["session"])
+    late = added("burner", "phone", ["session"], "+380501111111")
+    before = active()
+
+    shown = ask("stolen=session&from={early}&from={late}")
+    expect ids(shown, "previews.0.outcome.removed") == "session tablet burner"
+    expect shown.text_at("previews.0.sign_in.best_reach") == "with_roaming"
+    expect ids(shown, "previews.1.outcome.removed") == "session burner"
+    expect shown.text_at("previews.1.sign_in.best_reach") == "anywhere"
+    expect active() == before
+
+    expect report(staff(), ["session"], early).json_at("outcome")
+      == shown.json_at("previews.0.outcome")
+    expect staff().get("/customers/olena/sign-in").body == shown.json_at("previews.0.sign_in")
+  })
+}
+
+test "a customer who left their phone at home may have to come to a branch" {
+  with_server(() => {
+    enroll()
+    from = added("laptop", "device", ["session"])
+    left = ask("stolen=session&from={from}&out_of_reach=phone")
+    expect left.text_at("previews.0.sign_in.best_reach") == "at_a_branch"
+    lost = ask("stolen=session&stolen=password&from={from}&out_of_reach=passport")
+    expect lost.json_at("previews.0.sign_in") == `{"ways":[],"best_reach":null}`
+  })
+}
+
+test "a preview is refused as a report would be" {
+  with_server(() => {
+    enroll()
+    past = "from=2027-03-01T11:00:00%2B02:00"
+    expect ask("stolen=session&{past}").status() == 200
+    expect ask("stolen=session").status() == 400 and ask(past).status() == 400
+    expect ask("stolen=session&from=2099-01-01T00:00:00Z").text_at("error") == "future_theft"
+    expect ask("stolen=other&{past}").text_at("error") == "unknown_credential"
+    expect ask("stolen=session&{past}&out_of_reach=other").text_at("error") == "unknown_credential"
+    expect system().get("/customers/olena/preview?stolen=session&{past}").status() == 403
+    expect system().get("/customers/olena/sign-in").status() == 403
+  })
+}
