@@ -17,10 +17,15 @@ import ./theft_routes
 
 fn add_routes(edit router: http.Router<Text>) {
   credential_routes.add_routes(edit router)
-  history_routes.add_routes(edit router)
   policy_routes.add_routes(edit router)
-  preview_routes.add_routes(edit router)
-  theft_routes.add_routes(edit router)
+
+  // These replay a customer's whole history.
+  router.with(http.Options { memory: 1 << 30, cpu: 10s }, group => {
+    history_routes.add_routes(edit group)
+    preview_routes.add_routes(edit group)
+    theft_routes.add_routes(edit group)
+  })
+
   router.health("/healthz", () => true)
 }
 

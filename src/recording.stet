@@ -7,6 +7,10 @@ import ./history { Action, Change }
 import ./policy { Need }
 import ./state { State, active_key }
 
+// Each customer's quotas. They keep an intruder from making a history too large to unwind.
+const max_changes = 100_000
+const max_active = 5_000
+
 // Returns the change's number.
 pub fn add(
   edit state: State,
@@ -23,6 +27,11 @@ pub fn add(
     fail error.conflict("The customer has had a credential with this id.", code: "id_taken")
   }
 
+  check_history_room(state, customer)
+  if not credential.kind.is_single and state.active.count_under(customer) >= max_active {
+    fail error.conflict("End some of the customer's sessions first.", code: "too_many_active")
+  }
+
   need = state.policy.need_to_add(credential.kind)
   proofs = checked_proofs(state, tx, customer, proof_ids, need)
   number = append(edit state, tx, customer, :add, credential, proofs, need)
@@ -37,8 +46,11 @@ pub fn add(
 // Returns the change's number. A credential that's no longer active can be revoked too, so that a
 // customer can disown a phone that an intruder has displaced, and it won't be restored.
 pub fn revoke(edit state: State, tx: Tx, customer: Str, id: Id, proof_ids: [Id]) -> Int {
-  (_, credential) = error.found(state.find_credential(customer, id))
+  (number, credential) = error.found(state.find_credential(customer, id))
   check_handler(tx, credential.kind)
+
+  // A quota never keeps a credential working.
+  if not state.is_active(customer, number, credential) { check_history_room(state, customer) }
 
   need = state.policy.need_to_revoke(credential.kind)
   proofs = checked_proofs(state, tx, customer, proof_ids, need)
@@ -60,6 +72,16 @@ fn append(
   change = Change { at, action, credential, proofs, need, recorded_by: tx.user_id }
   state.changes.insert((customer, number), change)
   number
+}
+
+// Undone changes don't count, so a report gives back the room that they took.
+fn check_history_room(state: State, customer: Str) {
+  size = state.changes.count_under(customer)
+  if size < max_changes { return }
+  undone = state.reports.all().under(customer).values().sum(report => report.outcome.undone.size)
+  if size - undone >= max_changes {
+    fail error.conflict("The customer's history is full.", code: "history_full")
+  }
 }
 
 fn check_handler(tx: Tx, kind: Kind) {

@@ -1,0 +1,89 @@
+#!/usr/bin/env python3
+"""Runs the built server on the longest history that it allows, unwinds all of it, and kills it."""
+import http.client, json, os, subprocess, threading, time
+from concurrent.futures import ThreadPoolExecutor
+
+MAX_CHANGES, MAX_ACTIVE = 100_000, 5_000
+SYSTEM, STAFF = "token-of-the-web-bank", "token-of-iryna-on-staff"
+ENV = dict(os.environ, SYSTEM_TOKENS=f"web:{SYSTEM}", STAFF_TOKENS=f"iryna:{STAFF}")
+local = threading.local()
+
+
+def start():
+    with open("server.log", "a") as log:
+        server = subprocess.Popen([ENV["PROGRAM"]], env=ENV, stdout=subprocess.PIPE, stderr=log)
+    assert server.stdout.readline(), "the server didn't start"
+    return server
+
+
+def call(token, path, body, status):
+    if getattr(local, "connection", None) is None:
+        local.connection = http.client.HTTPConnection("127.0.0.1", int(ENV["PORT"]), timeout=60)
+    headers = {"authorization": f"Bearer {token}", "content-type": "application/json"}
+    method, data = ("GET", None) if body is None else ("POST", json.dumps(body))
+    local.connection.request(method, f"/customers/olena/{path}", data, headers)
+    response = local.connection.getresponse()
+    text = response.read()
+    assert response.status == status, (path, response.status, text[:300])
+    return json.loads(text)
+
+
+def timed(path, body=None):
+    local.connection = None  # The last one may have been idle for long, or the server restarted.
+    began = time.monotonic()
+    reply = call(STAFF, path, body, 200 if body is None else 201)
+    print(f"{path.split('?')[0]}: {time.monotonic() - began:.2f} s")
+    return reply
+
+
+def add(token, id, kind, proofs, detail=None, status=201):
+    return call(token, "credentials", dict(id=id, kind=kind, proofs=proofs, detail=detail), status)
+
+
+server = start()
+try:
+    add(STAFF, "passport", "identity_document", [])
+    add(STAFF, "phone", "phone", ["passport"], "+380671234567")
+    add(STAFF, "stolen", "session", ["passport"])
+    since = add(SYSTEM, "burner", "phone", ["stolen"], "+380501111111")["at"]
+
+    # The intruder fills the history with the largest changes that are allowed.
+    proofs = ["stolen"]
+    for n in range(4, 19):
+        add(SYSTEM, f"device-{n}", "device", ["stolen"])
+        proofs.append(f"device-{n}")
+
+    def add_large(kind, n, status=201):
+        return add(SYSTEM, f"{n:064}", kind, proofs, "x" * 500, status)
+
+    def refusal(kind):
+        local.connection = None
+        return add_large(kind, MAX_CHANGES, 409)["error"]
+
+    with ThreadPoolExecutor(32) as pool:
+        list(pool.map(lambda n: add_large("device", n), range(19, MAX_ACTIVE + 1)))
+        assert refusal("device") == "too_many_active"
+        list(pool.map(lambda n: add_large("address", n), range(MAX_ACTIVE + 1, MAX_CHANGES)))
+        assert refusal("address") == "history_full"
+
+    # A credential can still be revoked, once.
+    call(SYSTEM, "credentials/device-4/revocations", {"proofs": ["stolen"]}, 201)
+    call(SYSTEM, "credentials/device-4/revocations", {"proofs": ["stolen"]}, 409)
+
+    assert len(timed("credentials")["active"]) == MAX_ACTIVE
+    timed("history?limit=500")
+    timed("sign-in")
+    previews = timed("preview?stolen=stolen" + f"&from={since}" * 10)["previews"]
+    outcome = timed("thefts", {"stolen": ["stolen"], "from": since})["outcome"]
+    assert outcome == previews[9]["outcome"] and len(outcome["removed"]) == MAX_ACTIVE - 1
+    assert timed("thefts")["reports"][0]["outcome"] == outcome
+
+    server.kill()
+    server.wait()
+    server = start()
+    assert [each["id"] for each in timed("credentials")["active"]] == ["passport", "phone"]
+    add(STAFF, "fresh", "session", ["passport"])  # The report has made room.
+    server.terminate()
+    assert server.wait(30) == 0, "the server didn't stop cleanly"
+finally:
+    server.kill()
