@@ -1,5 +1,6 @@
 // What a new report of theft does to a customer's credentials.
 import ./history { Change, Theft }
+import ./meaning { stands, works }
 import ./replay { Replay, is_tainted, replay }
 
 // Each list has numbers, in order.
@@ -12,6 +13,20 @@ pub data Outcome {
 }
 
 pub fn unwind(history: [Change], known: [Theft], reported: [Theft]) -> Outcome {
+  claim every n: Int {
+    result.undone.has(n) == (stands(history, known, n) and not stands(history, known + reported, n))
+  }
+
+  claim every n: Int {
+    result.removed.has(n) == (works(history, known, n) and not works(history, known + reported, n))
+  }
+
+  claim every n: Int {
+    result.restored.has(n) == (works(history, known + reported, n) and not works(history, known, n))
+  }
+
+  claim every n: Int { result.active.has(n) == works(history, known + reported, n) }
+
   thefts = known + reported
   (before, after) = (replay(history, known), replay(history, thefts))
   exposed = presented_with_taint(history, thefts, after)
@@ -35,9 +50,13 @@ fn presented_with_taint(history: [Change], thefts: [Theft], replayed: Replay) ->
   found
 }
 
-fn numbers_where(size: Size, is_wanted: fn(Int) -> Bool) -> List<Int> {
+fn numbers_where(size: Size, is_wanted: pure fn(Int) -> Bool) -> List<Int> {
+  claim every n: Int { result.has(n) == (0 <= n < size and is_wanted(n)) }
+
   var numbers = List<Int>()
   for number in 0..size {
+    invariant every n: Int { numbers.has(n) == (0 <= n < number and is_wanted(n)) }
+
     if is_wanted(number) { numbers.push(number) }
   }
 

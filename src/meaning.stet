@@ -1,0 +1,62 @@
+// What a history means, in the spec's terms. Only claims use these, and they call none of the code
+// that they judge.
+import ./history { Change, Theft }
+
+pub spec fn is_same_thing(a: Change, b: Change) -> Bool {
+  a.credential.kind == b.credential.kind and a.credential.name == b.credential.name
+}
+
+// The theft names credential n, or the same contact under a later id.
+pub spec fn is_about(theft: Theft, history: [Change], n: Int) -> Bool {
+  0 <= n < history.size
+    and n <= theft.number
+    and history[n].credential.kind == theft.credential.kind
+    and history[n].credential.name == theft.credential.name
+}
+
+pub spec fn was_stolen(history: [Change], thefts: [Theft], n: Int) -> Bool {
+  any theft in thefts { is_about(theft, history, n) }
+}
+
+pub spec fn was_stolen_by(history: [Change], thefts: [Theft], n: Int, at: Moment) -> Bool {
+  any theft in thefts { theft.from <= at and is_about(theft, history, n) }
+}
+
+// Change n had an untainted proof of every kind in one of the ways that it needed at the time. A
+// proof is untainted if its own addition stands, and it hadn't been stolen when it was presented.
+pub spec fn stands(history: [Change], thefts: [Theft], n: Int) -> Bool {
+  decreases n
+
+  0 <= n < history.size and any way in history[n].need {
+    every kind in way {
+      any p in history[n].proofs {
+        0 <= p < n
+          and history[p].credential.kind == kind
+          and stands(history, thefts, p)
+          and not was_stolen_by(history, thefts, p, history[n].at)
+      }
+    }
+  }
+}
+
+// The later change revokes or displaces what the earlier one added.
+pub spec fn ends(later: Change, added: Change) -> Bool {
+  match later.action {
+    :revoke => is_same_thing(later, added)
+    :add => later.credential.kind == added.credential.kind and added.credential.kind.is_single
+  }
+}
+
+pub spec fn was_validly_ended(history: [Change], thefts: [Theft], n: Int) -> Bool {
+  0 <= n < history.size
+    and any m in n + 1..history.size { stands(history, thefts, m) and ends(history[m], history[n]) }
+}
+
+// Change n added a credential that the customer can use now.
+pub spec fn works(history: [Change], thefts: [Theft], n: Int) -> Bool {
+  0 <= n < history.size
+    and history[n].action is :add
+    and stands(history, thefts, n)
+    and not was_stolen(history, thefts, n)
+    and not was_validly_ended(history, thefts, n)
+}
