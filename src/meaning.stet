@@ -1,6 +1,7 @@
 // What a history means, in the spec's terms. Only claims use these, and they call none of the code
 // that they judge.
 import ./history { Change, Theft }
+import ./unwinding { Outcome }
 
 pub spec fn is_same_thing(a: Change, b: Change) -> Bool {
   a.credential.kind == b.credential.kind and a.credential.name == b.credential.name
@@ -59,4 +60,20 @@ pub spec fn works(history: [Change], thefts: [Theft], n: Int) -> Bool {
     and stands(history, thefts, n)
     and not was_stolen(history, thefts, n)
     and not was_validly_ended(history, thefts, n)
+}
+
+// What comes of reporting these thefts, when those in `known` had been reported already.
+pub spec fn is_outcome(
+  outcome: Outcome,
+  history: [Change],
+  known: [Theft],
+  reported: [Theft],
+) -> Bool {
+  thefts = known + reported
+  every n: Int {
+    outcome.undone.has(n) == (stands(history, known, n) and not stands(history, thefts, n))
+      and outcome.removed.has(n) == (works(history, known, n) and not works(history, thefts, n))
+      and outcome.restored.has(n) == (works(history, thefts, n) and not works(history, known, n))
+      and outcome.active.has(n) == works(history, thefts, n)
+  }
 }

@@ -52,6 +52,8 @@ const no_proof: Need = [[]]
 
 // An identity document needs no proof, because staff have checked it with its holder.
 pub fn Policy.need_to_add(self, kind: Kind) -> Need {
+  claim kind is :identity_document or every way in result { way.size > 0 }
+
   match kind {
     :identity_document => no_proof
     :password => @add_password
@@ -66,5 +68,9 @@ pub fn Policy.need_to_add(self, kind: Kind) -> Need {
 
 // Ending a session needs no proof, so no theft can undo it and bring the session back.
 pub fn Policy.need_to_revoke(self, kind: Kind) -> Need {
+  claim if kind is :session {
+    any way in result { way.size == 0 }
+  }
+
   if kind is :session | :identity_document { no_proof } else { @revoke }
 }

@@ -1,6 +1,6 @@
 // What a new report of theft does to a customer's credentials.
 import ./history { Change, Theft }
-import ./meaning { stands, works }
+import ./meaning
 import ./replay { Replay, is_tainted, replay }
 
 // Each list has numbers, in order.
@@ -13,19 +13,7 @@ pub data Outcome {
 }
 
 pub fn unwind(history: [Change], known: [Theft], reported: [Theft]) -> Outcome {
-  claim every n: Int {
-    result.undone.has(n) == (stands(history, known, n) and not stands(history, known + reported, n))
-  }
-
-  claim every n: Int {
-    result.removed.has(n) == (works(history, known, n) and not works(history, known + reported, n))
-  }
-
-  claim every n: Int {
-    result.restored.has(n) == (works(history, known + reported, n) and not works(history, known, n))
-  }
-
-  claim every n: Int { result.active.has(n) == works(history, known + reported, n) }
+  claim meaning.is_outcome(result, history, known, reported)
 
   thefts = known + reported
   (before, after) = (replay(history, known), replay(history, thefts))

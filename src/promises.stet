@@ -1,0 +1,146 @@
+// The rules in NOTES.md, proved for every history and every set of thefts.
+import ./history { Change, Theft }
+import ./meaning { ends, is_outcome, stands, was_stolen, was_stolen_by, works }
+import ./unwinding { Outcome }
+
+// The arguments and the result of one call of `unwind`, which claims what `is_real` says.
+pub data Case { history: List<Change>, known: List<Theft>, reported: List<Theft>, outcome: Outcome }
+
+spec fn Case.is_real(self) -> Bool { is_outcome(@outcome, @history, @known, @reported) }
+spec fn Case.thefts(self) -> [Theft] { @known + @reported }
+
+pub proof fn survivors_had_enough(case: Case) {
+  require case.is_real()
+
+  claim every n in case.outcome.active { stands(case.history, case.thefts(), n) }
+}
+
+// Only stolen credentials, and those that the intruder added, vouched for credential n.
+pub proof fn intruder_keeps_nothing(case: Case, n: Int) {
+  require case.is_real() and 0 <= n < case.history.size
+  require every way in case.history[n].need { way.size > 0 }
+  require every p in case.history[n].proofs {
+    was_stolen_by(case.history, case.thefts(), p, case.history[n].at)
+      or not stands(case.history, case.thefts(), p)
+  }
+
+  claim not case.outcome.active.has(n)
+}
+
+pub proof fn independent_credentials_are_kept(case: Case, n: Int) {
+  require case.is_real() and works(case.history, case.known, n)
+  require stands(case.history, case.thefts(), n) and not was_stolen(case.history, case.reported, n)
+
+  claim case.outcome.active.has(n) and not case.outcome.removed.has(n)
+
+  worse_thefts_undo_more(case.history, case.known, case.thefts(), case.history.size)
+}
+
+pub proof fn earlier_never_removes_fewer(early: Case, late: Case) {
+  require early.is_real() and late.is_real()
+  require identical(early.history, late.history) and identical(early.known, late.known)
+  require is_as_bad(early.reported, late.reported)
+
+  claim every n in late.outcome.removed { early.outcome.removed.has(n) }
+
+  worse_thefts_undo_more(late.history, late.known, late.thefts(), late.history.size)
+  worse_thefts_undo_more(late.history, late.known, early.thefts(), late.history.size)
+  worse_thefts_undo_more(late.history, late.thefts(), early.thefts(), late.history.size)
+}
+
+// Change m revoked or replaced credential n, and had enough untainted proofs to do so.
+pub proof fn valid_revocations_are_final(case: Case, n: Int, m: Int) {
+  require case.is_real() and 0 <= n < m < case.history.size
+  require ends(case.history[m], case.history[n]) and stands(case.history, case.thefts(), m)
+
+  claim not case.outcome.restored.has(n) and not case.outcome.active.has(n)
+}
+
+// Change n was made before the theft. It isn't undone, what it added is kept unless that's the
+// stolen credential itself, and what it ended isn't restored.
+pub proof fn the_past_is_untouched(case: Case, n: Int) {
+  require case.is_real() and 0 <= n < case.history.size and is_in_order(case.history)
+  require every theft in case.reported { case.history[n].at < theft.from }
+
+  claim not case.outcome.undone.has(n)
+  claim if case.outcome.removed.has(n) { was_stolen(case.history, case.reported, n) }
+  claim every earlier in 0..n {
+    if stands(case.history, case.known, n) and ends(case.history[n], case.history[earlier]) {
+      not case.outcome.restored.has(earlier)
+    }
+  }
+
+  later_thefts_undo_nothing(case.history, case.known, case.reported, n + 1)
+  worse_thefts_undo_more(case.history, case.known, case.thefts(), case.history.size)
+}
+
+pub proof fn stolen_never_works(case: Case, n: Int) {
+  require case.is_real()
+  require was_stolen(case.history, case.known, n) or was_stolen(case.history, case.reported, n)
+
+  claim not case.outcome.active.has(n)
+}
+
+// Change m ended credential n and needed no proof, which is how a session ends.
+pub proof fn ended_sessions_stay_ended(case: Case, n: Int, m: Int) {
+  require case.is_real() and 0 <= n < m < case.history.size
+  require ends(case.history[m], case.history[n])
+    and any way in case.history[m].need { way.size == 0 }
+
+  claim not case.outcome.active.has(n)
+}
+
+// A restored phone never sits beside another, so codes can't go to two numbers.
+pub proof fn one_of_each_single_kind(case: Case, n: Int, m: Int) {
+  require case.is_real() and 0 <= n < m < case.history.size
+  require case.history[n].credential.kind == case.history[m].credential.kind
+  require case.history[n].credential.kind.is_single
+
+  claim not (case.outcome.active.has(n) and case.outcome.active.has(m))
+}
+
+spec fn is_in_order(history: [Change]) -> Bool {
+  every m in 0..history.size {
+    every n in 0..m { history[n].at <= history[m].at }
+  }
+}
+
+// `worse` has each of the other thefts, from the same time or earlier.
+spec fn is_as_bad(worse: [Theft], thefts: [Theft]) -> Bool {
+  every theft in thefts {
+    any other in worse {
+      other.number == theft.number
+        and other.credential == theft.credential
+        and other.from <= theft.from
+    }
+  }
+}
+
+proof fn worse_thefts_undo_more(history: [Change], thefts: [Theft], worse: [Theft], size: Int) {
+  require is_as_bad(worse, thefts)
+  claim every n in 0..size {
+    if stands(history, worse, n) { stands(history, thefts, n) }
+  }
+
+  if size > 0 { worse_thefts_undo_more(history, thefts, worse, size - 1) }
+}
+
+proof fn later_thefts_undo_nothing(
+  history: [Change],
+  known: [Theft],
+  reported: [Theft],
+  size: Int,
+) {
+  require size <= history.size
+  require every n in 0..size {
+    every theft in reported { history[n].at < theft.from }
+  }
+
+  claim every n in 0..size {
+    stands(history, known + reported, n) == stands(history, known, n)
+  }
+
+  if size > 0 {
+    later_thefts_undo_nothing(history, known, reported, size - 1)
+  }
+}
