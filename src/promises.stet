@@ -44,7 +44,6 @@ pub proof fn earlier_never_removes_fewer(early: Case, late: Case) {
   claim every n in late.outcome.removed { early.outcome.removed.has(n) }
 
   worse_thefts_undo_more(late.history, late.known, late.thefts(), late.history.size)
-  worse_thefts_undo_more(late.history, late.known, early.thefts(), late.history.size)
   worse_thefts_undo_more(late.history, late.thefts(), early.thefts(), late.history.size)
 }
 

@@ -81,7 +81,6 @@ fn find_active(history: [Change], thefts: [Theft], stands: [Bool]) -> List<Bool>
   var is_active = List.filled(history.size, false)
   var displaced = Set<Kind>(), revoked = Set<(Kind, Text)>()
   for number, change in reverse history {
-    invariant is_active.size == history.size
     invariant every n in 0..number { not is_active[n] }
     invariant every n in number..history.size { is_active[n] == meaning.works(history, thefts, n) }
     invariant every k: Kind {

@@ -43,8 +43,6 @@ fn numbers_where(size: Size, is_wanted: pure fn(Int) -> Bool) -> List<Int> {
 
   var numbers = List<Int>()
   for number in 0..size {
-    invariant every n: Int { numbers.has(n) == (0 <= n < number and is_wanted(n)) }
-
     if is_wanted(number) { numbers.push(number) }
   }
 
