@@ -1,4 +1,5 @@
 // The rules in NOTES.md, proved for every history and every set of thefts.
+import ./credentials { Kind }
 import ./history { Change, Theft }
 import ./meaning { ends, is_outcome, stands, was_stolen, was_stolen_by, works }
 import ./unwinding { Outcome }
@@ -96,6 +97,11 @@ pub proof fn one_of_each_single_kind(case: Case, n: Int, m: Int) {
   require case.history[n].credential.kind.is_single
 
   claim not (case.outcome.active.has(n) and case.outcome.active.has(m))
+}
+
+// The code and the claims both read this column, so it's pinned here.
+claim every kind: Kind {
+  kind.is_single == (kind is :password | :phone | :email | :address | :recovery_codes)
 }
 
 spec fn is_in_order(history: [Change]) -> Bool {
