@@ -23,3 +23,25 @@ The spec is a short brief. These are the choices that its owner should confirm.
 5. Actions from before the theft stay untouched.
 6. A stolen credential never works again, and nor does a session that has ended.
 7. The record of who proved what is never rewritten, and only staff can unwind it.
+
+## Other rules
+- The service stamps each change with its own clock, at least 1 ms after the customer's last, so a
+  change can't be backdated. One at exactly a theft's time counts as after it.
+- A theft's time can't be in the future. It can be before the credential was added.
+- A report unwinds the history as it is then, even if that has grown since the preview.
+- A customer exists once staff record an identity document. Only staff add, present or revoke one,
+  and adding or revoking one needs no proof. One can be reported stolen like any other credential.
+- A customer has one password, phone, email, address and sheet of codes. A new one displaces the last.
+- A proof has to be active when it's presented. An address is never a proof.
+- A customer's credential id is never used again.
+- A credential that's no longer active can still be revoked, which keeps it from being restored.
+- Revoking a contact covers every id that its number or address has had so far. Reporting one covers
+  the id that's named and earlier ones, so a number that the customer got back and added again is kept.
+- Phone numbers have to be in international form. Emails and addresses are compared without regard
+  to case, and addresses without regard to extra spaces.
+- Nothing expires here. The bank revokes a session that times out, and a sheet of codes that's used up.
+- A customer may have 5,000 active credentials before another device, session or document is
+  refused, and 100,000 changes that haven't been undone. Neither quota stops a report, or the
+  revocation of an active credential.
+- One request may have 16 proofs, 20 stolen credentials, 10 starting times and 100 credentials that
+  are out of reach. A detail may have 500 bytes.

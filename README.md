@@ -1,4 +1,91 @@
 # Unwinding an account takeover
 
-A bank's security service that records which credentials authorized each new one, so that staff can
-remove everything that an intruder added. SPEC.md has the brief, and NOTES.md has the rules.
+A bank's security service that records which credentials authorized each new one. When staff mark a
+credential as stolen from a certain time, it removes what the intruder added, ends their sessions
+and restores what they displaced, and keeps what the customer set up independently.
+
+The bank's own systems verify passwords and codes. They ask this service to accept each change
+before they make it, and ask it whether a credential is active before they honor it. No secret is
+sent here, so a session's id mustn't be its token. NOTES.md has the rules and the open questions.
+
+## Running it
+
+    stet build
+    SYSTEM_TOKENS=web:[REDACTED] STAFF_TOKENS=iryna:[REDACTED] tmp/main
+
+Each variable is a list of `name:token` pairs, with commas between them. Use long random tokens.
+It listens on `HOST` and `PORT` (127.0.0.1:8080), and keeps its data in the folder `DATA` (data).
+
+In another shell, Olena opens an account, an intruder uses her session, and staff unwind that:
+
+```sh
+olena=127.0.0.1:8080/customers/olena
+staff() { curl -s -w '\n' -H 'Authorization: Bearer [REDACTED]' "$@"; }
+web() { curl -s -w '\n' -H 'Authorization: Bearer [REDACTED]' "$@"; }
+
+staff $olena/credentials --json '{"id":"passport","kind":"identity_document"}'
+staff $olena/credentials --json '{"id":"pw","kind":"password","proofs":["passport"]}'
+staff $olena/credentials --json '{"id":"sim","kind":"phone","detail":"+380671234567","proofs":["passport"]}'
+web $olena/credentials --json '{"id":"s1","kind":"session","proofs":["pw","sim"]}'
+web $olena/credentials --json '{"id":"tablet","kind":"device","proofs":["s1"]}'
+
+sleep 1; theft=$(date -u +%FT%TZ)
+web $olena/credentials --json '{"id":"burner","kind":"phone","detail":"+380501111111","proofs":["s1"]}'
+web $olena/credentials --json '{"id":"codes","kind":"recovery_codes","proofs":["s1"]}'
+
+staff "$olena/preview?stolen=s1&from=$theft&from=2022-02-24T00:00:00Z"
+staff $olena/thefts --json '{"stolen":["s1"],"from":"'$theft'"}'
+web $olena/credentials   # passport, pw, sim and tablet
+```
+
+## Routes
+
+| Route | Who | What it does |
+|-|-|-|
+| `POST /customers/:c/credentials` | any | Adds `{id, kind, detail, proofs}`. A sign-in adds a session |
+| `POST /customers/:c/credentials/:id/revocations` | any | Revokes it, with `{proofs}`. A session needs none |
+| `GET /customers/:c/credentials` | any | Lists the active credentials and contact details |
+| `GET /customers/:c/credentials/:id` | any | Says whether one `is_active` |
+| `GET /customers/:c/history` | staff | Lists each change with its proofs, newest first |
+| `GET /customers/:c/preview?stolen=&from=&out_of_reach=` | staff | Gives an `outcome` and a `sign_in` for each `from`, and saves nothing |
+| `POST /customers/:c/thefts` | staff | Reports `{stolen, from}`, and unwinds it |
+| `GET /customers/:c/thefts` | staff | Lists the reports, and what each did |
+| `GET /customers/:c/sign-in?out_of_reach=` | staff | Says how the customer could sign in now |
+| `GET /policy`, `PUT /policy` | any, staff | Shows or replaces the policy |
+| `GET /healthz` | public | Says that the server is up |
+
+- **Kinds** are `identity_document`, `password`, `phone`, `email`, `address`, `recovery_codes`,
+  `device` and `session`. `detail` is a contact's number or address, or else an optional label.
+- **The policy** lists the ways to authorize each change. `[["device"],["password","phone"]]` means
+  a device, or both a password and a phone.
+- **An outcome** has what's `removed` (sessions too), `restored` and left `active`, and the numbers
+  of the `undone_changes`. `exposed` lists active credentials that were presented beside a tainted
+  one. The intruder may have those as well, so consider adding them to `stolen`.
+- **A `sign_in`** lists the `ways` that are left, each with its `reach`: `anywhere`, `with_roaming`
+  (it needs a text to a +380 number) or `at_a_branch`. `best_reach` is null if there's no way.
+  `out_of_reach` names what the customer doesn't have with them.
+- Repeat a query's parameter to give several values, and write a time's `+` as `%2B`. The history
+  and the reports come in pages: pass `next` as `cursor`. To retry a write safely, send an
+  `Idempotency-Key`. An error is `{error, message}`.
+
+## What's proved, and what isn't
+
+**Proved** of the function that works out each preview and report, for any history and any thefts
+(src/promises.stet, in the terms of src/meaning.stet):
+- A credential survives only if its untainted proofs met what it needed when it was added.
+- An active credential that still has enough untainted proofs, and isn't itself stolen, is kept.
+- An earlier theft time removes every credential that a later one does.
+- Nothing that was validly revoked or replaced is restored, and nor is a stolen credential or an
+  ended session.
+- A change from before the theft isn't undone, and what it added is kept unless that's what was
+  stolen. This takes the history to be in order of time.
+- It never leaves two phones, emails, addresses, passwords or sheets of codes.
+
+**Checked on every write:** a history is in order of time, changes and reports are never edited or
+removed, and only staff report a theft or set the policy.
+
+**Only tested:** accepting a change and storing what it needed, reading a history and saving an
+outcome, and the table of active credentials, all against a plain model. Examples test how contacts
+are compared, `exposed`, the ways to sign in, who may call what, the replies, and crashes and races.
+test/largest.py tests the quotas. On its 100,000 changes, a report takes about 0.2 s, and a preview
+of ten times about 1 s.
