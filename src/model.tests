@@ -1,0 +1,171 @@
+// A plain model of one customer's account, and random steps to take in it. The model lives each
+// story again from the start, as if the bank had always known about the thefts. It calls none of
+// the code that it checks.
+import random
+import ./credentials { Kind }
+import ./policy { Policy, Ways }
+
+// `thing` is a contact's number or address, or any other credential's id.
+pub data Item { id: Text, kind: Kind, thing: Text }
+
+pub fn ids_of(items: [Item]) -> Text { items.map(item => copy item.id).join(" ") }
+
+// An addition or a revocation that someone asks for.
+pub data Attempt { is_addition: Bool, item: Item, proofs: List<Item> }
+
+data Event { at: Moment, attempt: Attempt, ways: List<List<Kind>> }
+
+pub type Account {
+  pub readonly customer: Text,
+  items: List<Item> = [],
+  events: List<Event> = [],
+  stolen: List<(Text, Moment)> = [],
+}
+
+// One name begins with the other, and both customers draw on the same ids and contacts, so that
+// it shows if their rows are mixed up.
+pub fn two_accounts() -> List<Account> {
+  [Account { customer: "ole" }, Account { customer: "olena" }]
+}
+
+fn ways_for(policy: Policy, is_addition: Bool, kind: Kind) -> List<List<Kind>> {
+  match (is_addition, kind) {
+    (_, :identity_document) | (false, :session) => [[]]
+    (false, _) => policy.revoke
+    (true, :session) => policy.sign_in
+    (true, :password) => policy.add_password
+    (true, :phone) => policy.add_phone
+    (true, :email) => policy.add_email
+    (true, :address) => policy.add_address
+    (true, :recovery_codes) => policy.add_recovery_codes
+    (true, :device) => policy.add_device
+  }
+}
+
+fn meets(ways: [List<Kind>], proofs: [Item]) -> Bool {
+  ways.any(way => way.all(kind => proofs.any(proof => proof.kind == kind)))
+}
+
+pub fn Account.accepts(self, policy: Policy, attempt: Attempt) -> Bool {
+  working = @working()
+  attempt.proofs.all(proof => working.has(proof) and proof.kind is not :address)
+    and meets(ways_for(policy, attempt.is_addition, attempt.item.kind), attempt.proofs)
+}
+
+pub fn Account.record(edit self, policy: Policy, attempt: Attempt, at: Moment) {
+  if attempt.is_addition { @items.push(attempt.item) }
+  ways = ways_for(policy, attempt.is_addition, attempt.item.kind)
+  @events.push(Event { at, attempt, ways })
+}
+
+// Marks each item, and the same contact under any earlier id.
+pub fn Account.steal(edit self, items: [Item], from: Moment) {
+  for item in items {
+    for other in @with_earlier_ids(item) { @stolen.push((other.id, from)) }
+  }
+}
+
+fn Account.with_earlier_ids(self, item: Item) -> List<Item> {
+  at = @items.find(item) else panic("it isn't one of the customer's")
+  @items[..=at].filter(other => other.kind == item.kind and other.thing == item.thing)
+}
+
+pub fn Account.working(self) -> List<Item> {
+  var working = List<Item>()
+  for event in @events {
+    Attempt { is_addition, item, proofs } = event.attempt
+    trusted = proofs.filter(proof => {
+      working.has(proof) and not @stolen.any(((id, from)) => id == proof.id and from <= event.at)
+    })
+
+    if not meets(event.ways, trusted) { continue }
+    if is_addition {
+      has_many = item.kind is :device | :session | :identity_document
+      working.retain(other => has_many or other.kind != item.kind)
+      working.push(item)
+    } else {
+      working.retain(other => other.kind != item.kind or other.thing != item.thing)
+    }
+  }
+
+  working.filter(item => not @stolen.any(((id, _)) => id == item.id))
+}
+
+// ## Random steps
+
+pub type Step = change(Attempt) | report(List<Item>, Moment) | set_policy(Policy)
+
+pub fn Account.draw_step(self, edit rng: random.Rng, policy: Policy) -> Step {
+  match rng.below(12) {
+    0 => :set_policy(draw_policy(edit rng))
+    1 | 2 if @events.size > 4 => {
+      stolen = List.filled_by(1 + rng.below(3), _ => pick(edit rng, @items))
+      :report(stolen, pick(edit rng, @events).at + 1ms * (rng.below(3) - 1))
+    }
+    else => :change(@draw_attempt(edit rng, policy))
+  }
+}
+
+fn pick<T: Copy>(edit rng: random.Rng, choices: [T]) -> T { copy choices[rng.below(choices.size)] }
+
+// Each line is drawn by itself, so that a change that's judged by another one is noticed.
+fn draw_policy(edit rng: random.Rng) -> Policy {
+  Policy {
+    sign_in: draw_ways(edit rng),
+    add_password: draw_ways(edit rng),
+    add_phone: draw_ways(edit rng),
+    add_email: draw_ways(edit rng),
+    add_address: draw_ways(edit rng),
+    add_recovery_codes: draw_ways(edit rng),
+    add_device: draw_ways(edit rng),
+    revoke: draw_ways(edit rng),
+  }
+}
+
+fn draw_ways(edit rng: random.Rng) -> Ways {
+  var kinds = Kind.all.filter(kind => kind is not :address), ways = List<List<Kind>>()
+  for _ in 0..2 + rng.below(3) {
+    rng.shuffle(edit kinds)
+    ways.push(copy kinds[..1 + rng.below(2)])
+  }
+
+  if rng.below(3) > 0 { ways.push([:identity_document]) }
+  ways
+}
+
+// Most attempts have the proofs for one way. Some have others too, which may no longer work.
+fn Account.draw_attempt(self, edit rng: random.Rng, policy: Policy) -> Attempt {
+  is_addition = @items.is_empty() or rng.below(4) > 0
+  item = if is_addition { @draw_new_item(edit rng) } else { pick(edit rng, @items) }
+
+  working = @working()
+  var proofs = List<Item>()
+  open = ways_for(policy, is_addition, item.kind).filter(way => meets([way], working))
+  if not open.is_empty() and rng.below(6) > 0 {
+    for kind in pick(edit rng, open) {
+      proofs.push(pick(edit rng, working.filter(other => other.kind == kind)))
+    }
+  }
+
+  for _ in 0..rng.below(3) {
+    others = if rng.below(10) == 0 { @items } else { working }
+    if not others.is_empty() { proofs.push(pick(edit rng, others)) }
+  }
+
+  Attempt { is_addition, item, proofs }
+}
+
+// There are only two contacts of each kind, so that one is often added again. An address is
+// spelled as an email is, and is still another thing.
+fn Account.draw_new_item(self, edit rng: random.Rng) -> Item {
+  kinds: List<Kind> = copy Kind.all + [:phone, :phone, :session]
+  kind = if @items.is_empty() { :identity_document } else { pick(edit rng, kinds) }
+  id = "c{@items.size}"
+  thing: Text = match kind {
+    :phone => pick(edit rng, ["+380671234567", "+48512345678"])
+    :email | :address => "home{rng.below(2)}@example.com"
+    else => copy id
+  }
+
+  Item { id, kind, thing }
+}
