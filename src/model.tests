@@ -28,6 +28,8 @@ pub fn two_accounts() -> List<Account> {
   [Account { customer: "ole" }, Account { customer: "olena" }]
 }
 
+pub fn Account.exists(self) -> Bool { not @items.is_empty() }
+
 fn ways_for(policy: Policy, is_addition: Bool, kind: Kind) -> List<List<Kind>> {
   match (is_addition, kind) {
     (_, :identity_document) | (false, :session) => [[]]

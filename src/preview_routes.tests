@@ -25,6 +25,20 @@ test "a preview compares starting times, changes nothing, and matches the report
   })
 }
 
+test "a preview allows for the reports that came before it" {
+  with_server(() => {
+    enroll()
+    _ = added("other", "session", ["password", "phone"])
+    from = added("laptop", "device", ["session", "other"])
+    expect ids(report(staff(), ["session"], from), "outcome.removed") == "session"
+
+    shown = ask("stolen=other&from={from}")
+    expect ids(shown, "previews.0.outcome.removed") == "other laptop"
+    expect report(staff(), ["other"], from).json_at("outcome")
+      == shown.json_at("previews.0.outcome")
+  })
+}
+
 test "a customer who left their phone at home may have to come to a branch" {
   with_server(() => {
     enroll()

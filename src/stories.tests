@@ -1,0 +1,82 @@
+// Takes random steps for two customers through the real server, and compares its replies with a
+// plain model. reporting.tests does the same without HTTP, and so gets through longer stories.
+import json
+import random
+import time
+import server/scenarios { Reply }
+import ./model { Account, Attempt, Item, ids_of, two_accounts }
+import ./policy { Policy, first_policy }
+import ./scenes { ids, staff, system, with_server }
+
+with scenarios
+
+fn path(account: Account, rest: Str) -> Text { "/customers/{account.customer}/{rest}" }
+fn id_list(items: [Item]) -> List<Text> { items.map(item => copy item.id) }
+
+fn try_change(edit account: Account, policy: Policy, attempt: Attempt) {
+  Attempt { is_addition, item, proofs } = attempt
+  body = json.object().put("proofs", id_list(proofs))
+  reply = if is_addition {
+    added = body.put("id", item.id).put("kind", item.kind.name).put("detail", item.thing)
+    staff().post(path(account, "credentials"), added.finish())
+  } else {
+    staff().post(path(account, "credentials/{item.id}/revocations"), body.finish())
+  }
+
+  is_accepted = account.accepts(policy, attempt)
+  expect reply.status() == if is_accepted { 201 } else { 422 }
+  if is_accepted {
+    account.record(policy, attempt, time.parse(reply.text_at("at")) else never)
+  }
+
+  shown = system().get(path(account, "credentials/{item.id}"))
+  if is_addition and not is_accepted {
+    expect shown.status() == 404
+  } else {
+    expect shown.json_at("is_active") == "{account.working().has(item)}"
+  }
+}
+
+fn check_outcome(reply: Reply, at: Str, before: Account, after: Account) {
+  (had, has) = (before.working(), after.working())
+  expect ids(reply, "{at}.removed") == ids_of(had.filter(item => not has.has(item)))
+  expect ids(reply, "{at}.restored") == ids_of(has.filter(item => not had.has(item)))
+  expect ids(reply, "{at}.active") == ids_of(has)
+}
+
+// Staff preview the report's time beside a far earlier one, and then make the report.
+fn preview_and_report(edit account: Account, stolen: [Item], from: Moment) {
+  query = stolen.map(item => "stolen={item.id}").join("&")
+  shown = staff().get(path(account, "preview?{query}&from={Moment.epoch()}&from={from}"))
+  for at, start in [Moment.epoch(), from] {
+    var after = copy account
+    after.steal(stolen, start)
+    check_outcome(shown, "previews.{at}.outcome", account, after)
+  }
+
+  body = json.object().put("stolen", id_list(stolen)).put("from", "{from}").finish()
+  reply = staff().post(path(account, "thefts"), body)
+  expect reply.json_at("outcome") == shown.json_at("previews.1.outcome")
+  account.steal(stolen, from)
+}
+
+test "the server's replies are always those of the model" (seed: u64) {
+  with_server(() => {
+    var accounts = two_accounts(), policy = first_policy, rng = random.new(seed)
+    for _ in 0..50 {
+      edit account = accounts[rng.below(2)]
+      match account.draw_step(edit rng, policy) {
+        :change(attempt) => try_change(edit account, policy, attempt)
+        :report(stolen, from) => preview_and_report(edit account, stolen, from)
+        :set_policy(new) => {
+          expect staff().put("/policy", json.encode(new)).status() == 200
+          policy = new
+        }
+      }
+
+      for each in accounts.filter(it => it.exists()) {
+        expect ids(system().get(path(each, "credentials")), "active") == ids_of(each.working())
+      }
+    }
+  })
+}
