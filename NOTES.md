@@ -37,6 +37,7 @@ The spec is a short brief. These are the choices that its owner should confirm.
 - A credential that's no longer active can still be revoked, which keeps it from being restored.
 - Revoking a contact covers every id that its number or address has had so far. Reporting one covers
   the id that's named and earlier ones, so a number that the customer got back and added again is kept.
+  A contact is `exposed` in the same way, if it was presented under its own id or a later one.
 - Phone numbers have to be in international form. Emails and addresses are compared without regard
   to case, and addresses without regard to extra spaces.
 - Nothing expires here. The bank revokes a session that times out, and a sheet of codes that's used up.

@@ -62,6 +62,21 @@ pub spec fn works(history: [Change], thefts: [Theft], n: Int) -> Bool {
     and not was_validly_ended(history, thefts, n)
 }
 
+// The change presented credential n, and at least one of its proofs was tainted.
+pub spec fn shows_with_taint(history: [Change], thefts: [Theft], change: Change, n: Int) -> Bool {
+  change.proofs.has(n) and any p in change.proofs {
+    not stands(history, thefts, p) or was_stolen_by(history, thefts, p, change.at)
+  }
+}
+
+// Credential n works, and it was presented in such a change, under its own id or a later one.
+pub spec fn is_exposed(history: [Change], thefts: [Theft], n: Int) -> Bool {
+  works(history, thefts, n) and any m in n..history.size {
+    is_same_thing(history[m], history[n])
+      and any change in history { shows_with_taint(history, thefts, change, m) }
+  }
+}
+
 // What comes of reporting these thefts, when those in `known` had been reported already.
 pub spec fn is_outcome(
   outcome: Outcome,
@@ -75,5 +90,6 @@ pub spec fn is_outcome(
       and outcome.removed.has(n) == (works(history, known, n) and not works(history, thefts, n))
       and outcome.restored.has(n) == (works(history, thefts, n) and not works(history, known, n))
       and outcome.active.has(n) == works(history, thefts, n)
+      and outcome.exposed.has(n) == is_exposed(history, thefts, n)
   }
 }

@@ -72,16 +72,24 @@ fn Account.with_earlier_ids(self, item: Item) -> List<Item> {
   @items[..=at].filter(other => other.kind == item.kind and other.thing == item.thing)
 }
 
-pub fn Account.working(self) -> List<Item> {
-  var working = List<Item>()
-  for event in @events {
+// `undone` has the numbers of the events that wouldn't have been accepted.
+data Relived { working: List<Item>, exposed: List<Item>, undone: List<Int> }
+
+fn Account.relived(self) -> Relived {
+  var working = List<Item>(), suspect = List<Item>(), undone = List<Int>()
+  for number, event in @events {
     Attempt { is_addition, item, proofs } = event.attempt
     trusted = proofs.filter(proof => {
       working.has(proof) and not @stolen.any(((id, from)) => id == proof.id and from <= event.at)
     })
 
-    if not meets(event.ways, trusted) { continue }
-    if is_addition {
+    if trusted != proofs {
+      suspect.append(proofs.flat_map(proof => @with_earlier_ids(proof)))
+    }
+
+    if not meets(event.ways, trusted) {
+      undone.push(number)
+    } else if is_addition {
       has_many = item.kind is :device | :session | :identity_document
       working.retain(other => has_many or other.kind != item.kind)
       working.push(item)
@@ -90,7 +98,26 @@ pub fn Account.working(self) -> List<Item> {
     }
   }
 
-  working.filter(item => not @stolen.any(((id, _)) => id == item.id))
+  working.retain(item => not @stolen.any(((id, _)) => id == item.id))
+  Relived { exposed: working.filter(item => suspect.has(item)), working, undone }
+}
+
+pub fn Account.working(self) -> List<Item> { @relived().working }
+
+// What a report has to say, with the credentials in each list as `ids_of` gives them.
+pub data Summary { removed: Text, restored: Text, active: Text, exposed: Text, undone: List<Int> }
+
+pub fn Account.summary(self, stolen: [Item], from: Moment) -> Summary {
+  var reported = copy self
+  reported.steal(stolen, from)
+  (before, after) = (@relived(), reported.relived())
+  Summary {
+    removed: ids_of(before.working.filter(item => not after.working.has(item))),
+    restored: ids_of(after.working.filter(item => not before.working.has(item))),
+    active: ids_of(after.working),
+    exposed: ids_of(after.exposed),
+    undone: after.undone.filter(number => not before.undone.has(number)),
+  }
 }
 
 // ## Random steps

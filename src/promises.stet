@@ -1,7 +1,7 @@
 // The rules in NOTES.md, proved for every history and every set of thefts.
 import ./credentials { Kind }
 import ./history { Change, Theft }
-import ./meaning { ends, is_outcome, stands, was_stolen, was_stolen_by, works }
+import ./meaning { ends, is_outcome, is_same_thing, stands, was_stolen, was_stolen_by, works }
 import ./unwinding { Outcome }
 
 // The arguments and the result of one call of `unwind`, which claims what `is_real` says.
@@ -88,6 +88,15 @@ pub proof fn ended_sessions_stay_ended(case: Case, n: Int, m: Int) {
     and any way in case.history[m].need { way.size == 0 }
 
   claim not case.outcome.active.has(n)
+}
+
+// The intruder made change m, and presented credential p for it. If that still works, even as the
+// same contact under its earlier id n, staff are told.
+pub proof fn what_the_intruder_showed_is_exposed(case: Case, m: Int, p: Int, n: Int) {
+  require case.is_real() and case.outcome.undone.has(m) and 0 <= n <= p < m < case.history.size
+  require case.history[m].proofs.has(p) and is_same_thing(case.history[p], case.history[n])
+
+  claim case.outcome.exposed.has(n) == case.outcome.active.has(n)
 }
 
 // A restored phone never sits beside another, so codes can't go to two numbers.

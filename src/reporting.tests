@@ -2,7 +2,7 @@
 import random
 import ./access
 import ./credentials { Credential }
-import ./model { Account, Attempt, Item, ids_of, two_accounts }
+import ./model { Account, Attempt, Item, Summary, ids_of, two_accounts }
 import ./recording
 
 fn State.ids(self, customer: Str, numbers: [Int]) -> Text {
@@ -33,13 +33,15 @@ fn try_change(edit state: State, edit account: Account, tx: Tx, attempt: Attempt
 fn try_report(edit state: State, edit account: Account, tx: Tx, stolen: [Item], from: Moment) {
   customer = copy account.customer
   outcome = report(edit state, tx, customer, as_ids(stolen), from).outcome
+  expect account.summary(stolen, from) == Summary {
+    removed: state.ids(customer, outcome.removed),
+    restored: state.ids(customer, outcome.restored),
+    active: state.ids(customer, outcome.active),
+    exposed: state.ids(customer, outcome.exposed),
+    undone: outcome.undone,
+  }
 
-  before = account.working()
   account.steal(stolen, from)
-  after = account.working()
-  expect state.ids(customer, outcome.removed) == ids_of(before.filter(it => not after.has(it)))
-  expect state.ids(customer, outcome.restored) == ids_of(after.filter(it => not before.has(it)))
-  expect state.ids(customer, outcome.active) == ids_of(after)
 }
 
 test "the active credentials are always those that the model is left with" (seed: u64) {

@@ -4,7 +4,7 @@ import json
 import random
 import time
 import server/scenarios { Reply }
-import ./model { Account, Attempt, Item, ids_of, two_accounts }
+import ./model { Account, Attempt, Item, Summary, ids_of, two_accounts }
 import ./policy { Policy, first_policy }
 import ./scenes { ids, staff, system, with_server }
 
@@ -37,11 +37,14 @@ fn try_change(edit account: Account, policy: Policy, attempt: Attempt) {
   }
 }
 
-fn check_outcome(reply: Reply, at: Str, before: Account, after: Account) {
-  (had, has) = (before.working(), after.working())
-  expect ids(reply, "{at}.removed") == ids_of(had.filter(item => not has.has(item)))
-  expect ids(reply, "{at}.restored") == ids_of(has.filter(item => not had.has(item)))
-  expect ids(reply, "{at}.active") == ids_of(has)
+fn summary(reply: Reply, at: Str) -> Summary {
+  Summary {
+    removed: ids(reply, "{at}.removed"),
+    restored: ids(reply, "{at}.restored"),
+    active: ids(reply, "{at}.active"),
+    exposed: ids(reply, "{at}.exposed"),
+    undone: json.decode<List<Int>>(reply.json_at("{at}.undone_changes")),
+  }
 }
 
 // Staff preview the report's time beside a far earlier one, and then make the report.
@@ -49,9 +52,7 @@ fn preview_and_report(edit account: Account, stolen: [Item], from: Moment) {
   query = stolen.map(item => "stolen={item.id}").join("&")
   shown = staff().get(path(account, "preview?{query}&from={Moment.epoch()}&from={from}"))
   for at, start in [Moment.epoch(), from] {
-    var after = copy account
-    after.steal(stolen, start)
-    check_outcome(shown, "previews.{at}.outcome", account, after)
+    expect summary(shown, "previews.{at}.outcome") == account.summary(stolen, start)
   }
 
   body = json.object().put("stolen", id_list(stolen)).put("from", "{from}").finish()

@@ -1,7 +1,8 @@
 // What a new report of theft does to a customer's credentials.
+import ./credentials { Kind }
 import ./history { Change, Theft }
 import ./meaning
-import ./replay { Replay, is_tainted, replay }
+import ./replay { is_tainted, replay }
 
 // Each list has numbers, in order.
 pub data Outcome {
@@ -17,25 +18,67 @@ pub fn unwind(history: [Change], known: [Theft], reported: [Theft]) -> Outcome {
 
   thefts = known + reported
   (before, after) = (replay(history, known), replay(history, thefts))
-  exposed = presented_with_taint(history, thefts, after)
+  is_exposed = with_earlier_ids(history, presented_with_taint(history, thefts, after.stands))
   Outcome {
     undone: numbers_where(history.size, n => before.stands[n] and not after.stands[n]),
     removed: numbers_where(history.size, n => before.is_active[n] and not after.is_active[n]),
     restored: numbers_where(history.size, n => after.is_active[n] and not before.is_active[n]),
     active: numbers_where(history.size, n => after.is_active[n]),
-    exposed: numbers_where(history.size, n => after.is_active[n] and exposed.has(n)),
+    exposed: numbers_where(history.size, n => after.is_active[n] and is_exposed[n]),
   }
 }
 
-fn presented_with_taint(history: [Change], thefts: [Theft], replayed: Replay) -> Set<Int> {
+fn presented_with_taint(history: [Change], thefts: [Theft], stands: [Bool]) -> Set<Int> {
+  proved require stands.size == history.size
+  proved require every n in 0..history.size { stands[n] == meaning.stands(history, thefts, n) }
+  claim every n: Int {
+    result.has(n) == any change in history { meaning.shows_with_taint(history, thefts, change, n) }
+  }
+
   var found = Set<Int>()
-  for change in history {
-    if change.proofs.any(proof => is_tainted(history, thefts, replayed.stands, proof, change.at)) {
+  for done, change in history {
+    invariant every n: Int {
+      found.has(n) == any m in 0..done { meaning.shows_with_taint(history, thefts, history[m], n) }
+    }
+
+    if change.proofs.any(proof => is_tainted(history, thefts, stands, proof, change.at)) {
       found.extend(change.proofs)
     }
   }
 
   found
+}
+
+// Says for each change whether it's one of these, or is about the same contact as a later one. An
+// intruder who added the customer's own number again has it under either id.
+fn with_earlier_ids(history: [Change], numbers: Set<Int>) -> List<Bool> {
+  claim result.size == history.size
+  claim every n in 0..history.size {
+    result[n] == any m in n..history.size {
+      numbers.has(m) and meaning.is_same_thing(history[m], history[n])
+    }
+  }
+
+  var is_covered = List.filled(history.size, false), things = Set<(Kind, Text)>()
+  for number, change in reverse history {
+    invariant every n in number..history.size {
+      is_covered[n] == any m in n..history.size {
+        numbers.has(m) and meaning.is_same_thing(history[m], history[n])
+      }
+    }
+
+    invariant every t: (Kind, Text) {
+      things.has(t) == any m in number..history.size {
+        numbers.has(m) and history[m].credential.kind == t.0 and history[m].credential.name == t.1
+      }
+    }
+
+    thing = (change.credential.kind, copy change.credential.name)
+    if numbers.has(number) { things.add(thing) }
+    is_covered[number] = things.has(thing)
+  }
+
+  is_covered
 }
 
 fn numbers_where(size: Size, is_wanted: pure fn(Int) -> Bool) -> List<Int> {

@@ -126,4 +126,19 @@ test "a password that the intruder presented is restored, and pointed out" {
   expect story.ids(outcome.exposed) == "password" and outcome.undone == [5]
 }
 
+test "a restored number is pointed out if the intruder presented it under a later id" {
+  var story = enrolled()
+  story.add("again", :phone, ["web"], name: "phone")
+  story.add("theirs", :session, ["password", "again"])
+  outcome = unwind(story.changes, [], [story.theft("web", 5)])
+  expect story.ids(outcome.restored) == "phone" and story.ids(outcome.exposed) == "password phone"
+}
+
+test "a number that the intruder presented isn't pointed out once the customer has added it again" {
+  var story = enrolled()
+  story.add("laptop", :device, ["web", "phone"])
+  story.add("new-sim", :phone, ["passport"], name: "phone")
+  expect unwind(story.changes, [], [story.theft("web", 5)]).exposed == []
+}
+
 test "an empty history comes to nothing" { expect unwind([], [], []).active == [] }
