@@ -4,9 +4,12 @@
 import random
 import ./credentials { Kind }
 import ./policy { Policy, Ways }
+import ./sign_in { Prospects, Reach, Way }
 
 // `thing` is a contact's number or address, or any other credential's id.
 pub data Item { id: Text, kind: Kind, thing: Text }
+
+const ukrainian_number = "+380671234567"
 
 pub fn ids_of(items: [Item]) -> Text { items.map(item => copy item.id).join(" ") }
 
@@ -120,6 +123,30 @@ pub fn Account.summary(self, stolen: [Item], from: Moment) -> Summary {
   }
 }
 
+pub fn Account.prospects(self, policy: Policy, out_of_reach: [Item]) -> Prospects {
+  at_hand = @working().filter(item => {
+    out_of_reach.all(other => other.kind != item.kind or other.thing != item.thing)
+  })
+
+  var ways = List<Way>()
+  for kinds in policy.sign_in {
+    shown = at_hand.filter(item => kinds.has(item.kind))
+    if not meets([kinds], shown) { continue }
+
+    var reach = Reach.anywhere
+    if shown.any(item => item.thing == ukrainian_number) { reach = :with_roaming }
+    if shown.any(item => item.kind is :identity_document) { reach = :at_a_branch }
+    steps = kinds.map(kind => sign_in.Step {
+      kind,
+      any_of: shown.filter(item => item.kind == kind).map(item => copy item.id),
+    })
+
+    ways.push(Way { steps, reach })
+  }
+
+  Prospects { best_reach: ways.min_by(way => Int(way.reach))?.reach, ways }
+}
+
 // ## Random steps
 
 pub type Step = change(Attempt) | report(List<Item>, Moment) | set_policy(Policy)
@@ -128,11 +155,15 @@ pub fn Account.draw_step(self, edit rng: random.Rng, policy: Policy) -> Step {
   match rng.below(12) {
     0 => :set_policy(draw_policy(edit rng))
     1 | 2 if @events.size > 4 => {
-      stolen = List.filled_by(1 + rng.below(3), _ => pick(edit rng, @items))
+      stolen = @draw_items(edit rng, at_least: 1)
       :report(stolen, pick(edit rng, @events).at + 1ms * (rng.below(3) - 1))
     }
     else => :change(@draw_attempt(edit rng, policy))
   }
+}
+
+pub fn Account.draw_items(self, edit rng: random.Rng, at_least: Size = 0) -> List<Item> {
+  List.filled_by(at_least + rng.below(3), _ => pick(edit rng, @items))
 }
 
 fn pick<T: Copy>(edit rng: random.Rng, choices: [T]) -> T { copy choices[rng.below(choices.size)] }
@@ -191,7 +222,7 @@ fn Account.draw_new_item(self, edit rng: random.Rng) -> Item {
   kind = if @items.is_empty() { :identity_document } else { pick(edit rng, kinds) }
   id = "c{@items.size}"
   thing: Text = match kind {
-    :phone => pick(edit rng, ["+380671234567", "+48512345678"])
+    :phone => pick(edit rng, [ukrainian_number, "+48512345678"])
     :email | :address => "home{rng.below(2)}@example.com"
     else => copy id
   }

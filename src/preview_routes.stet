@@ -27,9 +27,8 @@ fn prospects_with(state: State, customer: Str, active: [Int], out_of_reach: [Id]
     missing.push(credential)
   }
 
-  var at_hand = active.map(number => state.change(customer, number).credential)
-  at_hand.retain(credential => not missing.any(other => other.is_same_thing(credential)))
-  sign_in.prospects(state.policy.sign_in, at_hand)
+  held = active.map(number => state.change(customer, number).credential)
+  sign_in.prospects(state.policy.sign_in, sign_in.within_reach(held, missing))
 }
 
 type StartingTimes = List<Moment> where 1 <= it.size <= 10

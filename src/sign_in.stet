@@ -1,6 +1,9 @@
 // How a customer could sign in with the credentials that they have, at home or abroad.
+part sign_in_promises
+
 import json { Json }
 import ./credentials { Credential, Kind }
+import ./policy { Need }
 
 // Where a way to sign in can be used, from best to worst.
 pub type Reach = anywhere | with_roaming | at_a_branch
@@ -13,8 +16,22 @@ pub data Way is Json { steps: List<Step>, reach: Reach }
 pub data Prospects { ways: List<Way>, best_reach: Reach? }
 pub Prospects is Json { writes_null = true }
 
+// A phone that's out of reach is so under any of its ids.
+pub fn within_reach(take active: List<Credential>, missing: [Credential]) -> List<Credential> {
+  claim every held: Credential {
+    result.has(held)
+      == ((old active).has(held)
+        and every other in missing { other.kind != held.kind or other.name != held.name })
+  }
+
+  active.retain(held => not missing.any(other => other.is_same_thing(held)))
+  active
+}
+
 // `need` is what the policy asks of a sign-in.
 pub fn prospects(need: [List<Kind>], at_hand: [Credential]) -> Prospects {
+  claim are_prospects(result, need, at_hand)
+
   ways = need.filter_map(kinds => way_with(kinds, at_hand))
   Prospects {
     best_reach: Reach.all.first_where(reach => ways.any(way => way.reach == reach)),
@@ -23,6 +40,8 @@ pub fn prospects(need: [List<Kind>], at_hand: [Credential]) -> Prospects {
 }
 
 fn way_with(kinds: [Kind], at_hand: [Credential]) -> Way? {
+  claim if result is some(way) { is_way(way, kinds, at_hand) } else { not is_open(kinds, at_hand) }
+
   if not kinds.all(kind => at_hand.any(credential => credential.kind == kind)) { return none }
   steps = kinds.map(kind => Step {
     kind,

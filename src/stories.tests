@@ -47,12 +47,29 @@ fn summary(reply: Reply, at: Str) -> Summary {
   }
 }
 
+fn parameters(name: Str, items: [Item]) -> Text { items.map(item => "{name}={item.id}").join("&") }
+
+fn check_sign_in(account: Account, policy: Policy, missing: [Item]) {
+  shown = staff().get(path(account, "sign-in?{parameters("out_of_reach", missing)}"))
+  expect shown.body == json.encode(account.prospects(policy, missing))
+}
+
 // Staff preview the report's time beside a far earlier one, and then make the report.
-fn preview_and_report(edit account: Account, stolen: [Item], from: Moment) {
-  query = stolen.map(item => "stolen={item.id}").join("&")
-  shown = staff().get(path(account, "preview?{query}&from={Moment.epoch()}&from={from}"))
+fn preview_and_report(
+  edit account: Account,
+  policy: Policy,
+  stolen: [Item],
+  from: Moment,
+  missing: [Item],
+) {
+  query = "{parameters("stolen", stolen)}&{parameters("out_of_reach", missing)}"
+  shown = staff().get(path(account, "preview?from={Moment.epoch()}&from={from}&{query}"))
   for at, start in [Moment.epoch(), from] {
     expect summary(shown, "previews.{at}.outcome") == account.summary(stolen, start)
+
+    var after = copy account
+    after.steal(stolen, start)
+    expect shown.json_at("previews.{at}.sign_in") == json.encode(after.prospects(policy, missing))
   }
 
   body = json.object().put("stolen", id_list(stolen)).put("from", "{from}").finish()
@@ -68,7 +85,10 @@ test "the server's replies are always those of the model" (seed: u64) {
       edit account = accounts[rng.below(2)]
       match account.draw_step(edit rng, policy) {
         :change(attempt) => try_change(edit account, policy, attempt)
-        :report(stolen, from) => preview_and_report(edit account, stolen, from)
+        :report(stolen, from) => {
+          missing = account.draw_items(edit rng)
+          preview_and_report(edit account, policy, stolen, from, missing)
+        }
         :set_policy(new) => {
           expect staff().put("/policy", json.encode(new)).status() == 200
           policy = new
@@ -77,6 +97,7 @@ test "the server's replies are always those of the model" (seed: u64) {
 
       for each in accounts.filter(it => it.exists()) {
         expect ids(system().get(path(each, "credentials")), "active") == ids_of(each.working())
+        check_sign_in(each, policy, each.draw_items(edit rng))
       }
     }
   })
