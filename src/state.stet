@@ -3,9 +3,9 @@ import error
 import server/saved_state { Tx }
 import server/store
 import ./access
-import ./credentials { Credential }
-import ./history { Change, Theft }
-import ./policy { Policy, first_policy }
+import ./credentials { Credential, Kind }
+import ./history { Action, Change, Theft }
+import ./policy { Need, Policy, first_policy }
 import ./unwinding { Outcome }
 
 // A report of theft, and what it did when it was made.
@@ -87,7 +87,8 @@ pub State is saved_state.Stored {
     State { changes, reports, active: _, policy: _ } = after
 
     only_added = changes.all_old_rows(before.changes, _ => false)
-    tx.guard_rule("a recorded change is never edited or removed", only_added)
+    kept_only_added = tx.keeps_rule("a recorded change is never edited or removed", only_added)
+    proved require kept_only_added
 
     in_order = changes.all_changes(before.changes, ((customer, number), _, new) => {
       change = new else return true
@@ -98,10 +99,47 @@ pub State is saved_state.Stored {
 
     tx.guard_rule("a change comes after the last one, and after its proofs", in_order)
 
+    follows_policy = changes.all_changes(before.changes, (_, _, new) => {
+      change = new else return true
+      change.need == asked_by(before.policy, change.action, change.credential.kind)
+    })
+
+    kept_follows_policy = tx.keeps_rule("a change needs what the policy asks of it", follows_policy)
+    proved require kept_follows_policy
+
     is_staff = tx.role >= access.staff_role
-    tx.guard_rule("only staff set the policy", is_staff or after.policy == before.policy)
+    kept_policy =
+      tx.keeps_rule("only staff set the policy", is_staff or after.policy == before.policy)
+    proved require kept_policy
+
+    in_person = is_staff or changes.all_changes(before.changes, (_, _, new) => {
+      new?.credential.kind != :identity_document
+    })
+
+    kept_in_person = tx.keeps_rule("only staff add or revoke an identity document", in_person)
+    proved require kept_in_person
 
     only_filed = reports.all_changes(before.reports, (_, was, _) => is_staff and was is none)
-    tx.guard_rule("only staff report a theft, and a report is never edited or removed", only_filed)
+    kept_only_filed = tx.keeps_rule(
+      "only staff report a theft, and a report is never edited or removed",
+      only_filed,
+    )
+    proved require kept_only_filed
+  }
+}
+
+// The line of the policy that a change is judged by. This doesn't call `need_to_add` or
+// `need_to_revoke`, or a slip in one of those would change the rule too.
+fn asked_by(policy: Policy, action: Action, kind: Kind) -> Need {
+  match (action, kind) {
+    (_, :identity_document) | (:revoke, :session) => [[]]
+    (:revoke, _) => policy.revoke
+    (:add, :session) => policy.sign_in
+    (:add, :password) => policy.add_password
+    (:add, :phone) => policy.add_phone
+    (:add, :email) => policy.add_email
+    (:add, :address) => policy.add_address
+    (:add, :recovery_codes) => policy.add_recovery_codes
+    (:add, :device) => policy.add_device
   }
 }

@@ -8,7 +8,7 @@ fn change_at(second: Int, proofs: List<Int>) -> Change {
     action: :add,
     credential,
     proofs,
-    need: [[]],
+    need: first_policy.add_device,
     recorded_by: "",
   }
 }
@@ -40,6 +40,25 @@ test "a change comes after the last one, and after its proofs" {
   expect not is_allowed(state => state.changes.insert(("olena", 1), change_at(9, [0])))
   expect not is_allowed(state => state.changes.insert(("olena", 2), change_at(11, [0])))
   expect not is_allowed(state => state.changes.insert(("olena", 1), change_at(11, [1])))
+}
+
+test "a change needs what the policy asks of it" {
+  need: Need = each([[]], [], first_policy.sign_in)
+  change = Change { ..change_at(11, [0]), need }
+  expect not is_allowed(state => state.changes.insert(("olena", 1), change))
+}
+
+test "only staff add or revoke an identity document" {
+  role = each(0, access.staff_role)
+  credential = Credential {
+    id: "passport",
+    kind: :identity_document,
+    name: "passport",
+    detail: none,
+  }
+
+  change = Change { ..change_at(11, []), action: each(Action.all), credential, need: [[]] }
+  expect is_allowed(state => state.changes.insert(("olena", 1), change), role) == (role != 0)
 }
 
 test "only staff set the policy" {
