@@ -7,7 +7,6 @@ import ./credentials { Credential, Id }
 import ./reporting { StolenIds }
 import ./sign_in { Prospects }
 import ./state { database, State }
-import ./unwinding
 import ./views { OutcomeView, outcome_view }
 
 pub fn add_routes(edit router: http.Router<Text>) {
@@ -40,25 +39,20 @@ data PreviewQuery is http.Query {
   out_of_reach: MissingIds = [],
 }
 
-data Preview is Json { from: Moment, outcome: OutcomeView, sign_in: Prospects }
-data Previews is Json { previews: List<Preview> }
+data PreviewView is Json { from: Moment, outcome: OutcomeView, sign_in: Prospects }
+data Previews is Json { previews: List<PreviewView> }
 
 fn preview(_: Staff<Text>, request: Request, customer: Id, query: PreviewQuery) -> Previews {
   now = Clock.now()
   database.read(request, state => {
-    (history, known) = (state.history(customer), state.thefts(customer))
-    var previews = List<Preview>()
-    for from in query.from {
-      thefts = reporting.checked_thefts(state, customer, query.stolen, from, now)
-      outcome = unwinding.unwind(history, known, thefts)
-      previews.push(Preview {
-        from,
-        outcome: outcome_view(state, customer, outcome),
-        sign_in: prospects_with(state, customer, outcome.active, query.out_of_reach),
-      })
+    previews = reporting.preview(state, customer, query.stolen, query.from, now)
+    Previews {
+      previews: previews.map(shown => PreviewView {
+        from: shown.from,
+        outcome: outcome_view(state, customer, shown.outcome),
+        sign_in: prospects_with(state, customer, shown.outcome.active, query.out_of_reach),
+      }),
     }
-
-    Previews { previews }
   })
 }
 

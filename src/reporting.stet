@@ -4,19 +4,24 @@ import server/saved_state { Tx }
 import ./credentials { Id }
 import ./history { Theft }
 import ./state { Report, State, active_key }
-import ./unwinding
+import ./stored
+import ./unwinding { Outcome }
 
 pub type StolenIds = List<Id> where 1 <= it.size <= 20
 
 // Turns what staff sent into thefts, or refuses it. A time in the future is a slip, such as Kyiv
 // time sent as UTC, and would leave all of the intruder's changes standing.
-pub fn checked_thefts(
+fn checked_thefts(
   state: State,
   customer: Str,
   ids: [Id],
   from: Moment,
   now: Moment,
 ) -> List<Theft> {
+  claim if succeeds {
+    stored.are_asked_for(result, state.changes, customer, ids, from)
+  }
+
   state.check_customer(customer)
   if from > state.next_time(customer, now) {
     fail error.new(422, "A theft can't begin in the future.", code: "future_theft")
@@ -24,6 +29,8 @@ pub fn checked_thefts(
 
   var thefts = List<Theft>()
   for at, id in ids {
+    invariant stored.are_asked_for(thefts, state.changes, customer, ids[..at], from)
+
     (number, credential) = state.find_credential(customer, id) else fail error.new(
       422,
       "stolen[{at}] isn't one of the customer's.",
@@ -35,9 +42,48 @@ pub fn checked_thefts(
   thefts
 }
 
+pub data Preview { from: Moment, thefts: List<Theft>, outcome: Outcome }
+
+// Says what a report would do, for each of these starting times.
+pub fn preview(
+  state: State,
+  customer: Str,
+  ids: [Id],
+  times: [Moment],
+  now: Moment,
+) -> List<Preview> {
+  claim if succeeds {
+    result.size == times.size and every at, shown in result {
+      shown.from == times[at]
+        and stored.are_asked_for(shown.thefts, state.changes, customer, ids, shown.from)
+        and stored.is_outcome(shown.outcome, state, customer, shown.thefts)
+    }
+  }
+
+  (history, known) = (state.history(customer), state.thefts(customer))
+  var previews = List<Preview>()
+  for done, from in times {
+    invariant previews.size == done and every at, shown in previews {
+      shown.from == times[at]
+        and stored.are_asked_for(shown.thefts, state.changes, customer, ids, shown.from)
+        and stored.is_outcome(shown.outcome, state, customer, shown.thefts)
+    }
+
+    thefts = checked_thefts(state, customer, ids, from, now)
+    previews.push(Preview { from, outcome: unwinding.unwind(history, known, thefts), thefts })
+  }
+
+  previews
+}
+
 // It unwinds the history as it is now, which may have grown since a preview. Refusing for that
 // reason would let an intruder hold staff off by staying busy.
 pub fn report(edit state: State, tx: Tx, customer: Str, ids: [Id], from: Moment) -> Report {
+  claim if succeeds {
+    stored.are_asked_for(result.thefts, (old state).changes, customer, ids, from)
+      and stored.is_outcome(result.outcome, old state, customer, result.thefts)
+  }
+
   thefts = checked_thefts(state, customer, ids, from, tx.now)
   history = state.history(customer)
   outcome = unwinding.unwind(history, state.thefts(customer), thefts)

@@ -6,6 +6,7 @@ import ./access
 import ./credentials { Credential, Kind }
 import ./history { Action, Change, Theft }
 import ./policy { Need, Policy, first_policy }
+import ./stored
 import ./unwinding { Outcome }
 
 // A report of theft, and what it did when it was made.
@@ -32,7 +33,7 @@ pub const database = saved_state.Database<State>.new()
 // Finds the change that added a credential, by customer and the credential's id.
 pub data ChangeIndexes { pub added: store.Index<(Text, Text)> }
 
-ChangeIndexes is store.Indexes<(Text, Int), Change> {
+pub ChangeIndexes is store.Indexes<(Text, Int), Change> {
   fn add_keys(edit self, key: (Text, Int), change: Change) {
     if change.action is :add { @added.add_unique((key.0, change.credential.id)) }
   }
@@ -53,15 +54,40 @@ pub fn State.change(self, customer: Str, number: Int) -> Change {
 }
 
 pub fn State.history(self, customer: Str) -> List<Change> {
-  @changes.all().under(customer).values()
+  claim result == stored.history(@changes, customer)
+
+  var history = List<Change>()
+  for row in @changes.all().under(customer) {
+    invariant every n in 0..history.size { @changes.row((customer, n)) == history[n] }
+    invariant history.size + _rest.rows_left().size() == @changes.count_in(:under(customer))
+
+    if row.key().1 != history.size { panic("changes are numbered without gaps") }
+    history.push(row.value())
+  }
+
+  history
 }
 
 pub fn State.thefts(self, customer: Str) -> List<Theft> {
-  @reports.all().under(customer).values().flat_map(report => copy report.thefts)
+  claim result == stored.thefts(@reports, customer)
+
+  var thefts = List<Theft>()
+  for number in 0..@reports.count_under(customer) {
+    invariant thefts == stored.first_thefts(@reports, customer, number)
+
+    report = @reports.get((customer, number)) else panic("reports are never removed")
+    thefts.append(report.thefts)
+  }
+
+  thefts
 }
 
 // Returns its number too.
 pub fn State.find_credential(self, customer: Str, id: Str) -> (Int, Credential)? {
+  claim if result is some((number, credential)) {
+    credential.id == id and stored.is_added(@changes, customer, number, credential)
+  }
+
   ((_, number), change) = try @changes.find(it => it.added, (customer, id))
   (number, change.credential)
 }

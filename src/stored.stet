@@ -1,0 +1,74 @@
+// What the tables mean. Only claims use these, and they call none of the code that they judge.
+import server/store
+import ./credentials { Credential, Id }
+import ./history { Change, Theft }
+import ./meaning
+import ./state { ChangeIndexes, Report, State }
+import ./unwinding { Outcome }
+
+pub type Changes = store.Table<(Text, Int), Change, store.InMemory, ChangeIndexes>
+pub type Reports = store.Table<(Text, Int), Report>
+
+// The customer's changes, by number.
+pub spec fn history(changes: Changes, customer: Str) -> [Change] {
+  first_changes(changes, customer, changes.count_in(:under(customer)))
+}
+
+spec fn first_changes(changes: Changes, customer: Str, size: Int) -> [Change] {
+  decreases size
+  claim if 0 <= size <= Int.max_value()
+      and every n in 0..size { changes.row((customer, n)) is not none } {
+    result.size == size and every n in 0..size { changes.row((customer, n)) == result[n] }
+  }
+
+  if not 0 < size <= Int.max_value() { return [] }
+  last = changes.row((customer, size - 1)) else return []
+  first_changes(changes, customer, size - 1) + [last]
+}
+
+// The thefts in all of the customer's reports.
+pub spec fn thefts(reports: Reports, customer: Str) -> [Theft] {
+  first_thefts(reports, customer, reports.count_in(:under(customer)))
+}
+
+pub spec fn first_thefts(reports: Reports, customer: Str, size: Int) -> [Theft] {
+  decreases size
+
+  if not 0 < size <= Int.max_value() { return [] }
+  last = reports.row((customer, size - 1)) else return []
+  first_thefts(reports, customer, size - 1) + last.thefts
+}
+
+pub spec fn is_added(changes: Changes, customer: Str, n: Int, credential: Credential) -> Bool {
+  changes.row((customer, n)) is some(change)
+    and change.action is :add
+    and change.credential == credential
+}
+
+// These thefts are of just the customer's credentials with these ids, and begin at this time.
+pub spec fn are_asked_for(
+  reported: [Theft],
+  changes: Changes,
+  customer: Str,
+  ids: [Id],
+  from: Moment,
+) -> Bool {
+  (every id in ids {
+    any theft in reported { theft.credential.id == id }
+  })
+    and every theft in reported {
+      theft.from == from
+        and ids.has(theft.credential.id)
+        and is_added(changes, customer, theft.number, theft.credential)
+    }
+}
+
+// What comes of these thefts, given the customer's whole history and all of their earlier reports.
+pub spec fn is_outcome(outcome: Outcome, state: State, customer: Str, reported: [Theft]) -> Bool {
+  meaning.is_outcome(
+    outcome,
+    history(state.changes, customer),
+    thefts(state.reports, customer),
+    reported,
+  )
+}
