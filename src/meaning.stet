@@ -1,6 +1,8 @@
 // What a history means, in the spec's terms. Only claims use these, and they call none of the code
 // that they judge.
-import ./history { Change, Theft }
+import ./credentials { Kind }
+import ./history { Action, Change, Theft }
+import ./policy { Need }
 import ./unwinding { Outcome }
 
 pub spec fn is_same_thing(a: Change, b: Change) -> Bool {
@@ -91,5 +93,22 @@ pub spec fn is_outcome(
       and outcome.restored.has(n) == (works(history, thefts, n) and not works(history, known, n))
       and outcome.active.has(n) == works(history, thefts, n)
       and outcome.exposed.has(n) == is_exposed(history, thefts, n)
+  }
+}
+
+// Only an identity document and the end of a session need no proof, and they never need one.
+pub spec fn is_fitting_need(need: Need, action: Action, kind: Kind) -> Bool {
+  is_free = kind is :identity_document or (kind is :session and action is :revoke)
+  is_free == any way in need { way.size == 0 }
+}
+
+pub spec fn has_fitting_need(change: Change) -> Bool {
+  is_fitting_need(change.need, change.action, change.credential.kind)
+}
+
+// What's true of every history that's stored.
+pub spec fn is_well_kept(history: [Change]) -> Bool {
+  every m in 0..history.size {
+    has_fitting_need(history[m]) and every n in 0..m { history[n].at <= history[m].at }
   }
 }

@@ -4,8 +4,11 @@ import server/saved_state { Tx }
 import ./access
 import ./credentials { Credential, Id, Kind }
 import ./history { Action, Change }
+import ./meaning
 import ./policy { Need }
 import ./state { State, active_key }
+import ./stored
+import ./validity { is_valid }
 
 // Each customer's quotas. They keep an intruder from making a history too large to unwind.
 const max_changes = 100_000
@@ -19,6 +22,8 @@ pub fn add(
   credential: Credential,
   proof_ids: [Id],
 ) -> Int {
+  claim if succeeds and is_valid(old state) { is_valid(state) }
+
   check_handler(tx, credential.kind)
 
   // A customer's history begins with an identity document.
@@ -34,18 +39,14 @@ pub fn add(
 
   need = state.policy.need_to_add(credential.kind)
   proofs = checked_proofs(state, tx, customer, proof_ids, need)
-  number = append(edit state, tx, customer, :add, credential, proofs, need)
-  if credential.kind.is_single {
-    _ = state.active.remove_range(:under((customer, credential.kind.name)))
-  }
-
-  state.active.put(active_key(customer, credential), number)
-  number
+  append(edit state, tx, customer, :add, credential, proofs, need)
 }
 
 // Returns the change's number. A credential that's no longer active can be revoked too, so that a
 // customer can disown a phone that an intruder has displaced, and it won't be restored.
 pub fn revoke(edit state: State, tx: Tx, customer: Str, id: Id, proof_ids: [Id]) -> Int {
+  claim if succeeds and is_valid(old state) { is_valid(state) }
+
   (number, credential) = error.found(state.find_credential(customer, id))
   check_handler(tx, credential.kind)
 
@@ -54,7 +55,6 @@ pub fn revoke(edit state: State, tx: Tx, customer: Str, id: Id, proof_ids: [Id])
 
   need = state.policy.need_to_revoke(credential.kind)
   proofs = checked_proofs(state, tx, customer, proof_ids, need)
-  state.active.remove(active_key(customer, credential))
   append(edit state, tx, customer, :revoke, credential, proofs, need)
 }
 
@@ -67,11 +67,36 @@ fn append(
   take proofs: List<Int>,
   take need: Need,
 ) -> Int {
+  proved require meaning.is_fitting_need(need, action, credential.kind)
+  proved require if is_valid(state) { validity.are_enough(proofs, need, state, customer) }
+  claim if is_valid(old state) { is_valid(state) }
+
   number = state.changes.count_under(customer)
   at = state.next_time(customer, tx.now)
   change = Change { at, action, credential, proofs, need, recorded_by: tx.user_id }
+  spec before = state
+  spec recorded = change
+  update_active(edit state.active, customer, change, number)
   state.changes.insert((customer, number), change)
+  prove if is_valid(before) { is_valid(state) } by {
+    prove validity.is_valid_for(before.changes, before.reports, before.active, customer)
+    validity.change_keeps_validity(before, state, customer, recorded)
+  }
+
   number
+}
+
+fn update_active(edit active: validity.Active, customer: Str, change: Change, number: Int) {
+  claim validity.is_updated(active, old active, customer, change, number)
+
+  (key, kind) = (active_key(customer, change.credential), change.credential.kind)
+  match change.action {
+    :add => {
+      if kind.is_single { _ = active.remove_range(:under((customer, kind.name))) }
+      active.insert(key, number)
+    }
+    :revoke => active.remove(key)
+  }
 }
 
 // Undone changes don't count, so a report gives back the room that they took.
@@ -92,8 +117,19 @@ fn check_handler(tx: Tx, kind: Kind) {
 
 // Returns the numbers of the credentials with these ids, if they're active and meet the need.
 fn checked_proofs(state: State, tx: Tx, customer: Str, ids: [Id], need: Need) -> List<Int> {
+  claim if succeeds and is_valid(state) { validity.are_enough(result, need, state, customer) }
+
   var numbers = List<Int>(), kinds = List<Kind>()
   for at, id in ids {
+    invariant if is_valid(state) {
+      (every p in numbers { stored.works(state, customer, p) }) and every kind in kinds {
+        any p in numbers {
+          stored.works(state, customer, p)
+            and stored.history(state.changes, customer)[p].credential.kind == kind
+        }
+      }
+    }
+
     (number, credential) = state.find_credential(customer, id)
       else fail error.new(422, "proofs[{at}] isn't one of the customer's.", code: "unknown_proof")
     check_handler(tx, credential.kind)

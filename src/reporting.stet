@@ -2,10 +2,11 @@
 import error
 import server/saved_state { Tx }
 import ./credentials { Id }
-import ./history { Theft }
+import ./history { Change, Theft }
 import ./state { Report, State, active_key }
 import ./stored
 import ./unwinding { Outcome }
+import ./validity { Active, is_unwound, is_valid }
 
 pub type StolenIds = List<Id> where 1 <= it.size <= 20
 
@@ -84,20 +85,42 @@ pub fn report(edit state: State, tx: Tx, customer: Str, ids: [Id], from: Moment)
       and stored.is_outcome(result.outcome, old state, customer, result.thefts)
   }
 
+  claim if succeeds and is_valid(old state) { is_valid(state) }
+
   thefts = checked_thefts(state, customer, ids, from, tx.now)
   history = state.history(customer)
   outcome = unwinding.unwind(history, state.thefts(customer), thefts)
-
-  // Removals go first, since a restored contact may have the same key as a removed one.
-  for number in outcome.removed {
-    state.active.remove(active_key(customer, history[number].credential))
-  }
-
-  for number in outcome.restored {
-    state.active.insert(active_key(customer, history[number].credential), number)
-  }
-
+  spec before = state
+  update_active(edit state.active, customer, history, outcome)
   filed = Report { at: tx.now, reported_by: tx.user_id, thefts, outcome }
   state.reports.insert((customer, state.reports.count_under(customer)), filed)
+  prove if is_valid(before) { is_valid(state) } by {
+    validity.report_keeps_validity(before, state, customer, filed)
+  }
+
   filed
+}
+
+fn update_active(edit active: Active, customer: Str, history: [Change], outcome: Outcome) {
+  claim is_unwound(active, old active, customer, history, outcome.removed, outcome.restored)
+
+  // Removals go first, since a restored contact may have the same key as a removed one.
+  for done, number in outcome.removed {
+    invariant is_unwound(active, old active, customer, history, outcome.removed[..done], [])
+
+    active.remove(active_key(customer, history[number].credential))
+  }
+
+  for done, number in outcome.restored {
+    invariant is_unwound(
+      active,
+      old active,
+      customer,
+      history,
+      outcome.removed,
+      outcome.restored[..done],
+    )
+
+    active.insert(active_key(customer, history[number].credential), number)
+  }
 }

@@ -8,6 +8,7 @@ import ./history { Action, Change, Theft }
 import ./policy { Need, Policy, first_policy }
 import ./stored
 import ./unwinding { Outcome }
+import ./validity
 
 // A report of theft, and what it did when it was made.
 pub data Report { at: Moment, reported_by: Text, thefts: List<Theft>, outcome: Outcome }
@@ -93,11 +94,31 @@ pub fn State.find_credential(self, customer: Str, id: Str) -> (Int, Credential)?
 }
 
 pub fn State.is_active(self, customer: Str, number: Int, credential: Credential) -> Bool {
+  claim if validity.is_valid(self) and stored.is_added(@changes, customer, number, credential) {
+    result == stored.works(self, customer, number)
+  }
+
   @active.get(active_key(customer, credential)) == number
 }
 
 pub fn State.active_numbers(self, customer: Str) -> List<Int> {
-  @active.all().under(customer).values().sorted()
+  claim if validity.is_valid(self) {
+    every n: Int { result.has(n) == stored.works(self, customer, n) }
+  }
+
+  numbers = @active.all().under(customer).values()
+  prove if validity.is_valid(self) {
+    every n: Int { numbers.has(n) == stored.works(self, customer, n) }
+  } by {
+    prove validity.is_valid_for(@changes, @reports, @active, customer)
+    prove every i in 0..numbers.size {
+      any key: (Text, Text, Text) { key.0 == customer and @active.row(key) == numbers[i] }
+    }
+
+    prove every i in 0..numbers.size { stored.works(self, customer, numbers[i]) }
+  }
+
+  numbers.sorted()
 }
 
 // Each change is later than the customer's last, even if the clock has been set back. So a theft
@@ -151,6 +172,11 @@ pub State is saved_state.Stored {
       only_filed,
     )
     proved require kept_only_filed
+
+    // Nothing tests this as the server runs, since it would take a replay for each write.
+    if not tx.skips_proof {
+      proved require if validity.is_valid(before) { validity.is_valid(after) }
+    }
   }
 }
 

@@ -72,3 +72,7 @@ pub spec fn is_outcome(outcome: Outcome, state: State, customer: Str, reported: 
     reported,
   )
 }
+
+pub spec fn works(state: State, customer: Str, n: Int) -> Bool {
+  meaning.works(history(state.changes, customer), thefts(state.reports, customer), n)
+}

@@ -1,0 +1,300 @@
+// What's true of the tables after every write, and the lemmas that carry it from one to the next.
+import server/store
+import ./history { Change, Theft }
+import ./meaning { ends, stands, works }
+import ./policy { Need, Policy }
+import ./state { Report, State }
+import ./stored { Changes, Reports }
+import ./unwinding { Outcome }
+
+pub type Active = store.Table<(Text, Text, Text), Int>
+
+// `State.rules` has every write prove that it keeps this true.
+pub spec fn is_valid(state: State) -> Bool { are_valid(state.changes, state.reports, state.active) }
+
+// This takes just the tables, so that setting the policy plainly keeps it true.
+spec fn are_valid(changes: Changes, reports: Reports, active: Active) -> Bool {
+  opaque
+  every customer: Text { is_valid_for(changes, reports, active, customer) }
+}
+
+pub spec fn is_valid_for(
+  changes: Changes,
+  reports: Reports,
+  active: Active,
+  customer: Str,
+) -> Bool {
+  (history, thefts) = (stored.history(changes, customer), stored.thefts(reports, customer))
+  has_no_gaps(changes, customer)
+    and has_every_report(reports, customer)
+    and meaning.is_well_kept(history)
+    and (every theft in thefts { theft.number < history.size })
+    and agrees(active, customer, history, thefts)
+}
+
+spec fn has_no_gaps(changes: Changes, customer: Str) -> Bool {
+  size = changes.count_in(:under(customer))
+  size <= Int.max_value()
+    and every n: Int { (changes.row((customer, n)) is not none) == (0 <= n < size) }
+}
+
+spec fn has_every_report(reports: Reports, customer: Str) -> Bool {
+  size = reports.count_in(:under(customer))
+  size <= Int.max_value()
+    and every n: Int { (reports.row((customer, n)) is not none) == (0 <= n < size) }
+}
+
+// The table has a row for each of the customer's credentials that works, and for nothing else.
+spec fn agrees(active: Active, customer: Str, history: [Change], thefts: [Theft]) -> Bool {
+  (every n in 0..history.size {
+    not works(history, thefts, n)
+      or active.row((customer, history[n].credential.kind.name, history[n].credential.name)) == n
+  })
+    and every key: (Text, Text, Text) {
+      if key.0 == customer and active.row(key) is some(n) {
+        works(history, thefts, n)
+          and key.1 == history[n].credential.kind.name
+          and key.2 == history[n].credential.name
+      }
+    }
+}
+
+pub proof fn a_new_store_is_valid(policy: Policy) { claim is_valid(State { policy }) }
+
+// ## Recording a change
+
+// All of these proofs work, and they meet the need.
+spec fn is_backed(proofs: [Int], need: Need, history: [Change], thefts: [Theft]) -> Bool {
+  (every p in proofs { works(history, thefts, p) }) and any way in need {
+    every kind in way {
+      any p in proofs {
+        works(history, thefts, p) and history[p].credential.kind == kind
+      }
+    }
+  }
+}
+
+pub spec fn are_enough(proofs: [Int], need: Need, state: State, customer: Str) -> Bool {
+  history = stored.history(state.changes, customer)
+  is_backed(proofs, need, history, stored.thefts(state.reports, customer))
+}
+
+proof fn later_changes_undo_nothing(
+  history: [Change],
+  longer: [Change],
+  thefts: [Theft],
+  size: Int,
+) {
+  require size <= history.size <= longer.size
+  require every n in 0..history.size { longer[n] == history[n] }
+  claim every n in 0..size { stands(longer, thefts, n) == stands(history, thefts, n) }
+
+  if size > 0 {
+    later_changes_undo_nothing(history, longer, thefts, size - 1)
+  }
+}
+
+proof fn what_works_after(history: [Change], longer: [Change], thefts: [Theft], change: Change) {
+  require longer.size == history.size + 1 and longer[history.size] == change
+  require every n in 0..history.size { longer[n] == history[n] }
+  require is_backed(change.proofs, change.need, history, thefts)
+  require every theft in thefts { theft.number < history.size }
+
+  claim works(longer, thefts, history.size) == (change.action is :add)
+  claim every n in 0..history.size {
+    works(longer, thefts, n) == (works(history, thefts, n) and not ends(change, history[n]))
+  }
+
+  later_changes_undo_nothing(history, longer, thefts, history.size)
+  prove stands(longer, thefts, history.size)
+}
+
+// `after` is `before` without what the change ends, and with what it adds.
+pub spec fn is_updated(
+  after: Active,
+  before: Active,
+  customer: Str,
+  change: Change,
+  number: Int,
+) -> Bool {
+  own = (customer, change.credential.kind.name, change.credential.name)
+  displaces = change.action is :add and change.credential.kind.is_single
+  (change.action is :revoke or displaces or before.row(own) is none)
+    and every key: (Text, Text, Text) {
+      if key == own {
+        if change.action is :add { after.row(key) == number } else { after.row(key) is none }
+      } else if displaces and key.0 == own.0 and key.1 == own.1 {
+        after.row(key) is none
+      } else {
+        after.row(key) == before.row(key)
+      }
+    }
+}
+
+proof fn change_keeps_agreement(
+  after: Active,
+  before: Active,
+  customer: Str,
+  history: [Change],
+  longer: [Change],
+  thefts: [Theft],
+  change: Change,
+) {
+  require history.size < Int.max_value()
+  require longer.size == history.size + 1 and longer[history.size] == change
+  require every n in 0..history.size { longer[n] == history[n] }
+  require is_backed(change.proofs, change.need, history, thefts)
+  require every theft in thefts { theft.number < history.size }
+  require agrees(before, customer, history, thefts)
+    and is_updated(after, before, customer, change, history.size)
+
+  claim agrees(after, customer, longer, thefts)
+
+  what_works_after(history, longer, thefts, change)
+}
+
+proof fn same_history(a: Changes, b: Changes, customer: Str) {
+  require has_no_gaps(a, customer)
+  require a.count_in(:under(customer)) == b.count_in(:under(customer))
+  require every n: Int { a.row((customer, n)) == b.row((customer, n)) }
+  claim identical(stored.history(a, customer), stored.history(b, customer))
+}
+
+pub proof fn change_keeps_validity(before: State, after: State, customer: Str, change: Change) {
+  spec history = stored.history(before.changes, customer)
+  spec thefts = stored.thefts(before.reports, customer)
+  spec number = before.changes.count_in(:under(customer))
+
+  require is_valid(before) and number < Int.max_value()
+  require identical(after.reports, before.reports)
+  require after.changes.differs_only_at(before.changes, (customer, number))
+  require after.changes.row((customer, number)) == change
+  require is_updated(after.active, before.active, customer, change, number)
+  require is_backed(change.proofs, change.need, history, thefts)
+    and meaning.has_fitting_need(change)
+  require every earlier in history { earlier.at <= change.at }
+
+  claim is_valid(after)
+
+  prove is_valid_for(before.changes, before.reports, before.active, customer)
+  prove has_no_gaps(after.changes, customer)
+  change_keeps_agreement(
+    after.active,
+    before.active,
+    customer,
+    history,
+    stored.history(after.changes, customer),
+    thefts,
+    change,
+  )
+  prove is_valid_for(after.changes, after.reports, after.active, customer)
+  prove every other: Text {
+    if other != customer {
+      is_valid_for(after.changes, after.reports, after.active, other)
+    }
+  } by {
+    prove is_valid_for(before.changes, before.reports, before.active, other)
+    same_history(before.changes, after.changes, other)
+  }
+}
+
+// ## Reporting a theft
+
+spec fn has_key(history: [Change], n: Int, customer: Str, key: (Text, Text, Text)) -> Bool {
+  0 <= n < history.size
+    and key.0 == customer
+    and key.1 == history[n].credential.kind.name
+    and key.2 == history[n].credential.name
+}
+
+// `after` is `before` without the rows of the removed credentials, and with those of the restored.
+pub spec fn is_unwound(
+  after: Active,
+  before: Active,
+  customer: Str,
+  history: [Change],
+  removed: [Int],
+  restored: [Int],
+) -> Bool {
+  (every n in restored {
+    0 <= n < history.size
+      and after.row((customer, history[n].credential.kind.name, history[n].credential.name)) == n
+  })
+    and every key: (Text, Text, Text) {
+      left = if any n in removed { has_key(history, n, customer, key) } {
+        none
+      } else {
+        before.row(key)
+      }
+
+      after.row(key) == left
+        or (left is none
+          and after.row(key) is some(n)
+          and restored.has(n)
+          and has_key(history, n, customer, key))
+    }
+}
+
+proof fn same_thefts(a: Reports, b: Reports, customer: Str, size: Int) {
+  require size <= Int.max_value()
+    and every n in 0..size { a.row((customer, n)) == b.row((customer, n)) }
+  claim identical(stored.first_thefts(a, customer, size), stored.first_thefts(b, customer, size))
+
+  if size > 0 { same_thefts(a, b, customer, size - 1) }
+}
+
+proof fn report_keeps_agreement(
+  after: Active,
+  before: Active,
+  customer: Str,
+  history: [Change],
+  known: [Theft],
+  reported: [Theft],
+  outcome: Outcome,
+) {
+  require history.size <= Int.max_value()
+  require agrees(before, customer, history, known)
+    and meaning.is_outcome(outcome, history, known, reported)
+  require is_unwound(after, before, customer, history, outcome.removed, outcome.restored)
+
+  claim agrees(after, customer, history, known + reported)
+}
+
+pub proof fn report_keeps_validity(before: State, after: State, customer: Str, report: Report) {
+  spec history = stored.history(before.changes, customer)
+  spec known = stored.thefts(before.reports, customer)
+  spec number = before.reports.count_in(:under(customer))
+
+  require is_valid(before) and number < Int.max_value()
+  require identical(after.changes, before.changes)
+  require after.reports.differs_only_at(before.reports, (customer, number))
+  require after.reports.row((customer, number)) == report
+  require every theft in report.thefts {
+    stored.is_added(before.changes, customer, theft.number, theft.credential)
+  }
+
+  require stored.is_outcome(report.outcome, before, customer, report.thefts)
+  require is_unwound(
+    after.active, before.active, customer, history, report.outcome.removed, report.outcome.restored,
+  )
+
+  claim is_valid(after)
+  claim identical(stored.thefts(after.reports, customer), known + report.thefts)
+
+  prove is_valid_for(before.changes, before.reports, before.active, customer)
+  same_thefts(before.reports, after.reports, customer, number)
+  prove has_every_report(after.reports, customer)
+  prove identical(stored.thefts(after.reports, customer), known + report.thefts)
+  report_keeps_agreement(
+    after.active, before.active, customer, history, known, report.thefts, report.outcome,
+  )
+  prove is_valid_for(after.changes, after.reports, after.active, customer)
+  prove every other: Text {
+    if other != customer {
+      is_valid_for(after.changes, after.reports, after.active, other)
+    }
+  } by {
+    prove is_valid_for(before.changes, before.reports, before.active, other)
+    same_thefts(before.reports, after.reports, other, before.reports.count_in(:under(other)))
+  }
+}
