@@ -22,7 +22,12 @@ pub fn add(
   credential: Credential,
   proof_ids: [Id],
 ) -> Int {
-  claim if succeeds and is_valid(old state) { is_valid(state) }
+  claim if succeeds and is_valid(old state) {
+    is_valid(state)
+      and is_recorded(state, old state, customer, result, :add, credential.id, proof_ids)
+      and stored.is_added(state.changes, customer, result, credential)
+      and stored.works(state, customer, result)
+  }
 
   check_handler(tx, credential.kind)
 
@@ -45,7 +50,13 @@ pub fn add(
 // Returns the change's number. A credential that's no longer active can be revoked too, so that a
 // customer can disown a phone that an intruder has displaced, and it won't be restored.
 pub fn revoke(edit state: State, tx: Tx, customer: Str, id: Id, proof_ids: [Id]) -> Int {
-  claim if succeeds and is_valid(old state) { is_valid(state) }
+  claim if succeeds and is_valid(old state) {
+    is_valid(state)
+      and is_recorded(state, old state, customer, result, :revoke, id, proof_ids)
+      and every n, earlier in stored.history((old state).changes, customer) {
+        earlier.credential.id != id or not stored.works(state, customer, n)
+      }
+  }
 
   (number, credential) = error.found(state.find_credential(customer, id))
   check_handler(tx, credential.kind)
@@ -56,6 +67,26 @@ pub fn revoke(edit state: State, tx: Tx, customer: Str, id: Id, proof_ids: [Id])
   need = state.policy.need_to_revoke(credential.kind)
   proofs = checked_proofs(state, tx, customer, proof_ids, need)
   append(edit state, tx, customer, :revoke, credential, proofs, need)
+}
+
+// The one new change is the one that was asked for. Its proofs worked and were enough, and it takes
+// away just what it revokes or displaces.
+spec fn is_recorded(
+  after: State,
+  before: State,
+  customer: Str,
+  number: Int,
+  action: Action,
+  id: Id,
+  proof_ids: [Id],
+) -> Bool {
+  after.changes.row((customer, number)) is some(change)
+    and change.action == action
+    and change.credential.id == id
+    and stored.are_numbers_of(change.proofs, proof_ids, before.changes, customer)
+    and validity.are_enough(change.proofs, change.need, before, customer)
+    and validity.is_applied(after, before, customer, change)
+    and stored.leaves_others_alone(after, before, customer)
 }
 
 fn append(
@@ -69,7 +100,17 @@ fn append(
 ) -> Int {
   proved require meaning.is_fitting_need(need, action, credential.kind)
   proved require if is_valid(state) { validity.are_enough(proofs, need, state, customer) }
-  claim if is_valid(old state) { is_valid(state) }
+  claim stored.leaves_others_alone(state, old state, customer)
+  claim if is_valid(old state) {
+    is_valid(state)
+      and state.changes.row((customer, result)) is some(change)
+      and change.action == action
+      and change.credential == credential
+      and change.proofs == old proofs
+      and change.need == old need
+      and validity.is_applied(state, old state, customer, change)
+      and stored.works(state, customer, result) == (action is :add)
+  }
 
   number = state.changes.count_under(customer)
   at = state.next_time(customer, tx.now)
@@ -78,7 +119,11 @@ fn append(
   spec recorded = change
   update_active(edit state.active, customer, change, number)
   state.changes.insert((customer, number), change)
-  prove if is_valid(before) { is_valid(state) } by {
+  prove if is_valid(before) {
+    is_valid(state)
+      and validity.is_applied(state, before, customer, recorded)
+      and stored.works(state, customer, number) == (action is :add)
+  } by {
     prove validity.is_valid_for(before.changes, before.reports, before.active, customer)
     validity.change_keeps_validity(before, state, customer, recorded)
   }
@@ -118,9 +163,11 @@ fn check_handler(tx: Tx, kind: Kind) {
 // Returns the numbers of the credentials with these ids, if they're active and meet the need.
 fn checked_proofs(state: State, tx: Tx, customer: Str, ids: [Id], need: Need) -> List<Int> {
   claim if succeeds and is_valid(state) { validity.are_enough(result, need, state, customer) }
+  claim if succeeds { stored.are_numbers_of(result, ids, state.changes, customer) }
 
   var numbers = List<Int>(), kinds = List<Kind>()
   for at, id in ids {
+    invariant stored.are_numbers_of(numbers, ids[..at], state.changes, customer)
     invariant if is_valid(state) {
       (every p in numbers { stored.works(state, customer, p) }) and every kind in kinds {
         any p in numbers {

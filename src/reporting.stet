@@ -85,7 +85,14 @@ pub fn report(edit state: State, tx: Tx, customer: Str, ids: [Id], from: Moment)
       and stored.is_outcome(result.outcome, old state, customer, result.thefts)
   }
 
-  claim if succeeds and is_valid(old state) { is_valid(state) }
+  claim if succeeds { stored.leaves_others_alone(state, old state, customer) }
+
+  // What staff are told is left is what works from now on.
+  claim if succeeds and is_valid(old state) {
+    is_valid(state) and every n: Int {
+      stored.works(state, customer, n) == result.outcome.active.has(n)
+    }
+  }
 
   thefts = checked_thefts(state, customer, ids, from, tx.now)
   history = state.history(customer)
@@ -94,7 +101,11 @@ pub fn report(edit state: State, tx: Tx, customer: Str, ids: [Id], from: Moment)
   update_active(edit state.active, customer, history, outcome)
   filed = Report { at: tx.now, reported_by: tx.user_id, thefts, outcome }
   state.reports.insert((customer, state.reports.count_under(customer)), filed)
-  prove if is_valid(before) { is_valid(state) } by {
+  prove if is_valid(before) {
+    is_valid(state) and every n: Int {
+      stored.works(state, customer, n) == filed.outcome.active.has(n)
+    }
+  } by {
     validity.report_keeps_validity(before, state, customer, filed)
   }
 

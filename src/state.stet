@@ -89,6 +89,15 @@ pub fn State.find_credential(self, customer: Str, id: Str) -> (Int, Credential)?
     credential.id == id and stored.is_added(@changes, customer, number, credential)
   }
 
+  // No other credential of theirs has this id.
+  claim every n: Int {
+    if @changes.row((customer, n)) is some(added)
+        and added.action is :add
+        and added.credential.id == id {
+      result is some((number, _)) and number == n
+    }
+  }
+
   ((_, number), change) = try @changes.find(it => it.added, (customer, id))
   (number, change.credential)
 }
@@ -145,6 +154,10 @@ pub State is saved_state.Stored {
     })
 
     tx.guard_rule("a change comes after the last one, and after its proofs", in_order)
+
+    is_current = changes.all_new_values(before.changes, change => change.at, at => at >= tx.now)
+    kept_is_current = tx.keeps_rule("a change is never backdated", is_current)
+    proved require kept_is_current
 
     follows_policy = changes.all_changes(before.changes, (_, _, new) => {
       change = new else return true

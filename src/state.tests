@@ -20,11 +20,11 @@ fn report_by(name: Str) -> Report {
 
 // Returns whether the rules allow this edit, once Olena has made one change, at second 10, and
 // has one report.
-fn is_allowed(make_edit: fn(edit State), role: Int = 0) -> Bool {
+fn is_allowed(make_edit: fn(edit State), role: Int = 0, now: Moment = Moment.epoch()) -> Bool {
   var before = State {}
   before.changes.insert(("olena", 0), change_at(10, []))
   before.reports.insert(("olena", 0), report_by("iryna"))
-  var after = copy before, tx = saved_state.fake_tx("someone", Moment.epoch(), role)
+  var after = copy before, tx = saved_state.fake_tx("someone", now, role)
   make_edit(edit after)
   saved_state.run_rules(before, after, edit tx)
   tx.broken_rule is none
@@ -40,6 +40,13 @@ test "a change comes after the last one, and after its proofs" {
   expect not is_allowed(state => state.changes.insert(("olena", 1), change_at(9, [0])))
   expect not is_allowed(state => state.changes.insert(("olena", 2), change_at(11, [0])))
   expect not is_allowed(state => state.changes.insert(("olena", 1), change_at(11, [1])))
+}
+
+test "a change is never backdated" {
+  second = each(11, 12)
+  change = change_at(11, [0])
+  now = Moment.from_seconds(second)
+  expect is_allowed(state => state.changes.insert(("olena", 1), change), now: now) == (second == 11)
 }
 
 test "a change needs what the policy asks of it" {

@@ -76,3 +76,25 @@ pub spec fn is_outcome(outcome: Outcome, state: State, customer: Str, reported: 
 pub spec fn works(state: State, customer: Str, n: Int) -> Bool {
   meaning.works(history(state.changes, customer), thefts(state.reports, customer), n)
 }
+
+// The list has the numbers of just the customer's credentials with these ids.
+pub spec fn are_numbers_of(numbers: [Int], ids: [Id], changes: Changes, customer: Str) -> Bool {
+  (every id in ids {
+    any n in numbers { changes.row((customer, n))?.credential.id == id }
+  })
+    and every n in numbers {
+      changes.row((customer, n)) is some(added) and ids.has(added.credential.id)
+    }
+}
+
+// No other customer's history, reports or active credentials have changed.
+pub spec fn leaves_others_alone(after: State, before: State, customer: Str) -> Bool {
+  (every key: (Text, Int) {
+    key.0 == customer
+      or (after.changes.row(key) == before.changes.row(key)
+        and after.reports.row(key) == before.reports.row(key))
+  })
+    and every key: (Text, Text, Text) {
+      key.0 == customer or after.active.row(key) == before.active.row(key)
+    }
+}

@@ -79,6 +79,14 @@ pub spec fn are_enough(proofs: [Int], need: Need, state: State, customer: Str) -
   is_backed(proofs, need, history, stored.thefts(state.reports, customer))
 }
 
+// Whatever worked before the change still does, unless the change ends it.
+pub spec fn is_applied(after: State, before: State, customer: Str, change: Change) -> Bool {
+  every n, earlier in stored.history(before.changes, customer) {
+    stored.works(after, customer, n)
+      == (stored.works(before, customer, n) and not ends(change, earlier))
+  }
+}
+
 proof fn later_changes_undo_nothing(
   history: [Change],
   longer: [Change],
@@ -174,10 +182,12 @@ pub proof fn change_keeps_validity(before: State, after: State, customer: Str, c
     and meaning.has_fitting_need(change)
   require every earlier in history { earlier.at <= change.at }
 
-  claim is_valid(after)
+  claim is_valid(after) and is_applied(after, before, customer, change)
+  claim stored.works(after, customer, number) == (change.action is :add)
 
   prove is_valid_for(before.changes, before.reports, before.active, customer)
   prove has_no_gaps(after.changes, customer)
+  what_works_after(history, stored.history(after.changes, customer), thefts, change)
   change_keeps_agreement(
     after.active,
     before.active,
@@ -279,7 +289,9 @@ pub proof fn report_keeps_validity(before: State, after: State, customer: Str, r
   )
 
   claim is_valid(after)
-  claim identical(stored.thefts(after.reports, customer), known + report.thefts)
+  claim every n: Int {
+    stored.works(after, customer, n) == report.outcome.active.has(n)
+  }
 
   prove is_valid_for(before.changes, before.reports, before.active, customer)
   same_thefts(before.reports, after.reports, customer, number)
