@@ -10,6 +10,8 @@ import ./state { database }
 import ./views { PageQuery }
 
 pub fn add_routes(edit router: http.Router<Text>) {
+  claim before http.Router.adds(_, route, _) { route.entry is :staff }
+
   router.read("GET /customers/:customer/history", list_changes)
 }
 

@@ -10,6 +10,8 @@ import ./state { database, State }
 import ./views { OutcomeView, outcome_view }
 
 pub fn add_routes(edit router: http.Router<Text>) {
+  claim before http.Router.adds(_, route, _) { route.entry is :staff }
+
   router.read("GET /customers/:customer/preview", preview)
   router.read("GET /customers/:customer/sign-in", show_sign_in)
 }

@@ -1,14 +1,38 @@
-// The rules in NOTES.md, proved for every history and every set of thefts.
+// The rules in NOTES.md, proved for every history and every set of thefts. Those that begin with
+// `is_stored` rely on what's true of every stored history.
 import ./credentials { Kind }
 import ./history { Change, Theft }
 import ./meaning { ends, is_outcome, is_same_thing, stands, was_stolen, was_stolen_by, works }
+import ./state { State }
+import ./stored
 import ./unwinding { Outcome }
+import ./validity
 
 // The arguments and the result of one call of `unwind`, which claims what `is_real` says.
-pub data Case { history: List<Change>, known: List<Theft>, reported: List<Theft>, outcome: Outcome }
+pub spec data Case {
+  history: List<Change>,
+  known: List<Theft>,
+  reported: List<Theft>,
+  outcome: Outcome,
+}
 
 spec fn Case.is_real(self) -> Bool { is_outcome(@outcome, @history, @known, @reported) }
+spec fn Case.is_stored(self) -> Bool { @is_real() and meaning.is_well_kept(@history) }
 spec fn Case.thefts(self) -> [Theft] { @known + @reported }
+
+// `preview` and `report` claim `stored.is_outcome`, so every promise here is about both of them.
+pub proof fn previews_and_reports_are_cases(
+  state: State,
+  customer: Str,
+  reported: [Theft],
+  outcome: Outcome,
+) {
+  require validity.is_valid(state) and stored.is_outcome(outcome, state, customer, reported)
+
+  spec history = stored.history(state.changes, customer)
+  spec known = stored.thefts(state.reports, customer)
+  claim Case { history, known, reported, outcome }.is_stored()
+}
 
 pub proof fn survivors_had_enough(case: Case) {
   require case.is_real()
@@ -18,8 +42,8 @@ pub proof fn survivors_had_enough(case: Case) {
 
 // Only stolen credentials, and those that the intruder added, vouched for credential n.
 pub proof fn intruder_keeps_nothing(case: Case, n: Int) {
-  require case.is_real() and 0 <= n < case.history.size
-  require every way in case.history[n].need { way.size > 0 }
+  require case.is_stored() and 0 <= n < case.history.size
+  require case.history[n].credential.kind is not :identity_document
   require every p in case.history[n].proofs {
     was_stolen_by(case.history, case.thefts(), p, case.history[n].at)
       or not stands(case.history, case.thefts(), p)
@@ -59,7 +83,7 @@ pub proof fn valid_revocations_are_final(case: Case, n: Int, m: Int) {
 // Change n was made before the theft. It isn't undone, what it added is kept unless that's the
 // stolen credential itself, and what it ended isn't restored.
 pub proof fn the_past_is_untouched(case: Case, n: Int) {
-  require case.is_real() and 0 <= n < case.history.size and is_in_order(case.history)
+  require case.is_stored() and 0 <= n < case.history.size
   require every theft in case.reported { case.history[n].at < theft.from }
 
   claim not case.outcome.undone.has(n)
@@ -81,13 +105,31 @@ pub proof fn stolen_never_works(case: Case, n: Int) {
   claim not case.outcome.active.has(n)
 }
 
-// Change m ended credential n and needed no proof, which is how a session ends.
+// Change m ended session n, with whatever proofs.
 pub proof fn ended_sessions_stay_ended(case: Case, n: Int, m: Int) {
-  require case.is_real() and 0 <= n < m < case.history.size
-  require ends(case.history[m], case.history[n])
-    and any way in case.history[m].need { way.size == 0 }
+  require case.is_stored() and 0 <= n < m < case.history.size
+  require case.history[n].credential.kind is :session and ends(case.history[m], case.history[n])
 
   claim not case.outcome.active.has(n)
+}
+
+// However a session came to an end, a report doesn't bring it back. Nor does it an identity
+// document.
+pub proof fn no_session_is_restored(case: Case, n: Int) {
+  require case.is_stored() and 0 <= n < case.history.size
+  require case.history[n].credential.kind is :session | :identity_document
+
+  claim not case.outcome.restored.has(n)
+
+  worse_thefts_undo_more(case.history, case.known, case.thefts(), case.history.size)
+}
+
+// No theft takes away the customer's way back in at a branch, unless it's of that document.
+pub proof fn identity_documents_are_kept(case: Case, n: Int) {
+  require case.is_stored() and case.outcome.removed.has(n)
+  require 0 <= n < case.history.size and case.history[n].credential.kind is :identity_document
+
+  claim was_stolen(case.history, case.reported, n)
 }
 
 // The intruder made change m, and presented credential p for it. If that still works, even as the
@@ -111,12 +153,6 @@ pub proof fn one_of_each_single_kind(case: Case, n: Int, m: Int) {
 // The code and the claims both read this column, so it's pinned here.
 claim every kind: Kind {
   kind.is_single == (kind is :password | :phone | :email | :address | :recovery_codes)
-}
-
-spec fn is_in_order(history: [Change]) -> Bool {
-  every m in 0..history.size {
-    every n in 0..m { history[n].at <= history[m].at }
-  }
 }
 
 // `worse` has each of the other thefts, from the same time or earlier.

@@ -8,6 +8,8 @@ import ./state { database, Report, State }
 import ./views { OutcomeView, PageQuery, outcome_view }
 
 pub fn add_routes(edit router: http.Router<Text>) {
+  claim before http.Router.adds(_, route, _) { route.entry is :staff }
+
   router.write("POST /customers/:customer/thefts", report_theft)
   router.read("GET /customers/:customer/thefts", list_reports)
 }
