@@ -16,12 +16,12 @@ pub fn ids_of(items: [Item]) -> Text { items.map(item => copy item.id).join(" ")
 // An addition or a revocation that someone asks for.
 pub data Attempt { is_addition: Bool, item: Item, proofs: List<Item> }
 
-data Event { at: Moment, attempt: Attempt, ways: List<List<Kind>> }
+pub data Event { at: Moment, attempt: Attempt, ways: List<List<Kind>> }
 
 pub type Account {
   pub readonly customer: Text,
   items: List<Item> = [],
-  events: List<Event> = [],
+  pub readonly events: List<Event> = [],
   stolen: List<(Text, Moment)> = [],
 }
 
@@ -75,17 +75,25 @@ fn Account.with_earlier_ids(self, item: Item) -> List<Item> {
   @items[..=at].filter(other => other.kind == item.kind and other.thing == item.thing)
 }
 
-// `undone` has the numbers of the events that wouldn't have been accepted.
-data Relived { working: List<Item>, exposed: List<Item>, undone: List<Int> }
+// `undone` has the numbers of the events that wouldn't have been accepted, and `tainted` has each
+// event's proofs that didn't count.
+pub data Relived {
+  working: List<Item>,
+  exposed: List<Item>,
+  undone: List<Int>,
+  tainted: List<List<Item>>,
+}
 
-fn Account.relived(self) -> Relived {
+pub fn Account.relived(self) -> Relived {
   var working = List<Item>(), suspect = List<Item>(), undone = List<Int>()
+  var tainted = List<List<Item>>()
   for number, event in @events {
     Attempt { is_addition, item, proofs } = event.attempt
     trusted = proofs.filter(proof => {
       working.has(proof) and not @stolen.any(((id, from)) => id == proof.id and from <= event.at)
     })
 
+    tainted.push(proofs.filter(proof => not trusted.has(proof)))
     if trusted != proofs {
       suspect.append(proofs.flat_map(proof => @with_earlier_ids(proof)))
     }
@@ -102,7 +110,7 @@ fn Account.relived(self) -> Relived {
   }
 
   working.retain(item => not @stolen.any(((id, _)) => id == item.id))
-  Relived { exposed: working.filter(item => suspect.has(item)), working, undone }
+  Relived { exposed: working.filter(item => suspect.has(item)), working, undone, tainted }
 }
 
 pub fn Account.working(self) -> List<Item> { @relived().working }

@@ -75,7 +75,33 @@ fn preview_and_report(
   body = json.object().put("stolen", id_list(stolen)).put("from", "{from}").finish()
   reply = staff().post(path(account, "thefts"), body)
   expect reply.json_at("outcome") == shown.json_at("previews.1.outcome")
+  expect ids(reply, "stolen") == ids_of(without_repeats(stolen))
+  expect time.parse(reply.text_at("stolen.0.from")) == from
   account.steal(stolen, from)
+}
+
+fn without_repeats(items: [Item]) -> List<Item> { Set.of(items).keys() }
+
+// Staff choose a theft's time from the history, so all of each line has to be right.
+fn check_history(account: Account) {
+  page = json.parse(staff().get(path(account, "history")).body)
+  shown = page.at("changes")
+  relived = account.relived()
+  expect shown.items().count() == account.events.size
+  for number, event in account.events {
+    Attempt { is_addition, item, proofs } = event.attempt
+    line = shown.item(account.events.size - 1 - number)
+    expect line.at("number").int() == number and time.parse(line.at("at").text()) == event.at
+    expect line.at("action").text() == if is_addition { "add" } else { "revoke" }
+    expect line.at("id").text() == item.id and line.at("detail").text() == item.thing
+    expect line.at("needed").decode<List<List<Text>>>()
+      == event.ways.map(way => way.map(kind => copy kind.name))
+    expect line.at("is_undone").bool() == relived.undone.has(number)
+    expect line.at("proofs")
+        .items()
+        .map(it => (copy it.at("id").text(), it.at("is_tainted").bool()))
+      == without_repeats(proofs).map(it => (copy it.id, relived.tainted[number].has(it)))
+  }
 }
 
 test "the server's replies are always those of the model" (seed: u64) {
@@ -100,5 +126,7 @@ test "the server's replies are always those of the model" (seed: u64) {
         check_sign_in(each, policy, each.draw_items(edit rng))
       }
     }
+
+    for account in accounts.filter(it => it.exists()) { check_history(account) }
   })
 }
