@@ -112,3 +112,14 @@ test "revoking a displaced phone leaves the new one, unless it's the same number
     expect active() == "passport password session"
   })
 }
+
+test "a change may have 16 proofs, and a detail 500 bytes" {
+  with_server(() => {
+    enroll()
+    proofs = List.filled_by(17, _ => "session")
+    expect add(system(), "d", "device", proofs.map(id => id[..])).text_at("field") == "proofs"
+    expect add(system(), "d", "device", ["session"], "x".repeat(501)).text_at("field") == "detail"
+    at = added("d", "device", proofs[..16].map(id => id[..]), "x".repeat(500))
+    expect system().get("/customers/olena/credentials/d").text_at("credential.added_at") == at
+  })
+}

@@ -63,3 +63,15 @@ test "a preview is refused as a report would be" {
     expect system().get("/customers/olena/sign-in").status() == 403
   })
 }
+
+test "a preview may have 20 stolen credentials, 10 times and 100 credentials out of reach" {
+  with_server(() => {
+    enroll()
+    (stolen, from) = ("&stolen=session", "&from=2027-01-01T00:00:00Z")
+    largest = stolen.repeat(20) + from.repeat(10) + "&out_of_reach=phone".repeat(100)
+    expect ask(largest).int_at("previews.size") == 10
+    for one_more in [stolen, from, "&out_of_reach=phone"] {
+      expect ask(largest + one_more).status() == 400
+    }
+  })
+}

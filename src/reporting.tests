@@ -63,3 +63,23 @@ test "the active credentials are always those that the model is left with" (seed
     }
   }
 }
+
+test "a theft can begin now, or just after the last change if the clock is behind that" {
+  var state = State {}
+  last = Moment.from_seconds(10)
+  passport = Credential { id: "passport", kind: :identity_document, name: "passport", detail: none }
+  _ = recording.add(
+    edit state,
+    saved_state.fake_tx("iryna", last, access.staff_role),
+    "olena",
+    passport,
+    [],
+  )
+
+  (now, latest) = each((last + 5s, last + 5s), (last - 5s, last + 1ms))
+  expect checked_thefts(state, "olena", ["passport"], latest, now) succeeds
+  expect checked_thefts(state, "olena", ["passport"], latest + 1ms, now) fails error.Error {
+    status: 422,
+    ..,
+  }
+}

@@ -16,12 +16,12 @@ def start():
     return server
 
 
-def call(token, path, body, status):
+def call(token, path, body, status, customer="olena"):
     if getattr(local, "connection", None) is None:
         local.connection = http.client.HTTPConnection("127.0.0.1", int(ENV["PORT"]), timeout=60)
     headers = {"authorization": f"Bearer {token}", "content-type": "application/json"}
     method, data = ("GET", None) if body is None else ("POST", json.dumps(body))
-    local.connection.request(method, f"/customers/olena/{path}", data, headers)
+    local.connection.request(method, f"/customers/{customer}/{path}", data, headers)
     response = local.connection.getresponse()
     text = response.read()
     assert response.status == status, (path, response.status, text[:300])
@@ -65,6 +65,13 @@ try:
         assert refusal("device") == "too_many_active"
         list(pool.map(lambda n: add_large("address", n), range(MAX_ACTIVE + 1, MAX_CHANGES)))
         assert refusal("address") == "history_full"
+
+    # Her quotas don't hold up another customer, and his report gives her no room.
+    for id, kind, proof in [("passport", "identity_document", []), ("his", "session", ["passport"])]:
+        call(STAFF, "credentials", dict(id=id, kind=kind, proofs=proof), 201, "taras")
+    his = call(STAFF, "thefts", {"stolen": ["passport"], "from": since}, 201, "taras")
+    assert his["outcome"]["undone_changes"] == [1]
+    assert refusal("address") == "history_full"
 
     # A credential can still be revoked, once.
     call(SYSTEM, "credentials/device-4/revocations", {"proofs": ["stolen"]}, 201)
