@@ -1,12 +1,11 @@
 #!/usr/bin/env python3
 """Runs the built server on the longest history that it allows, unwinds all of it, and kills it."""
-import http.client, json, os, subprocess, threading, time
-from concurrent.futures import ThreadPoolExecutor
+import http.client, json, os, socket, subprocess, time
 
 MAX_CHANGES, MAX_ACTIVE = 100_000, 5_000
 SYSTEM, STAFF = "token-of-the-web-bank", "token-of-iryna-on-staff"
 ENV = dict(os.environ, SYSTEM_TOKENS=f"web:{SYSTEM}", STAFF_TOKENS=f"iryna:{STAFF}")
-local = threading.local()
+ADDRESS = ("127.0.0.1", int(ENV["PORT"]))
 
 
 def start():
@@ -17,27 +16,44 @@ def start():
 
 
 def call(token, path, body, status, customer="olena"):
-    if getattr(local, "connection", None) is None:
-        local.connection = http.client.HTTPConnection("127.0.0.1", int(ENV["PORT"]), timeout=60)
+    connection = http.client.HTTPConnection(*ADDRESS, timeout=60)
     headers = {"authorization": f"Bearer {token}", "content-type": "application/json"}
     method, data = ("GET", None) if body is None else ("POST", json.dumps(body))
-    local.connection.request(method, f"/customers/{customer}/{path}", data, headers)
-    response = local.connection.getresponse()
+    connection.request(method, f"/customers/{customer}/{path}", data, headers)
+    response = connection.getresponse()
     text = response.read()
     assert response.status == status, (path, response.status, text[:300])
     return json.loads(text)
 
 
+def add_all(bodies):
+    """Makes these additions 64 at a time. With http.client and threads, it took over a minute."""
+    sockets = [socket.create_connection(ADDRESS, timeout=60) for _ in range(64)]
+    replies = [each.makefile("rb") for each in sockets]
+    head = (
+        "POST /customers/olena/credentials HTTP/1.1\r\nhost: localhost\r\n"
+        f"authorization: Bearer {SYSTEM}\r\ncontent-type: application/json\r\n"
+    )
+    for first in range(0, len(bodies), len(sockets)):
+        batch = [json.dumps(body) for body in bodies[first : first + len(sockets)]]
+        for each, body in zip(sockets, batch):
+            each.sendall(f"{head}content-length: {len(body)}\r\n\r\n{body}".encode())
+        for reply in replies[: len(batch)]:
+            status = reply.readline()
+            assert status.startswith(b"HTTP/1.1 201"), status
+            headers = dict(line.lower().split(b":", 1) for line in iter(reply.readline, b"\r\n"))
+            json.loads(reply.read(int(headers[b"content-length"])))
+
+
 def timed(path, body=None):
-    local.connection = None  # The last one may have been idle for long, or the server restarted.
     began = time.monotonic()
     reply = call(STAFF, path, body, 200 if body is None else 201)
     print(f"{path.split('?')[0]}: {time.monotonic() - began:.2f} s")
     return reply
 
 
-def add(token, id, kind, proofs, detail=None, status=201):
-    return call(token, "credentials", dict(id=id, kind=kind, proofs=proofs, detail=detail), status)
+def add(token, id, kind, proofs, detail=None):
+    return call(token, "credentials", dict(id=id, kind=kind, proofs=proofs, detail=detail), 201)
 
 
 server = start()
@@ -53,18 +69,16 @@ try:
         add(SYSTEM, f"device-{n}", "device", ["stolen"])
         proofs.append(f"device-{n}")
 
-    def add_large(kind, n, status=201):
-        return add(SYSTEM, f"{n:064}", kind, proofs, "x" * 500, status)
+    def large(kind, n):
+        return dict(id=f"{n:064}", kind=kind, proofs=proofs, detail="x" * 500)
 
     def refusal(kind):
-        local.connection = None
-        return add_large(kind, MAX_CHANGES, 409)["error"]
+        return call(SYSTEM, "credentials", large(kind, MAX_CHANGES), 409)["error"]
 
-    with ThreadPoolExecutor(32) as pool:
-        list(pool.map(lambda n: add_large("device", n), range(19, MAX_ACTIVE + 1)))
-        assert refusal("device") == "too_many_active"
-        list(pool.map(lambda n: add_large("address", n), range(MAX_ACTIVE + 1, MAX_CHANGES)))
-        assert refusal("address") == "history_full"
+    add_all([large("device", n) for n in range(19, MAX_ACTIVE + 1)])
+    assert refusal("device") == "too_many_active"
+    add_all([large("address", n) for n in range(MAX_ACTIVE + 1, MAX_CHANGES)])
+    assert refusal("address") == "history_full"
 
     # Her quotas don't hold up another customer, and his report gives her no room.
     for id, kind, proof in [("passport", "identity_document", []), ("his", "session", ["passport"])]:
