@@ -18,13 +18,14 @@ pub fn unwind(history: [Change], known: [Theft], reported: [Theft]) -> Outcome {
 
   thefts = known + reported
   (before, after) = (replay(history, known), replay(history, thefts))
-  is_exposed = with_earlier_ids(history, presented_with_taint(history, thefts, after.stands))
+  presented = presented_with_taint(history, thefts, after.stands)
+  is_exposed = find_exposed(history, after.is_active, presented)
   Outcome {
     undone: numbers_where(history.size, n => before.stands[n] and not after.stands[n]),
     removed: numbers_where(history.size, n => before.is_active[n] and not after.is_active[n]),
     restored: numbers_where(history.size, n => after.is_active[n] and not before.is_active[n]),
     active: numbers_where(history.size, n => after.is_active[n]),
-    exposed: numbers_where(history.size, n => after.is_active[n] and is_exposed[n]),
+    exposed: numbers_where(history.size, n => is_exposed[n]),
   }
 }
 
@@ -49,36 +50,40 @@ fn presented_with_taint(history: [Change], thefts: [Theft], stands: [Bool]) -> S
   found
 }
 
-// Says for each change whether it's one of these, or is about the same contact as a later one. An
-// intruder who added the customer's own number again has it under either id.
-fn with_earlier_ids(history: [Change], numbers: Set<Int>) -> List<Bool> {
+// Says for each change whether it added an active credential that was presented, under its own id
+// or a later one. An intruder who added the customer's own number again has it under either id.
+fn find_exposed(history: [Change], is_active: [Bool], presented: Set<Int>) -> List<Bool> {
+  proved require is_active.size == history.size
   claim result.size == history.size
   claim every n in 0..history.size {
-    result[n] == any m in n..history.size {
-      numbers.has(m) and meaning.is_same_thing(history[m], history[n])
-    }
+    result[n]
+      == (is_active[n] and any m in n..history.size {
+        presented.has(m) and meaning.is_same_thing(history[m], history[n])
+      })
   }
 
-  var is_covered = List.filled(history.size, false), things = Set<(Kind, Text)>()
+  var is_exposed = List.filled(history.size, false), things = Set<(Kind, Text)>()
   for number, change in reverse history {
+    invariant every n in 0..number { not is_exposed[n] }
     invariant every n in number..history.size {
-      is_covered[n] == any m in n..history.size {
-        numbers.has(m) and meaning.is_same_thing(history[m], history[n])
-      }
+      is_exposed[n]
+        == (is_active[n] and any m in n..history.size {
+          presented.has(m) and meaning.is_same_thing(history[m], history[n])
+        })
     }
 
     invariant every t: (Kind, Text) {
       things.has(t) == any m in number..history.size {
-        numbers.has(m) and history[m].credential.kind == t.0 and history[m].credential.name == t.1
+        presented.has(m) and history[m].credential.kind == t.0 and history[m].credential.name == t.1
       }
     }
 
-    thing = (change.credential.kind, copy change.credential.name)
-    if numbers.has(number) { things.add(thing) }
-    is_covered[number] = things.has(thing)
+    credential = change.credential
+    if presented.has(number) { things.add((credential.kind, copy credential.name)) }
+    is_exposed[number] = is_active[number] and things.has((credential.kind, copy credential.name))
   }
 
-  is_covered
+  is_exposed
 }
 
 fn numbers_where(size: Size, is_wanted: pure fn(Int) -> Bool) -> List<Int> {
