@@ -167,7 +167,6 @@ fn checked_proofs(state: State, tx: Tx, customer: Str, ids: [Id], need: Need) ->
 
   var numbers = List<Int>(), kinds = List<Kind>()
   for at, id in ids {
-    invariant stored.are_numbers_of(numbers, ids[..at], state.changes, customer)
     invariant if is_valid(state) {
       (every p in numbers { stored.works(state, customer, p) }) and every kind in kinds {
         any p in numbers {

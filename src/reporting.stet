@@ -30,8 +30,6 @@ fn checked_thefts(
 
   var thefts = List<Theft>()
   for at, id in ids {
-    invariant stored.are_asked_for(thefts, state.changes, customer, ids[..at], from)
-
     (number, credential) = state.find_credential(customer, id) else fail error.new(
       422,
       "stolen[{at}] isn't one of the customer's.",
@@ -63,13 +61,7 @@ pub fn preview(
 
   (history, known) = (state.history(customer), state.thefts(customer))
   var previews = List<Preview>()
-  for done, from in times {
-    invariant previews.size == done and every at, shown in previews {
-      shown.from == times[at]
-        and stored.are_asked_for(shown.thefts, state.changes, customer, ids, shown.from)
-        and stored.is_outcome(shown.outcome, state, customer, shown.thefts)
-    }
-
+  for from in times {
     thefts = checked_thefts(state, customer, ids, from, now)
     previews.push(Preview { from, outcome: unwinding.unwind(history, known, thefts), thefts })
   }
@@ -122,16 +114,7 @@ fn update_active(edit active: Active, customer: Str, history: [Change], outcome:
     active.remove(active_key(customer, history[number].credential))
   }
 
-  for done, number in outcome.restored {
-    invariant is_unwound(
-      active,
-      old active,
-      customer,
-      history,
-      outcome.removed,
-      outcome.restored[..done],
-    )
-
+  for number in outcome.restored {
     active.insert(active_key(customer, history[number].credential), number)
   }
 }

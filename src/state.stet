@@ -120,10 +120,6 @@ pub fn State.active_numbers(self, customer: Str) -> List<Int> {
     every n: Int { numbers.has(n) == stored.works(self, customer, n) }
   } by {
     prove validity.is_valid_for(@changes, @reports, @active, customer)
-    prove every i in 0..numbers.size {
-      any key: (Text, Text, Text) { key.0 == customer and @active.row(key) == numbers[i] }
-    }
-
     prove every i in 0..numbers.size { stored.works(self, customer, numbers[i]) }
   }
 

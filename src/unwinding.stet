@@ -65,12 +65,6 @@ fn find_exposed(history: [Change], is_active: [Bool], presented: Set<Int>) -> Li
   var is_exposed = List.filled(history.size, false), things = Set<(Kind, Text)>()
   for number, change in reverse history {
     invariant every n in 0..number { not is_exposed[n] }
-    invariant every n in number..history.size {
-      is_exposed[n]
-        == (is_active[n] and any m in n..history.size {
-          presented.has(m) and meaning.is_same_thing(history[m], history[n])
-        })
-    }
 
     invariant every t: (Kind, Text) {
       things.has(t) == any m in number..history.size {

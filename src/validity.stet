@@ -114,6 +114,8 @@ proof fn what_works_after(history: [Change], longer: [Change], thefts: [Theft], 
   }
 
   later_changes_undo_nothing(history, longer, thefts, history.size)
+
+  // A proof that works isn't stolen from any time, so the new change stands.
   prove stands(longer, thefts, history.size)
 }
 
