@@ -23,6 +23,11 @@ The spec is a short brief. These are the choices that its owner should confirm.
 5. Actions from before the theft stay untouched.
 6. A stolen credential never works again, and nor does a session that has ended.
 7. The record of who proved what is never rewritten, and only staff can unwind it.
+8. A credential is active just if it works according to the history and the reports.
+9. One customer's changes and reports never affect another's credentials.
+10. A preview shows what the same report would do at that moment.
+11. Staff are told of each active credential that was presented in a change with a tainted proof,
+    and of just the ways to sign in that the customer has the credentials for.
 
 ## Other rules
 - The service stamps each change with its own clock, at least 1 ms after the customer's last, so a
@@ -43,6 +48,6 @@ The spec is a short brief. These are the choices that its owner should confirm.
 - Nothing expires here. The bank revokes a session that times out, and a sheet of codes that's used up.
 - A customer may have 5,000 active credentials before another device, session or document is
   refused, and 100,000 changes that haven't been undone. Neither quota stops a report, or the
-  revocation of an active credential.
+  revocation of an active credential. The ways to sign in don't allow for the quotas.
 - One request may have 16 proofs, 20 stolen credentials, 10 starting times and 100 credentials that
   are out of reach. A detail may have 500 bytes.

@@ -59,8 +59,8 @@ web $olena/credentials   # passport, pw, sim and tablet
 - **The policy** lists the ways to authorize each change. `[["device"],["password","phone"]]` means
   a device, or both a password and a phone.
 - **An outcome** has what's `removed` (sessions too), `restored` and left `active`, and the numbers
-  of the `undone_changes`. `exposed` lists active credentials that were presented beside a tainted
-  one. The intruder may have those as well, so consider adding them to `stolen`.
+  of the `undone_changes`. `exposed` lists active credentials that were presented in a change with
+  a tainted proof. The intruder may have those as well, so consider adding them to `stolen`.
 - **A `sign_in`** lists the `ways` that are left, each with its `reach`: `anywhere`, `with_roaming`
   (it needs a text to a +380 number) or `at_a_branch`. `best_reach` is null if there's no way.
   `out_of_reach` names what the customer doesn't have with them.
@@ -70,22 +70,59 @@ web $olena/credentials   # passport, pw, sim and tablet
 
 ## What's proved, and what isn't
 
-**Proved** of the function that works out each preview and report, for any history and any thefts
-(src/promises.stet, in the terms of src/meaning.stet):
-- A credential survives only if its untainted proofs met what it needed when it was added.
+### Proved
+**Of each preview and report** (src/promises.stet, in the terms of src/meaning.stet). Both are worked
+out from the customer's whole stored history, all of their earlier reports and nobody else's, and
+just the credentials and the time that were asked for (src/reporting.stet).
+- A credential survives only if its untainted proofs met what it needed when it was added. With
+  none of those, only an identity document does, and that's removed only if it's reported stolen.
 - An active credential that still has enough untainted proofs, and isn't itself stolen, is kept.
 - An earlier theft time removes every credential that a later one does.
-- Nothing that was validly revoked or replaced is restored, and nor is a stolen credential or an
-  ended session.
-- A change from before the theft isn't undone, and what it added is kept unless that's what was
-  stolen. This takes the history to be in order of time.
+- Nothing that was validly revoked or replaced is restored, and nor is a stolen credential, a
+  session or an identity document.
+- A change from before the theft isn't undone, and what it added is kept unless that's what was stolen.
 - It never leaves two phones, emails, addresses, passwords or sheets of codes.
+- `exposed` has just the active credentials that were presented in a change with a tainted proof,
+  under their own id or, for a contact, a later one.
 
-**Checked on every write:** a history is in order of time, changes and reports are never edited or
-removed, and only staff report a theft or set the policy.
+**Of every write, by any route** (`State.rules` in src/state.stet):
+- The table of active credentials, which the bank acts on, has just those that work according to
+  the history and the reports (src/validity.stet). So do the functions that read it for the bank.
+- A change is stored with what its line of the policy asked at the time. Only an identity document
+  and the end of a session need no proof, and they never need one.
+- A change is never backdated, and changes and reports are never edited or removed.
+- Only a caller with the staff's role reports a theft, sets the policy, or adds or revokes an
+  identity document. The routes for histories, previews and reports ask for that role.
 
-**Only tested:** accepting a change and storing what it needed, reading a history and saving an
-outcome, and the table of active credentials, all against a plain model. Examples test how contacts
-are compared, `exposed`, the ways to sign in, who may call what, the replies, and crashes and races.
-test/largest.py tests the quotas. On its 100,000 changes, a report takes about 0.2 s, and a preview
-of ten times about 1 s.
+**Of an addition, a revocation or a report that's accepted** (src/recording.stet, src/reporting.stet):
+- A change is stored with just the proofs that were presented, which all worked and were enough.
+- What's added works, and what's revoked doesn't. Nothing else starts to work, and nothing else
+  stops but what's displaced or is the same contact.
+- After a report, what works is just what its outcome lists as `active`.
+- No other customer's history, reports or active credentials change.
+
+**Of the ways to sign in,** given the credentials at hand (src/sign_in_promises.stet): they're just
+those of the policy's that the customer can complete, and `best_reach` is null just if there's none.
+If it's `anywhere`, some way needs neither an identity document nor a +380 number.
+
+### Where the proofs stop
+- They take the store's word for what its tables do.
+- That the table of active credentials is right is proved of a new store, and from each write to the
+  next. Nothing checks it of data that was saved before, or edited by other means. The claims about
+  which credentials work, and the promises about sessions, documents and the past, all rest on it.
+- They don't say that a valid request is accepted, or that nothing panics.
+- They stop at the functions that the handlers call, apart from those about every write and roles.
+
+### Checked as it runs
+A write is refused unless each change is later than the last and comes after its proofs, and no id
+is used twice. A request panics, and saves nothing, if a history has a gap or a new row of the
+active table would overwrite another.
+
+### Only tested
+- **Against a plain model** (src/model.tests), with two customers, every kind and changing policies:
+  which changes are accepted, and the replies about credentials, the history, previews, reports and
+  sign-in. That covers what each handler passes on, and gathering the credentials at hand.
+- **By examples:** how contacts are compared, which token has which role, that only staff present an
+  identity document, the refusal of a future time, the limits, the list of reports, and crashes and races.
+- **On the built server,** test/largest.py tests the quotas. On its 100,000 changes, a report takes
+  about 0.2 s, and a preview of ten times about 1 s.
