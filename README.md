@@ -71,16 +71,17 @@ web $olena/credentials   # passport, pw, sim and tablet
 ## What's proved, and what isn't
 
 ### Proved
-**Of each preview and report** (src/promises.stet, in the terms of src/meaning.stet). Both are worked
-out from the customer's whole stored history, all of their earlier reports and nobody else's, and
-just the credentials and the time that were asked for (src/reporting.stet).
+**Of each preview and report** (src/promises.stet, in the terms of src/meaning.stet). Both are
+worked out from the customer's whole stored history, all of their earlier reports and nobody else's,
+and just the credentials and the time that were asked for (src/reporting.stet).
 - A credential survives only if its untainted proofs met what it needed when it was added. With
   none of those, only an identity document does, and that's removed only if it's reported stolen.
 - An active credential that still has enough untainted proofs, and isn't itself stolen, is kept.
 - An earlier theft time removes every credential that a later one does.
 - Nothing that was validly revoked or replaced is restored, and nor is a stolen credential, a
   session or an identity document.
-- A change from before the theft isn't undone, and what it added is kept unless that's what was stolen.
+- A change from before the theft isn't undone, and what it added is kept unless that's what was
+  stolen.
 - It never leaves two phones, emails, addresses, passwords or sheets of codes.
 - `exposed` has just the active credentials that were presented in a change with a tainted proof,
   under their own id or, for a contact, a later one.
@@ -123,6 +124,7 @@ active table would overwrite another.
   which changes are accepted, and the replies about credentials, the history, previews, reports and
   sign-in. That covers what each handler passes on, and gathering the credentials at hand.
 - **By examples:** how contacts are compared, which token has which role, that only staff present an
-  identity document, the refusal of a future time, the limits, the list of reports, and crashes and races.
+  identity document, the refusal of a future time, the limits, the list of reports, and crashes
+  and races.
 - **On the built server,** test/largest.py tests the quotas. On its 100,000 changes, a report takes
   about 0.2 s, and a preview of ten times about 1 s.
