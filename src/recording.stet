@@ -144,14 +144,18 @@ fn update_active(edit active: validity.Active, customer: Str, change: Change, nu
   }
 }
 
-// Undone changes don't count, so a report gives back the room that they took.
 fn check_history_room(state: State, customer: Str) {
-  size = state.changes.count_under(customer)
-  if size < max_changes { return }
-  undone = state.reports.all().under(customer).values().sum(report => report.outcome.undone.size)
-  if size - undone >= max_changes {
+  // A short history can't be full, and this saves reading its reports.
+  if state.changes.count_under(customer) < max_changes { return }
+  if quota_used(state, customer) >= max_changes {
     fail error.conflict("The customer's history is full.", code: "history_full")
   }
+}
+
+// Undone changes don't count, so a report gives back the room that they took.
+fn quota_used(state: State, customer: Str) -> Int {
+  undone = state.reports.all().under(customer).values().sum(report => report.outcome.undone.size)
+  state.changes.count_under(customer) - undone
 }
 
 fn check_handler(tx: Tx, kind: Kind) {

@@ -1,4 +1,5 @@
 // Tests the quota on a customer's history, in the stored state and without HTTP.
+import random
 import ./reporting
 
 const theft_time = Moment.from_seconds(1_000)
@@ -34,4 +35,40 @@ test "an intruder who signs out over and over doesn't lock the customer out" {
 
   report_theft(edit state)
   expect add_new(edit state, tx_at(theft_time + 2h), "hers", :session, ["tablet"]) succeeds
+}
+
+// The intruder tries to add anything and to revoke anything, often twice. Their proofs are the
+// stolen session and what they've added, and sometimes they have none.
+fn intrude(edit state: State, edit rng: random.Rng) {
+  tx = tx_at(theft_time)
+  var theirs: List<Id> = ["stolen"]
+  for step in 0..60 {
+    proof_ids = theirs.filter(_ => rng.below(2) == 0)
+    if rng.below(2) == 0 {
+      id = Id("c{step}")
+      kind = rng.choice(Kind.all[..] + [:session, :session]) else never
+      add_new(edit state, tx, id, kind, proof_ids) catch _ { continue }
+      theirs.push(id)
+    } else {
+      target = rng.choice(state.history("olena")) else never
+      _ = revoke(edit state, tx, "olena", target.credential.id, proof_ids) catch _ { continue }
+    }
+  }
+}
+
+test "whatever an intruder does, a report gives back all the room that they took" (seed: u64) {
+  var state = enrolled(), rng = random.new(seed)
+  before = quota_used(state, "olena")
+  intrude(edit state, edit rng)
+  report_theft(edit state)
+  expect quota_used(state, "olena") == before
+}
+
+// Each session that counts may bring one sign-out that doesn't.
+test "whatever an intruder does, the quota limits the size of the history" (seed: u64) {
+  var state = enrolled(), rng = random.new(seed)
+  intrude(edit state, edit rng)
+  sessions =
+    state.history("olena").count(it => it.action is :add and it.credential.kind is :session)
+  expect state.history("olena").size <= quota_used(state, "olena") + sessions
 }
