@@ -28,6 +28,7 @@ The spec is a short brief. These are the choices that its owner should confirm.
 10. A preview shows what the same report would do at that moment.
 11. Staff are told of each active credential that was presented in a change with a tainted proof,
     and of just the ways to sign in that the customer has the credentials for.
+12. A report gives me back all of the quota that the intruder used.
 
 ## Other rules
 - The service stamps each change with its own clock, at least 1 ms after the customer's last, so a
@@ -40,6 +41,7 @@ The spec is a short brief. These are the choices that its owner should confirm.
 - A proof has to be active when it's presented. An address is never a proof.
 - A customer's credential id is never used again.
 - A credential that's no longer active can still be revoked, which keeps it from being restored.
+  A session can't, since it never is: that gets 409 `already_ended`, which the bank can take as done.
 - Revoking a contact covers every id that its number or address has had so far. Reporting one covers
   the id that's named and earlier ones, so a number that the customer got back and added again is kept.
   A contact is `exposed` in the same way, if it was presented under its own id or a later one.
@@ -47,7 +49,7 @@ The spec is a short brief. These are the choices that its owner should confirm.
   to case, and addresses without regard to extra spaces.
 - Nothing expires here. The bank revokes a session that times out, and a sheet of codes that's used up.
 - A customer may have 5,000 active credentials before another device, session or document is
-  refused, and 100,000 changes that haven't been undone. Neither quota stops a report, or the
-  revocation of an active credential. The ways to sign in don't allow for the quotas.
+  refused, and 100,000 changes, apart from undone ones and the ends of sessions. Neither quota stops
+  a report, or the revocation of an active credential. The ways to sign in don't allow for them.
 - One request may have 16 proofs, 20 stolen credentials, 10 starting times and 100 credentials that
   are out of reach. A detail may have 500 bytes.

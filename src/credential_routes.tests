@@ -96,6 +96,7 @@ test "a revocation needs proofs, unless it ends a session" {
     expect revoke(system(), "tablet", ["session"]).status() == 404
     expect revoke(system(), "phone", ["session"]).status() == 201
     expect revoke(system(), "session", []).status() == 201
+    expect revoke(system(), "session", []).text_at("error") == "already_ended"
     expect active() == "passport password"
   })
 }

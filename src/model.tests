@@ -51,9 +51,14 @@ fn meets(ways: [List<Kind>], proofs: [Item]) -> Bool {
   ways.any(way => way.all(kind => proofs.any(proof => proof.kind == kind)))
 }
 
+pub fn Account.is_second_ending(self, attempt: Attempt) -> Bool {
+  not attempt.is_addition and attempt.item.kind is :session and not @working().has(attempt.item)
+}
+
 pub fn Account.accepts(self, policy: Policy, attempt: Attempt) -> Bool {
   working = @working()
-  attempt.proofs.all(proof => working.has(proof) and proof.kind is not :address)
+  not @is_second_ending(attempt)
+    and attempt.proofs.all(proof => working.has(proof) and proof.kind is not :address)
     and meets(ways_for(policy, attempt.is_addition, attempt.item.kind), attempt.proofs)
 }
 

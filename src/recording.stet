@@ -62,7 +62,14 @@ pub fn revoke(edit state: State, tx: Tx, customer: Str, id: Id, proof_ids: [Id])
   check_handler(tx, credential.kind)
 
   // A quota never keeps a credential working.
-  if not state.is_active(customer, number, credential) { check_history_room(state, customer) }
+  if not state.is_active(customer, number, credential) {
+    // No report restores a session, and no quota counts its end. So each is ended just once.
+    if credential.kind is :session {
+      fail error.conflict("The session has already ended.", code: "already_ended")
+    }
+
+    check_history_room(state, customer)
+  }
 
   need = state.policy.need_to_revoke(credential.kind)
   proofs = checked_proofs(state, tx, customer, proof_ids, need)
@@ -152,10 +159,12 @@ fn check_history_room(state: State, customer: Str) {
   }
 }
 
-// Undone changes don't count, so a report gives back the room that they took.
+// Undone changes don't count, so a report gives back the room that they took. Nor does the end of a
+// session, which an intruder can bring about and no report undoes.
 fn quota_used(state: State, customer: Str) -> Int {
   undone = state.reports.all().under(customer).values().sum(report => report.outcome.undone.size)
-  state.changes.count_under(customer) - undone
+  session_ends = state.changes.count_by(it => it.session_ends, customer)
+  state.changes.count_under(customer) - undone - session_ends
 }
 
 fn check_handler(tx: Tx, kind: Kind) {

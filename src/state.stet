@@ -31,12 +31,15 @@ pub State is store.Tables
 
 pub const database = saved_state.Database<State>.new()
 
-// Finds the change that added a credential, by customer and the credential's id.
-pub data ChangeIndexes { pub added: store.Index<(Text, Text)> }
+pub data ChangeIndexes {
+  added: store.Index<(Text, Text)>,  // the change that added a credential, by customer and id
+  session_ends: store.Index<Text>,   // the changes that ended a session, by customer
+}
 
 pub ChangeIndexes is store.Indexes<(Text, Int), Change> {
   fn add_keys(edit self, key: (Text, Int), change: Change) {
     if change.action is :add { @added.add_unique((key.0, change.credential.id)) }
+    if change.action is :revoke and change.credential.kind is :session { @session_ends.add(key.0) }
   }
 }
 

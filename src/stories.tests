@@ -24,7 +24,8 @@ fn try_change(edit account: Account, policy: Policy, attempt: Attempt) {
   }
 
   is_accepted = account.accepts(policy, attempt)
-  expect reply.status() == if is_accepted { 201 } else { 422 }
+  refusal = if account.is_second_ending(attempt) { 409 } else { 422 }
+  expect reply.status() == if is_accepted { 201 } else { refusal }
   if is_accepted {
     account.record(policy, attempt, time.parse(reply.text_at("at")) else never)
   }
