@@ -72,6 +72,20 @@ test "a report has to be from staff, about the customer's credentials and about 
   })
 }
 
+test "a stolen number can't be reported just by an id that it had lost before the theft" {
+  with_server(() => {
+    enroll()
+    _ = added("again", "phone", ["session"], "+380671234567")
+    from = added("theirs", "session", ["password", "again"])
+    expect report(staff(), ["phone"], from).status() == 422
+    expect staff().get("/customers/olena/preview?stolen=phone&from={from}").text_at("error")
+      == "old_id"
+
+    stolen: List<Str> = each(["again"], ["phone", "again"])
+    expect ids(report(staff(), stolen, from), "outcome.removed") == "again theirs"
+  })
+}
+
 test "an intruder who races the report keeps nothing" {
   with_server(() => {
     from = take_over()
