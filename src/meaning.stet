@@ -96,6 +96,24 @@ pub spec fn is_outcome(
   }
 }
 
+// The report covers each id that a stolen thing had been given before its theft, and not lost to an
+// earlier report.
+pub spec fn covers_every_id(history: [Change], known: [Theft], reported: [Theft]) -> Bool {
+  every n in 0..history.size {
+    if is_id_before_theft(history[n], reported) and stands(history, known, n) {
+      was_stolen(history, reported, n)
+    }
+  }
+}
+
+pub spec fn is_id_before_theft(change: Change, thefts: [Theft]) -> Bool {
+  change.action is :add and any theft in thefts {
+    change.at < theft.from
+      and change.credential.kind == theft.credential.kind
+      and change.credential.name == theft.credential.name
+  }
+}
+
 // Only an identity document and the end of a session need no proof, and they never need one.
 pub spec fn is_fitting_need(need: Need, action: Action, kind: Kind) -> Bool {
   is_free = kind is :identity_document or (kind is :session and action is :revoke)

@@ -17,7 +17,13 @@ pub spec data Case {
 }
 
 spec fn Case.is_real(self) -> Bool { is_outcome(@outcome, @history, @known, @reported) }
-spec fn Case.is_stored(self) -> Bool { @is_real() and meaning.is_well_kept(@history) }
+
+spec fn Case.is_stored(self) -> Bool {
+  @is_real()
+    and meaning.is_well_kept(@history)
+    and meaning.covers_every_id(@history, @known, @reported)
+}
+
 spec fn Case.thefts(self) -> [Theft] { @known + @reported }
 
 // `preview` and `report` claim `stored.is_outcome`, so every promise here is about both of them.
@@ -103,6 +109,18 @@ pub proof fn stolen_never_works(case: Case, n: Int) {
   require was_stolen(case.history, case.known, n) or was_stolen(case.history, case.reported, n)
 
   claim not case.outcome.active.has(n)
+}
+
+// Whichever of its ids staff name, a stolen number still works only if it was added again after the
+// theft began.
+pub proof fn stolen_contact_stops_working(case: Case, theft: Theft, n: Int) {
+  require case.is_stored() and case.reported.has(theft) and case.outcome.active.has(n)
+  require 0 <= n < case.history.size and case.history[n].credential.kind == theft.credential.kind
+  require case.history[n].credential.name == theft.credential.name
+
+  claim case.history[n].at >= theft.from
+
+  worse_thefts_undo_more(case.history, case.known, case.thefts(), case.history.size)
 }
 
 // Change m ended session n, with whatever proofs.

@@ -64,13 +64,11 @@ pub spec fn are_asked_for(
 }
 
 // What comes of these thefts, given the customer's whole history and all of their earlier reports.
+// They leave out no id that a stolen contact had.
 pub spec fn is_outcome(outcome: Outcome, state: State, customer: Str, reported: [Theft]) -> Bool {
-  meaning.is_outcome(
-    outcome,
-    history(state.changes, customer),
-    thefts(state.reports, customer),
-    reported,
-  )
+  (changes, known) = (history(state.changes, customer), thefts(state.reports, customer))
+  meaning.is_outcome(outcome, changes, known, reported)
+    and meaning.covers_every_id(changes, known, reported)
 }
 
 pub spec fn works(state: State, customer: Str, n: Int) -> Bool {
