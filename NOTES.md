@@ -44,6 +44,7 @@ The spec is a short brief. These are the choices that its owner should confirm.
   A session can't, since it never is: that gets 409 `already_ended`, which the bank can take as done.
 - Revoking a contact covers every id that its number or address has had so far. Reporting one covers
   the id that's named and earlier ones, so a number that the customer got back and added again is kept.
+  If it was given a later id before the theft, a report that leaves that out gets 422 `old_id`.
   A contact is `exposed` in the same way, if it was presented under its own id or a later one.
 - Phone numbers have to be in international form. Emails and addresses are compared without regard
   to case, and addresses without regard to extra spaces.

@@ -75,6 +75,18 @@ pub fn Account.steal(edit self, items: [Item], from: Moment) {
   }
 }
 
+// Whether a stolen contact was validly added before this time, under an id that isn't covered.
+pub fn Account.has_old_id(self, stolen: [Item], from: Moment) -> Bool {
+  (covered, undone) = (stolen.flat_map(item => @with_earlier_ids(item)), @relived().undone)
+  for number, event in @events {
+    Attempt { is_addition, item, proofs: _ } = event.attempt
+    if not is_addition or event.at >= from or undone.has(number) or covered.has(item) { continue }
+    if stolen.any(other => other.kind == item.kind and other.thing == item.thing) { return true }
+  }
+
+  false
+}
+
 fn Account.with_earlier_ids(self, item: Item) -> List<Item> {
   at = @items.find(item) else panic("it isn't one of the customer's")
   @items[..=at].filter(other => other.kind == item.kind and other.thing == item.thing)

@@ -22,7 +22,7 @@ fn covers(theft: Theft, number: Int, added: Change) -> Bool {
   number <= theft.number and theft.credential.is_same_thing(added.credential)
 }
 
-fn is_stolen(history: [Change], thefts: [Theft], number: Int) -> Bool {
+pub fn is_stolen(history: [Change], thefts: [Theft], number: Int) -> Bool {
   thefts.any(theft => covers(theft, number, history[number]))
 }
 

@@ -3,6 +3,7 @@ import error
 import server/saved_state { Tx }
 import ./credentials { Id }
 import ./history { Change, Theft }
+import ./meaning
 import ./state { Report, State, active_key }
 import ./stored
 import ./unwinding { Outcome }
@@ -41,6 +42,23 @@ fn checked_thefts(
   thefts
 }
 
+// A report that names a contact only by an id that it had lost would leave the intruder with it.
+// Covering the later id unasked would let an earlier theft time remove fewer credentials.
+fn checked_outcome(history: [Change], known: [Theft], reported: [Theft]) -> Outcome {
+  claim succeeds == meaning.covers_every_id(history, known, reported)
+  claim if succeeds { meaning.is_outcome(result, history, known, reported) }
+
+  if unwinding.find_missed_id(history, known, reported) is some(number) {
+    fail error.new(
+      422,
+      "Change {number} gave a stolen contact a new id before the theft. Name that one.",
+      code: "old_id",
+    )
+  }
+
+  unwinding.unwind(history, known, reported)
+}
+
 pub data Preview { from: Moment, thefts: List<Theft>, outcome: Outcome }
 
 // Says what a report would do, for each of these starting times.
@@ -63,7 +81,7 @@ pub fn preview(
   var previews = List<Preview>()
   for from in times {
     thefts = checked_thefts(state, customer, ids, from, now)
-    previews.push(Preview { from, outcome: unwinding.unwind(history, known, thefts), thefts })
+    previews.push(Preview { from, outcome: checked_outcome(history, known, thefts), thefts })
   }
 
   previews
@@ -88,7 +106,7 @@ pub fn report(edit state: State, tx: Tx, customer: Str, ids: [Id], from: Moment)
 
   thefts = checked_thefts(state, customer, ids, from, tx.now)
   history = state.history(customer)
-  outcome = unwinding.unwind(history, state.thefts(customer), thefts)
+  outcome = checked_outcome(history, state.thefts(customer), thefts)
   spec before = state
   update_active(edit state.active, customer, history, outcome)
   filed = Report { at: tx.now, reported_by: tx.user_id, thefts, outcome }

@@ -32,6 +32,15 @@ fn try_change(edit state: State, edit account: Account, tx: Tx, attempt: Attempt
 
 fn try_report(edit state: State, edit account: Account, tx: Tx, stolen: [Item], from: Moment) {
   customer = copy account.customer
+  if account.has_old_id(stolen, from) {
+    expect report(edit state, tx, customer, as_ids(stolen), from) fails error.Error {
+      code: "old_id",
+      ..,
+    }
+
+    return
+  }
+
   outcome = report(edit state, tx, customer, as_ids(stolen), from).outcome
   expect account.summary(stolen, from) == Summary {
     removed: state.ids(customer, outcome.removed),

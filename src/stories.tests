@@ -65,6 +65,13 @@ fn preview_and_report(
 ) {
   query = "{parameters("stolen", stolen)}&{parameters("out_of_reach", missing)}"
   shown = staff().get(path(account, "preview?from={Moment.epoch()}&from={from}&{query}"))
+  body = json.object().put("stolen", id_list(stolen)).put("from", "{from}").finish()
+  reply = staff().post(path(account, "thefts"), body)
+  if account.has_old_id(stolen, from) {
+    expect shown.text_at("error") == "old_id" and reply.text_at("error") == "old_id"
+    return
+  }
+
   for at, start in [Moment.epoch(), from] {
     expect summary(shown, "previews.{at}.outcome") == account.summary(stolen, start)
 
@@ -73,8 +80,6 @@ fn preview_and_report(
     expect shown.json_at("previews.{at}.sign_in") == json.encode(after.prospects(policy, missing))
   }
 
-  body = json.object().put("stolen", id_list(stolen)).put("from", "{from}").finish()
-  reply = staff().post(path(account, "thefts"), body)
   expect reply.json_at("outcome") == shown.json_at("previews.1.outcome")
   expect ids(reply, "stolen") == ids_of(without_repeats(stolen))
   expect time.parse(reply.text_at("stolen.0.from")) == from

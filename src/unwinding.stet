@@ -2,7 +2,7 @@
 import ./credentials { Kind }
 import ./history { Change, Theft }
 import ./meaning
-import ./replay { is_tainted, replay }
+import ./replay { is_stolen, is_tainted, replay }
 
 // Each list has numbers, in order.
 pub data Outcome {
@@ -27,6 +27,34 @@ pub fn unwind(history: [Change], known: [Theft], reported: [Theft]) -> Outcome {
     active: numbers_where(history.size, n => after.is_active[n]),
     exposed: numbers_where(history.size, n => is_exposed[n]),
   }
+}
+
+// Finds an id that a stolen contact was given before its theft, and that the report doesn't cover.
+pub fn find_missed_id(history: [Change], known: [Theft], reported: [Theft]) -> Int? {
+  claim (result is none) == meaning.covers_every_id(history, known, reported)
+
+  var missed = List<Int>()
+  for number, change in history {
+    invariant every n: Int {
+      missed.has(n)
+        == (0 <= n < number
+          and meaning.is_id_before_theft(history[n], reported)
+          and not meaning.was_stolen(history, reported, n))
+    }
+
+    if is_id_before_theft(change, reported) and not is_stolen(history, reported, number) {
+      missed.push(number)
+    }
+  }
+
+  if missed.is_empty() { return none }
+  stands = replay(history, known).stands
+  copy try missed.last_where(n => stands[n])
+}
+
+fn is_id_before_theft(change: Change, thefts: [Theft]) -> Bool {
+  change.action is :add
+    and thefts.any(it => change.at < it.from and it.credential.is_same_thing(change.credential))
 }
 
 fn presented_with_taint(history: [Change], thefts: [Theft], stands: [Bool]) -> Set<Int> {

@@ -118,6 +118,14 @@ test "a stolen number that was added again at a branch is kept" {
   expect story.unwound("phone", 5) == "/"
 }
 
+test "a later id is missed only if it's from before the theft, and hasn't been undone" {
+  var story = enrolled()
+  story.add("again", :phone, ["web"], name: "phone")
+  expect find_missed_id(story.changes, [], [story.theft("phone", 6)]) == 5
+  expect find_missed_id(story.changes, [], [story.theft("phone", 5)]) is none
+  expect find_missed_id(story.changes, [story.theft("web", 5)], [story.theft("phone", 6)]) is none
+}
+
 test "a password that the intruder presented is restored, and pointed out" {
   var story = enrolled()
   story.add("theirs", :password, ["web", "password"])
