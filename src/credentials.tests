@@ -21,3 +21,17 @@ test "a malformed email is refused" {
 }
 
 test "two devices with one label are different things" { expect name_of(:device, "iPhone") == "c1" }
+
+test "an email or an address is the same however its letters and spaces were typed" {
+  (kind, typed, retyped) = each(
+    (Kind.address, "Київ, Хрещатик 1", "Київ,\u{a0}Хрещатик \u{a0}1"),
+    (Kind.email, "їжак@пошта.укр", "і\u{308}жак@пошта.укр"),
+    (Kind.email, "οδοσ@example.gr", "ΟΔΟΣ@example.gr"),
+  )
+  expect name_of(kind, Detail(typed)) == name_of(kind, Detail(retyped))
+}
+
+test "emails that differ in more than case are different" {
+  expect name_of(:email, "a@straße.de") != name_of(:email, "a@strasse.de")
+  expect name_of(:email, "їжак@пошта.укр") != name_of(:email, "іжак@пошта.укр")
+}
