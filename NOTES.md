@@ -47,7 +47,7 @@ The spec is a short brief. These are the choices that its owner should confirm.
   If it was given a later id before the theft, a report that leaves that out gets 422 `old_id`.
   A contact is `exposed` in the same way, if it was presented under its own id or a later one.
 - Phone numbers have to be in international form. Emails and addresses are compared without regard
-  to case, and addresses without regard to extra spaces.
+  to case or to how an accent is encoded, and addresses without regard to extra spaces of any kind.
 - Nothing expires here. The bank revokes a session that times out, and a sheet of codes that's used up.
 - A customer may have 5,000 active credentials before another device, session or document is
   refused, and 100,000 changes, apart from undone ones and the ends of sessions. Neither quota stops

@@ -50,11 +50,14 @@ fn phone_name(number: Str) -> Text? {
 fn email_name(email: Str) -> Text? {
   [user, domain] = email.split('@').list() else return none
   has_blank = email.char_list().any(c => c.is_space() or c.is_unsafe_to_print())
-  if user.is_empty() or domain.is_empty() or has_blank { none } else { unicode.lower(email) }
+  if user.is_empty() or domain.is_empty() or has_blank { return none }
+
+  // `name_key` would also take ß for ss, and those are different domains.
+  unicode.nfc(unicode.fold_simple(unicode.nfd(email)))
 }
 
 fn address_name(address: Str) -> Text? {
-  name = unicode.name_key(unicode.trim(address)).words().list().join(" ")
+  name = unicode.words(unicode.name_key(address)).join(" ")
   if name.is_empty() { none } else { name }
 }
 
