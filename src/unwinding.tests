@@ -150,3 +150,17 @@ test "a number that the intruder presented isn't pointed out once the customer h
 }
 
 test "an empty history comes to nothing" { expect unwind([], [], []).active == [] }
+
+// This takes about a second. Comparing each proof with each theft would run past the time limit.
+test "thousands of earlier thefts don't hold up the next report" {
+  var story = enrolled(), known = List<Theft>()
+  story.add("tablet", :device, List.filled(16, "web"))
+  for number in 6..20_000 {
+    credential = Credential { id: "d{number}", kind: :device, name: "d{number}", detail: none }
+    story.changes.push(Change { ..story.changes[5], credential })
+    known.push(Theft { number, credential, from: Moment.epoch() })
+  }
+
+  outcome = unwind(story.changes, known, [story.theft("app", 5)])
+  expect story.ids(outcome.active) == "passport password phone web tablet"
+}
