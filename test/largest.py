@@ -2,7 +2,7 @@
 """Runs the built server on the longest history that it allows, unwinds all of it, and kills it."""
 import http.client, json, os, socket, subprocess, time
 
-MAX_CHANGES, MAX_ACTIVE = 100_000, 5_000
+MAX_CHANGES, MAX_ACTIVE, EARLIER_THEFTS = 100_000, 5_000, 2_000
 SYSTEM, STAFF = "token-of-the-web-bank", "token-of-iryna-on-staff"
 ENV = dict(os.environ, SYSTEM_TOKENS=f"web:{SYSTEM}", STAFF_TOKENS=f"iryna:{STAFF}")
 ADDRESS = ("127.0.0.1", int(ENV["PORT"]))
@@ -48,7 +48,9 @@ def add_all(bodies):
 def timed(path, body=None):
     began = time.monotonic()
     reply = call(STAFF, path, body, 200 if body is None else 201)
-    print(f"{path.split('?')[0]}: {time.monotonic() - began:.2f} s")
+    route, seconds = path.split("?")[0], time.monotonic() - began
+    print(f"{route}: {seconds:.2f} s")
+    assert seconds < 20, f"{route} took {seconds:.0f} s"
     return reply
 
 
@@ -61,6 +63,14 @@ try:
     add(STAFF, "passport", "identity_document", [])
     add(STAFF, "phone", "phone", ["passport"], "+380671234567")
     add(STAFF, "stolen", "session", ["passport"])
+
+    # Staff have reported many thefts before, which every replay has to allow for.
+    lost = [f"lost-{n}" for n in range(EARLIER_THEFTS)]
+    add_all([dict(id=id, kind="device", proofs=["stolen"]) for id in lost])
+    for first in range(0, len(lost), 20):
+        report = {"stolen": lost[first : first + 20], "from": "2022-02-24T00:00:00Z"}
+        call(STAFF, "thefts", report, 201)
+
     since = add(SYSTEM, "burner", "phone", ["stolen"], "+380501111111")["at"]
 
     # The intruder fills the history with the largest changes that are allowed.
@@ -77,7 +87,7 @@ try:
 
     add_all([large("device", n) for n in range(19, MAX_ACTIVE + 1)])
     assert refusal("device") == "too_many_active"
-    add_all([large("address", n) for n in range(MAX_ACTIVE + 1, MAX_CHANGES)])
+    add_all([large("address", n) for n in range(MAX_ACTIVE + 1, MAX_CHANGES - EARLIER_THEFTS)])
     assert refusal("address") == "history_full"
 
     # Her quotas don't hold up another customer, and his report gives her no room.
@@ -97,7 +107,7 @@ try:
     previews = timed("preview?stolen=stolen" + f"&from={since}" * 10)["previews"]
     outcome = timed("thefts", {"stolen": ["stolen"], "from": since})["outcome"]
     assert outcome == previews[9]["outcome"] and len(outcome["removed"]) == MAX_ACTIVE - 1
-    assert timed("thefts")["reports"][0]["outcome"] == outcome
+    assert timed("thefts?limit=500")["reports"][-1]["outcome"] == outcome
 
     server.kill()
     server.wait()
