@@ -3,9 +3,9 @@ import json { Json }
 import server/http { Request, Staff }
 import server/verbs { Verbs }
 import ./credentials { Id, Kind }
-import ./history { Action, Change, Theft }
+import ./history { Action, Change }
 import ./policy { Need }
-import ./replay { is_tainted, replay }
+import ./replay { Replay, is_tainted, replay }
 import ./state { database }
 import ./views { PageQuery }
 
@@ -30,7 +30,7 @@ data ChangeView is Json {
   is_undone: Bool,
 }
 
-fn change_view(history: [Change], thefts: [Theft], stands: [Bool], number: Int) -> ChangeView {
+fn change_view(history: [Change], replayed: Replay, number: Int) -> ChangeView {
   change = history[number]
   ChangeView {
     number,
@@ -42,11 +42,11 @@ fn change_view(history: [Change], thefts: [Theft], stands: [Bool], number: Int) 
     proofs: change.proofs.map(proof => ProofView {
       id: history[proof].credential.id,
       kind: history[proof].credential.kind,
-      is_tainted: is_tainted(history, thefts, stands, proof, change.at),
+      is_tainted: is_tainted(replayed.stolen_from, replayed.stands, proof, change.at),
     }),
     needed: change.need,
     recorded_by: change.recorded_by,
-    is_undone: not stands[number],
+    is_undone: not replayed.stands[number],
   }
 }
 
@@ -57,11 +57,11 @@ ChangePage is Json { writes_null = true }
 fn list_changes(_: Staff<Text>, request: Request, customer: Id, query: PageQuery) -> ChangePage {
   database.read(request, state => {
     state.check_customer(customer)
-    (history, thefts) = (state.history(customer), state.thefts(customer))
-    stands = replay(history, thefts).stands
+    history = state.history(customer)
+    replayed = replay(history, state.thefts(customer))
     rows = state.changes.all().under(customer).reversed()
     page = rows.page(query.cursor, query.limit, ((_, number), _) => {
-      some(change_view(history, thefts, stands, number))
+      some(change_view(history, replayed, number))
     })
 
     ChangePage { changes: page.items, next: page.next }

@@ -25,6 +25,18 @@ pub spec fn was_stolen_by(history: [Change], thefts: [Theft], n: Int, at: Moment
   any theft in thefts { theft.from <= at and is_about(theft, history, n) }
 }
 
+// `time` is the earliest from which credential n was stolen, or none if it never was.
+pub spec fn is_theft_time(time: Moment?, history: [Change], thefts: [Theft], n: Int) -> Bool {
+  (time is not none) == was_stolen(history, thefts, n) and every at: Moment {
+    was_stolen_by(history, thefts, n, at) == (time is some(from) and from <= at)
+  }
+}
+
+pub spec fn are_theft_times(times: [Moment?], history: [Change], thefts: [Theft]) -> Bool {
+  times.size == history.size
+    and every n in 0..history.size { is_theft_time(times[n], history, thefts, n) }
+}
+
 // Change n had an untainted proof of every kind in one of the ways that it needed at the time. A
 // proof is untainted if its own addition stands, and it hadn't been stolen when it was presented.
 pub spec fn stands(history: [Change], thefts: [Theft], n: Int) -> Bool {

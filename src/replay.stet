@@ -4,43 +4,66 @@ import ./history { Change, Theft }
 import ./meaning
 import ./policy
 
-// For each change by number, whether it stands, and whether it added a credential that works now.
-pub data Replay { stands: List<Bool>, is_active: List<Bool> }
+// For each change by number, whether it stands, whether it added a credential that works now, and
+// from when that was stolen, if it was.
+pub data Replay { stands: List<Bool>, is_active: List<Bool>, stolen_from: List<Moment?> }
 
 pub fn replay(history: [Change], thefts: [Theft]) -> Replay {
   claim result.stands.size == history.size and result.is_active.size == history.size
   claim every n in 0..history.size { result.stands[n] == meaning.stands(history, thefts, n) }
   claim every n in 0..history.size { result.is_active[n] == meaning.works(history, thefts, n) }
+  claim meaning.are_theft_times(result.stolen_from, history, thefts)
 
-  stands = find_standing(history, thefts)
-  Replay { is_active: find_active(history, thefts, stands), stands }
+  stolen_from = find_theft_times(history, thefts)
+  stands = find_standing(history, thefts, stolen_from)
+  Replay { is_active: find_active(history, thefts, stolen_from, stands), stands, stolen_from }
+}
+
+// The thefts are grouped first, or each report would slow down all the later ones.
+pub fn find_theft_times(history: [Change], thefts: [Theft]) -> List<Moment?> {
+  claim meaning.are_theft_times(result, history, thefts)
+
+  by_thing = thefts.group_by(theft => (theft.credential.kind, copy theft.credential.name))
+  var times = List<Moment?>()
+  for number, change in history {
+    invariant times.size == number
+    invariant every n in 0..number { meaning.is_theft_time(times[n], history, thefts, n) }
+
+    credential = change.credential
+    if by_thing.get((credential.kind, copy credential.name)) is some(of_thing) {
+      times.push(earliest_covering(of_thing, number))
+    } else {
+      times.push(none)
+    }
+  }
+
+  times
 }
 
 // A theft also covers a contact's earlier ids, or a stolen number could be restored under one of
 // those. It leaves later ones, so that a customer who gets their number back can add it again.
-fn covers(theft: Theft, number: Int, added: Change) -> Bool {
-  number <= theft.number and theft.credential.is_same_thing(added.credential)
-}
+fn earliest_covering(of_thing: [Theft], number: Int) -> Moment? {
+  claim every theft in of_thing {
+    theft.number < number or (result is some(from) and from <= theft.from)
+  }
 
-pub fn is_stolen(history: [Change], thefts: [Theft], number: Int) -> Bool {
-  thefts.any(theft => covers(theft, number, history[number]))
+  claim if result is some(from) {
+    any theft in of_thing { number <= theft.number and theft.from == from }
+  }
+
+  copy try of_thing.filter_map(it => if number <= it.number { it.from } else { none }).min()
 }
 
 // Whether a proof that was presented at this time may have come from the intruder. `stands` has to
 // reach as far as the proof.
-pub fn is_tainted(
-  history: [Change],
-  thefts: [Theft],
-  stands: [Bool],
-  proof: Int,
-  at: Moment,
-) -> Bool {
-  not stands[proof]
-    or thefts.any(theft => theft.from <= at and covers(theft, proof, history[proof]))
+pub fn is_tainted(stolen_from: [Moment?], stands: [Bool], proof: Int, at: Moment) -> Bool {
+  not stands[proof] or (stolen_from[proof] is some(from) and from <= at)
 }
 
 // Proofs come before the change that they back, so one pass follows every chain.
-fn find_standing(history: [Change], thefts: [Theft]) -> List<Bool> {
+// Here and in `find_active`, `thefts` is only for the claims.
+fn find_standing(history: [Change], thefts: [Theft], stolen_from: [Moment?]) -> List<Bool> {
+  proved require meaning.are_theft_times(stolen_from, history, thefts)
   claim result.size == history.size
   claim every n in 0..history.size { result[n] == meaning.stands(history, thefts, n) }
 
@@ -60,7 +83,7 @@ fn find_standing(history: [Change], thefts: [Theft]) -> List<Bool> {
         }
       }
 
-      if not is_tainted(history, thefts, stands, proof, change.at) {
+      if not is_tainted(stolen_from, stands, proof, change.at) {
         kinds.push(history[proof].credential.kind)
       }
     }
@@ -72,7 +95,13 @@ fn find_standing(history: [Change], thefts: [Theft]) -> List<Bool> {
 }
 
 // Goes from the newest change back, so that it has seen whatever ended a credential.
-fn find_active(history: [Change], thefts: [Theft], stands: [Bool]) -> List<Bool> {
+fn find_active(
+  history: [Change],
+  thefts: [Theft],
+  stolen_from: [Moment?],
+  stands: [Bool],
+) -> List<Bool> {
+  proved require meaning.are_theft_times(stolen_from, history, thefts)
   proved require stands.size == history.size
   proved require every n in 0..history.size { stands[n] == meaning.stands(history, thefts, n) }
   claim result.size == history.size
@@ -105,7 +134,7 @@ fn find_active(history: [Change], thefts: [Theft], stands: [Bool]) -> List<Bool>
     match change.action {
       :add => {
         has_ended = displaced.has(kind) or revoked.has(thing)
-        is_active[number] = not has_ended and not is_stolen(history, thefts, number)
+        is_active[number] = not has_ended and stolen_from[number] is none
         if kind.is_single { displaced.add(kind) }
       }
       :revoke => revoked.add(thing)

@@ -2,7 +2,7 @@
 import ./credentials { Kind }
 import ./history { Change, Theft }
 import ./meaning
-import ./replay { is_stolen, is_tainted, replay }
+import ./replay { Replay, find_theft_times, is_tainted, replay }
 
 // Each list has numbers, in order.
 pub data Outcome {
@@ -18,7 +18,7 @@ pub fn unwind(history: [Change], known: [Theft], reported: [Theft]) -> Outcome {
 
   thefts = known + reported
   (before, after) = (replay(history, known), replay(history, thefts))
-  presented = presented_with_taint(history, thefts, after.stands)
+  presented = presented_with_taint(history, thefts, after)
   is_exposed = find_exposed(history, after.is_active, presented)
   Outcome {
     undone: numbers_where(history.size, n => before.stands[n] and not after.stands[n]),
@@ -33,6 +33,7 @@ pub fn unwind(history: [Change], known: [Theft], reported: [Theft]) -> Outcome {
 pub fn find_missed_id(history: [Change], known: [Theft], reported: [Theft]) -> Int? {
   claim (result is none) == meaning.covers_every_id(history, known, reported)
 
+  stolen_from = find_theft_times(history, reported)
   var missed = List<Int>()
   for number, change in history {
     invariant every n: Int {
@@ -42,9 +43,7 @@ pub fn find_missed_id(history: [Change], known: [Theft], reported: [Theft]) -> I
           and not meaning.was_stolen(history, reported, n))
     }
 
-    if is_id_before_theft(change, reported) and not is_stolen(history, reported, number) {
-      missed.push(number)
-    }
+    if is_id_before_theft(change, reported) and stolen_from[number] is none { missed.push(number) }
   }
 
   if missed.is_empty() { return none }
@@ -57,9 +56,13 @@ fn is_id_before_theft(change: Change, thefts: [Theft]) -> Bool {
     and thefts.any(it => change.at < it.from and it.credential.is_same_thing(change.credential))
 }
 
-fn presented_with_taint(history: [Change], thefts: [Theft], stands: [Bool]) -> Set<Int> {
-  proved require stands.size == history.size
-  proved require every n in 0..history.size { stands[n] == meaning.stands(history, thefts, n) }
+fn presented_with_taint(history: [Change], thefts: [Theft], after: Replay) -> Set<Int> {
+  proved require meaning.are_theft_times(after.stolen_from, history, thefts)
+  proved require after.stands.size == history.size
+  proved require every n in 0..history.size {
+    after.stands[n] == meaning.stands(history, thefts, n)
+  }
+
   claim every n: Int {
     result.has(n) == any change in history { meaning.shows_with_taint(history, thefts, change, n) }
   }
@@ -70,7 +73,7 @@ fn presented_with_taint(history: [Change], thefts: [Theft], stands: [Bool]) -> S
       found.has(n) == any m in 0..done { meaning.shows_with_taint(history, thefts, history[m], n) }
     }
 
-    if change.proofs.any(proof => is_tainted(history, thefts, stands, proof, change.at)) {
+    if change.proofs.any(proof => is_tainted(after.stolen_from, after.stands, proof, change.at)) {
       found.extend(change.proofs)
     }
   }

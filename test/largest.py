@@ -107,7 +107,10 @@ try:
     previews = timed("preview?stolen=stolen" + f"&from={since}" * 10)["previews"]
     outcome = timed("thefts", {"stolen": ["stolen"], "from": since})["outcome"]
     assert outcome == previews[9]["outcome"] and len(outcome["removed"]) == MAX_ACTIVE - 1
-    assert timed("thefts?limit=500")["reports"][-1]["outcome"] == outcome
+    page = timed("thefts")
+    while page["next"]:
+        page = call(STAFF, f"thefts?cursor={page['next']}", None, 200)
+    assert page["reports"][-1]["outcome"] == outcome
 
     server.kill()
     server.wait()
