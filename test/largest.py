@@ -1,62 +1,8 @@
 #!/usr/bin/env python3
-"""Runs the built server on the longest history that it allows, unwinds all of it, and kills it."""
-import http.client, json, os, socket, subprocess, time
+"""Fills a customer's quotas on the built server, unwinds all of it, and kills the server."""
+from client import STAFF, SYSTEM, add, add_all, call, start, timed
 
 MAX_CHANGES, MAX_ACTIVE, EARLIER_THEFTS = 100_000, 5_000, 2_000
-SYSTEM, STAFF = "token-of-the-web-bank", "token-of-iryna-on-staff"
-ENV = dict(os.environ, SYSTEM_TOKENS=f"web:{SYSTEM}", STAFF_TOKENS=f"iryna:{STAFF}")
-ADDRESS = ("127.0.0.1", int(ENV["PORT"]))
-
-
-def start():
-    with open("server.log", "a") as log:
-        server = subprocess.Popen([ENV["PROGRAM"]], env=ENV, stdout=subprocess.PIPE, stderr=log)
-    assert server.stdout.readline(), "the server didn't start"
-    return server
-
-
-def call(token, path, body, status, customer="olena"):
-    connection = http.client.HTTPConnection(*ADDRESS, timeout=60)
-    headers = {"authorization": f"Bearer {token}", "content-type": "application/json"}
-    method, data = ("GET", None) if body is None else ("POST", json.dumps(body))
-    connection.request(method, f"/customers/{customer}/{path}", data, headers)
-    response = connection.getresponse()
-    text = response.read()
-    assert response.status == status, (path, response.status, text[:300])
-    return json.loads(text)
-
-
-def add_all(bodies):
-    """Makes these additions 64 at a time. With http.client and threads, it took over a minute."""
-    sockets = [socket.create_connection(ADDRESS, timeout=60) for _ in range(64)]
-    replies = [each.makefile("rb") for each in sockets]
-    head = (
-        "POST /customers/olena/credentials HTTP/1.1\r\nhost: localhost\r\n"
-        f"authorization: Bearer {SYSTEM}\r\ncontent-type: application/json\r\n"
-    )
-    for first in range(0, len(bodies), len(sockets)):
-        batch = [json.dumps(body) for body in bodies[first : first + len(sockets)]]
-        for each, body in zip(sockets, batch):
-            each.sendall(f"{head}content-length: {len(body)}\r\n\r\n{body}".encode())
-        for reply in replies[: len(batch)]:
-            status = reply.readline()
-            assert status.startswith(b"HTTP/1.1 201"), status
-            headers = dict(line.lower().split(b":", 1) for line in iter(reply.readline, b"\r\n"))
-            json.loads(reply.read(int(headers[b"content-length"])))
-
-
-def timed(path, body=None):
-    began = time.monotonic()
-    reply = call(STAFF, path, body, 200 if body is None else 201)
-    route, seconds = path.split("?")[0], time.monotonic() - began
-    print(f"{route}: {seconds:.2f} s")
-    assert seconds < 20, f"{route} took {seconds:.0f} s"
-    return reply
-
-
-def add(token, id, kind, proofs, detail=None):
-    return call(token, "credentials", dict(id=id, kind=kind, proofs=proofs, detail=detail), 201)
-
 
 server = start()
 try:
