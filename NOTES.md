@@ -14,6 +14,21 @@ The spec is a short brief. These are the choices that its owner should confirm.
   that. It still counts as untainted, and previews and reports point it out.
 - **Can a report be withdrawn, or its time moved later?** No, so preview first. Another report can
   move the time earlier.
+- **Is the customer's own number tainted once the intruder has added it again?** Yes, under its new
+  id. So if she then signs in with her real password and phone, that session is undone too: what she
+  added with it is removed, and what she revoked with it is restored. Trusting the number instead
+  would keep the sessions of an intruder who really has it and her password.
+- **Is a stolen contact safe once it's been added again after the theft?** We take it to be, as when
+  she gets her SIM back. If she only confirmed it again, unaware of the theft, a report of the old
+  id leaves it working and gives no warning. Staff have to name the new id.
+- **Should a sheet of codes that's used up come back?** It does if the bank revoked it with the
+  stolen session as its proof. The bank has no way to end one without the customer's proofs.
+- **Should the ways to sign in allow for the quotas?** They don't, so a customer at a quota is shown
+  ways that are then refused. If an intruder filled the quota, the report frees it.
+- **Should a customer's changes be limited by rate?** They aren't, and undone ones are kept, all in
+  memory. A takeover that fills the quota adds 170 MB or more. After seven of those on one customer,
+  or fewer with sign-outs, their history can't be shown or unwound (507 or 413). A server that's out
+  of memory refuses every customer's sign-ins, and may refuse a large report.
 
 ## Rules that must always hold
 1. A credential survives only if its untainted proofs would have been enough when it was added.
@@ -32,25 +47,29 @@ The spec is a short brief. These are the choices that its owner should confirm.
 
 ## Other rules
 - The service stamps each change with its own clock, at least 1 ms after the customer's last, so a
-  change can't be backdated. One at exactly a theft's time counts as after it.
+  change can't be backdated. One at exactly a theft's time counts as after it. After a burst of
+  changes, or if the clock is set back, the stamps run ahead of it, so take a time from the history.
 - A theft's time can't be in the future. It can be before the credential was added.
 - A report unwinds the history as it is then, even if that has grown since the preview.
 - A customer exists once staff record an identity document. Only staff add, present or revoke one,
   and adding or revoking one needs no proof. One can be reported stolen like any other credential.
-- A customer has one password, phone, email, address and sheet of codes. A new one displaces the last.
+- A customer has one password, phone, email, address and sheet of codes. A new one displaces the
+  last.
 - A proof has to be active when it's presented. An address is never a proof.
 - A customer's credential id is never used again.
-- A credential that's no longer active can still be revoked, which keeps it from being restored.
-  A session can't, since it never is: that gets 409 `already_ended`, which the bank can take as done.
+- A credential that's no longer active can still be revoked, which keeps it from being restored. A
+  session can't, since it never is: that gets 409 `already_ended`, which the bank can take as done.
 - Revoking a contact covers every id that its number or address has had so far. Reporting one covers
-  the id that's named and earlier ones, so a number that the customer got back and added again is kept.
-  If it was given a later id before the theft, a report that leaves that out gets 422 `old_id`.
-  A contact is `exposed` in the same way, if it was presented under its own id or a later one.
+  the id that's named and earlier ones, so a number that the customer got back and added again is
+  kept. If it was given a later id before the theft, a report that leaves that out gets 422
+  `old_id`. A contact is `exposed` in the same way, if it was presented under its own id or a later
+  one.
 - Phone numbers have to be in international form. Emails and addresses are compared without regard
   to case or to how an accent is encoded, and addresses without regard to extra spaces of any kind.
-- Nothing expires here. The bank revokes a session that times out, and a sheet of codes that's used up.
+- Nothing expires here. The bank revokes a session that times out, and a sheet of codes that's used
+  up.
 - A customer may have 5,000 active credentials before another device, session or document is
   refused, and 100,000 changes, apart from undone ones and the ends of sessions. Neither quota stops
-  a report, or the revocation of an active credential. The ways to sign in don't allow for them.
+  a report, or the revocation of an active credential.
 - One request may have 16 proofs, 20 stolen credentials, 10 starting times and 100 credentials that
   are out of reach. A detail may have 500 bytes.

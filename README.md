@@ -43,7 +43,7 @@ web $olena/credentials   # passport, pw, sim and tablet
 | Route | Who | What it does |
 |-|-|-|
 | `POST /customers/:c/credentials` | any | Adds `{id, kind, detail, proofs}`. A sign-in adds a session |
-| `POST /customers/:c/credentials/:id/revocations` | any | Revokes it, with `{proofs}`. A session needs none |
+| `POST /customers/:c/credentials/:id/revocations` | any | Revokes it, with `{proofs}`. A session needs none, and can be ended once |
 | `GET /customers/:c/credentials` | any | Lists the active credentials and contact details |
 | `GET /customers/:c/credentials/:id` | any | Says whether one `is_active` |
 | `GET /customers/:c/history` | staff | Lists each change with its proofs, newest first |
@@ -66,20 +66,25 @@ web $olena/credentials   # passport, pw, sim and tablet
   `out_of_reach` names what the customer doesn't have with them.
 - Repeat a query's parameter to give several values, and write a time's `+` as `%2B`. The history
   and the reports come in pages: pass `next` as `cursor`. To retry a write safely, send an
-  `Idempotency-Key`. An error is `{error, message}`.
+  `Idempotency-Key`. The retry of a very large report gets 409 `already_done` in place of its reply.
+  An error is `{error, message}`.
 
 ## What's proved, and what isn't
 
 ### Proved
 **Of each preview and report** (src/promises.stet, in the terms of src/meaning.stet). Both are
 worked out from the customer's whole stored history, all of their earlier reports and nobody else's,
-and just the credentials and the time that were asked for (src/reporting.stet).
+and just the credentials and the time that were asked for (src/reporting.stet). A proof is
+tainted if it had been stolen, or if the change that added it is undone. That goes for the
+customer's own number too, under an id that the intruder gave it. Times are those in the history.
 - A credential survives only if its untainted proofs met what it needed when it was added. With
   none of those, only an identity document does, and that's removed only if it's reported stolen.
 - An active credential that still has enough untainted proofs, and isn't itself stolen, is kept.
 - An earlier theft time removes every credential that a later one does.
 - Nothing that was validly revoked or replaced is restored, and nor is a stolen credential, a
   session or an identity document.
+- A stolen contact stops working, whichever of its ids is named, unless it was added again after the
+  theft began. That's checked on every call, and a report that would miss an id is refused.
 - A change from before the theft isn't undone, and what it added is kept unless that's what was
   stolen.
 - It never leaves two phones, emails, addresses, passwords or sheets of codes.
@@ -123,8 +128,11 @@ active table would overwrite another.
 - **Against a plain model** (src/model.tests), with two customers, every kind and changing policies:
   which changes are accepted, and the replies about credentials, the history, previews, reports and
   sign-in. That covers what each handler passes on, and gathering the credentials at hand.
+- **With random intruders** (src/recording.tests): a report gives back all of the quota of changes
+  that they used.
 - **By examples:** how contacts are compared, which token has which role, that only staff present an
   identity document, the refusal of a future time, the limits, the list of reports, and crashes
   and races.
 - **On the built server,** test/largest.py tests the quotas. On its 100,000 changes, a report takes
-  about 0.2 s, and a preview of ten times about 1 s.
+  about 0.2 s, and a preview of ten times about 1 s, even after 2,000 earlier thefts.
+  test/signed_out.py unwinds the most that one takeover can record, which is 200,000 changes.

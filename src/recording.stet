@@ -10,7 +10,7 @@ import ./state { State, active_key }
 import ./stored
 import ./validity { is_valid }
 
-// Each customer's quotas. They keep an intruder from making a history too large to unwind.
+// Each customer's quotas. They keep one takeover from making a history too large to unwind.
 const max_changes = 100_000
 const max_active = 5_000
 

@@ -1,5 +1,5 @@
 #!/usr/bin/env python3
-"""Unwinds the longest history that one takeover can make: a quota of sessions, each of them ended."""
+"""Unwinds the longest history that one takeover can make: a quota of sessions, all ended."""
 from client import STAFF, SYSTEM, add, add_all, call, post_all, start, timed
 
 MAX_CHANGES = 100_000
