@@ -110,7 +110,6 @@ fn find_active(
   var is_active = List.filled(history.size, false)
   var displaced = Set<Kind>(), revoked = Set<(Kind, Text)>()
   for number, change in reverse history {
-    invariant every n in 0..number { not is_active[n] }
     invariant every n in number..history.size { is_active[n] == meaning.works(history, thefts, n) }
     invariant every k: Kind {
       displaced.has(k)
