@@ -2,6 +2,7 @@
 import json
 import server/scenarios { Reply, TestClient, as_user }
 import ./main
+import ./model { Summary }
 
 pub fn with_server(scene: fn()) {
   settings = [
@@ -49,9 +50,40 @@ pub fn enroll() {
   _ = added("session", "session", ["password", "phone"])
 }
 
+pub const her_number = "+380671234567"
+
+// The same under short ids, and she pairs a tablet. The next change is number 5.
+pub fn enroll_with_tablet() {
+  expect add(staff(), "passport", "identity_document", []).status() == 201
+  expect add(staff(), "pw", "password", ["passport"]).status() == 201
+  expect add(staff(), "sim", "phone", ["passport"], her_number).status() == 201
+  _ = added("s1", "session", ["pw", "sim"])
+  _ = added("tablet", "device", ["s1"])
+}
+
 // The ids in the list at this path, with spaces between them.
 pub fn ids(reply: Reply, path: Str) -> Text {
   List.filled_by(reply.int_at("{path}.size"), i => reply.text_at("{path}.{i}.id")).join(" ")
 }
 
 pub fn active() -> Text { ids(system().get("/customers/olena/credentials"), "active") }
+
+// The outcome at this path.
+pub fn summary(reply: Reply, at: Str) -> Summary {
+  Summary {
+    removed: ids(reply, "{at}.removed"),
+    restored: ids(reply, "{at}.restored"),
+    active: ids(reply, "{at}.active"),
+    exposed: ids(reply, "{at}.exposed"),
+    undone: json.decode<List<Int>>(reply.json_at("{at}.undone_changes")),
+  }
+}
+
+pub fn reported(stolen: Str, from: Str) -> Summary {
+  summary(report(staff(), [stolen], from), "outcome")
+}
+
+pub fn previewed(stolen: Str, from: Str) -> Summary {
+  reply = staff().get("/customers/olena/preview?stolen={stolen}&from={from}")
+  summary(reply, "previews.0.outcome")
+}

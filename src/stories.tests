@@ -3,10 +3,10 @@
 import json
 import random
 import time
-import server/scenarios { Reply }
-import ./model { Account, Attempt, Item, Summary, ids_of, two_accounts }
+import server/scenarios
+import ./model { Account, Attempt, Item, ids_of, two_accounts }
 import ./policy { Policy, first_policy }
-import ./scenes { ids, staff, system, with_server }
+import ./scenes { ids, staff, summary, system, with_server }
 
 with scenarios
 
@@ -35,16 +35,6 @@ fn try_change(edit account: Account, policy: Policy, attempt: Attempt) {
     expect shown.status() == 404
   } else {
     expect shown.json_at("is_active") == "{account.working().has(item)}"
-  }
-}
-
-fn summary(reply: Reply, at: Str) -> Summary {
-  Summary {
-    removed: ids(reply, "{at}.removed"),
-    restored: ids(reply, "{at}.restored"),
-    active: ids(reply, "{at}.active"),
-    exposed: ids(reply, "{at}.exposed"),
-    undone: json.decode<List<Int>>(reply.json_at("{at}.undone_changes")),
   }
 }
 
