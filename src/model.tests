@@ -23,6 +23,7 @@ pub type Account {
   items: List<Item> = [],
   pub readonly events: List<Event> = [],
   stolen: List<(Text, Moment)> = [],
+  confirmed: Map<Item, Item> = Map(),  // for a contact's new id, the one that it confirmed
 }
 
 // One name begins with the other, and both customers draw on the same ids and contacts, so that
@@ -63,8 +64,16 @@ pub fn Account.accepts(self, policy: Policy, attempt: Attempt) -> Bool {
 }
 
 pub fn Account.record(edit self, policy: Policy, attempt: Attempt, at: Moment) {
-  if attempt.is_addition { @items.push(attempt.item) }
-  ways = ways_for(policy, attempt.is_addition, attempt.item.kind)
+  item = attempt.item
+  if attempt.is_addition {
+    for other in @working() {
+      if other.kind == item.kind and other.thing == item.thing { @confirmed[item] = other }
+    }
+
+    @items.push(item)
+  }
+
+  ways = ways_for(policy, attempt.is_addition, item.kind)
   @events.push(Event { at, attempt, ways })
 }
 
@@ -106,10 +115,7 @@ pub fn Account.relived(self) -> Relived {
   var tainted = List<List<Item>>()
   for number, event in @events {
     Attempt { is_addition, item, proofs } = event.attempt
-    trusted = proofs.filter(proof => {
-      working.has(proof) and not @stolen.any(((id, from)) => id == proof.id and from <= event.at)
-    })
-
+    trusted = proofs.filter(proof => @is_trusted(proof, event.at, working))
     tainted.push(proofs.filter(proof => not trusted.has(proof)))
     if trusted != proofs {
       suspect.append(proofs.flat_map(proof => @with_earlier_ids(proof)))
@@ -128,6 +134,12 @@ pub fn Account.relived(self) -> Relived {
 
   working.retain(item => not @stolen.any(((id, _)) => id == item.id))
   Relived { exposed: working.filter(item => suspect.has(item)), working, undone, tainted }
+}
+
+// An id that the bank would never have added is taken for the one that it confirmed.
+fn Account.is_trusted(self, proof: Item, at: Moment, working: [Item]) -> Bool {
+  if @stolen.any(((id, from)) => id == proof.id and from <= at) { return false }
+  working.has(proof) or (@confirmed.get(proof) is some(older) and @is_trusted(older, at, working))
 }
 
 pub fn Account.working(self) -> List<Item> { @relived().working }

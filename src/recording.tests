@@ -1,4 +1,4 @@
-// Tests the quota on a customer's history, in the stored state and without HTTP.
+// Tests what an intruder can cost a customer, in the stored state and without HTTP.
 import random
 import ./reporting
 
@@ -20,9 +20,10 @@ fn enrolled() -> State {
   state
 }
 
-fn report_theft(edit state: State) {
+// Returns the numbers of the changes that it undoes.
+fn report_theft(edit state: State) -> List<Int> {
   tx = tx_at(theft_time + 1h, access.staff_role)
-  _ = reporting.report(edit state, tx, "olena", ["stolen"], theft_time)
+  reporting.report(edit state, tx, "olena", ["stolen"], theft_time).outcome.undone
 }
 
 test "an intruder who signs out over and over doesn't lock the customer out" {
@@ -33,7 +34,7 @@ test "an intruder who signs out over and over doesn't lock the customer out" {
     _ = revoke(edit state, tx, "olena", "stolen", []) catch _ { continue }
   }
 
-  report_theft(edit state)
+  _ = report_theft(edit state)
   expect add_new(edit state, tx_at(theft_time + 2h), "hers", :session, ["tablet"]) succeeds
 }
 
@@ -60,7 +61,7 @@ test "whatever an intruder does, a report gives back all the room that they took
   var state = enrolled(), rng = random.new(seed)
   before = quota_used(state, "olena")
   intrude(edit state, edit rng)
-  report_theft(edit state)
+  _ = report_theft(edit state)
   expect quota_used(state, "olena") == before
 }
 
@@ -71,4 +72,32 @@ test "whatever an intruder does, the quota limits the size of the history" (seed
   sessions =
     state.history("olena").count(it => it.action is :add and it.credential.kind is :session)
   expect state.history("olena").size <= quota_used(state, "olena") + sessions
+}
+
+// She adds and revokes anything, with whatever works but the stolen session. All that the intruder
+// does is to add her active contacts again.
+test "a contact that an intruder adds again costs her nothing that she does" (seed: u64) {
+  var state = enrolled(), rng = random.new(seed), theirs = List<Int>()
+  state.policy.sign_in = [[:device], [:phone], [:email]]
+  state.policy.revoke = [[:session], [:phone, :email]]
+  tx = tx_at(theft_time)
+  for step in 0..100 {
+    id = Id("c{step}")
+    active = state.active_numbers("olena").map(number => state.change("olena", number).credential)
+    hers = active.filter(it => it.id != "stolen" and it.kind is not :identity_document)
+    proof_ids = hers.filter(it => it.kind.is_proof and rng.below(2) == 0).map(it => copy it.id)
+    target = rng.choice(hers) else break
+    match rng.below(6) {
+      0 => _ = revoke(edit state, tx, "olena", target.id, proof_ids) catch _ { continue }
+      1 | 2 if target.kind is :phone | :email | :address => {
+        theirs.push(add(edit state, tx, "olena", Credential { ..target, id }, ["stolen"]))
+      }
+      else => {
+        kind = rng.choice(Kind.all) else never
+        add_new(edit state, tx, id, kind, proof_ids) catch _ { continue }
+      }
+    }
+  }
+
+  expect report_theft(edit state) == theirs
 }
