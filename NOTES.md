@@ -14,10 +14,6 @@ The spec is a short brief. These are the choices that its owner should confirm.
   that. It still counts as untainted, and previews and reports point it out.
 - **Can a report be withdrawn, or its time moved later?** No, so preview first. Another report can
   move the time earlier.
-- **Is the customer's own number tainted once the intruder has added it again?** Yes, under its new
-  id. So if she then signs in with her real password and phone, that session is undone too: what she
-  added with it is removed, and what she revoked with it is restored. Trusting the number instead
-  would keep the sessions of an intruder who really has it and her password.
 - **Is a stolen contact safe once it's been added again after the theft?** We take it to be, as when
   she gets her SIM back. If she only confirmed it again, unaware of the theft, a report of the old
   id leaves it working and gives no warning. Staff have to name the new id.
@@ -44,6 +40,8 @@ The spec is a short brief. These are the choices that its owner should confirm.
 11. Staff are told of each active credential that was presented in a change with a tainted proof,
     and of just the ways to sign in that the customer has the credentials for.
 12. A report gives me back all of the quota that the intruder used.
+13. Adding my active number again doesn't cost me what I later do with it, unless it's reported
+    stolen.
 
 ## Other rules
 - The service stamps each change with its own clock, at least 1 ms after the customer's last, so a
@@ -55,6 +53,9 @@ The spec is a short brief. These are the choices that its owner should confirm.
   and adding or revoking one needs no proof. One can be reported stolen like any other credential.
 - A customer has one password, phone, email, address and sheet of codes. A new one displaces the
   last.
+- A confirmation is undone like any other change, and the id that it confirmed is then restored. No
+  report alters which id that was. Additions that were stored before there were confirmations
+  confirm nothing.
 - A proof has to be active when it's presented. An address is never a proof.
 - A customer's credential id is never used again.
 - A credential that's no longer active can still be revoked, which keeps it from being restored. A

@@ -56,6 +56,10 @@ web $olena/credentials   # passport, pw, sim and tablet
 
 - **Kinds** are `identity_document`, `password`, `phone`, `email`, `address`, `recovery_codes`,
   `device` and `session`. `detail` is a contact's number or address, or else an optional label.
+- **A confirmation** is the addition of a contact whose number or address is active at that moment.
+  It *confirms* the id that it displaces.
+- **A proof is tainted** if its id had been stolen by then. It's also tainted if its addition is
+  undone, unless that confirms an id that wouldn't itself have been a tainted proof then.
 - **The policy** lists the ways to authorize each change. `[["device"],["password","phone"]]` means
   a device, or both a password and a phone.
 - **An outcome** has what's `removed` (sessions too), `restored` and left `active`, and the numbers
@@ -74,12 +78,14 @@ web $olena/credentials   # passport, pw, sim and tablet
 ### Proved
 **Of each preview and report** (src/promises.stet, in the terms of src/meaning.stet). Both are
 worked out from the customer's whole stored history, all of their earlier reports and nobody else's,
-and just the credentials and the time that were asked for (src/reporting.stet). A proof is
-tainted if it had been stolen, or if the change that added it is undone. That goes for the
-customer's own number too, under an id that the intruder gave it. Times are those in the history.
+and just the credentials and the time that were asked for (src/reporting.stet). Times are those in
+the history.
 - A credential survives only if its untainted proofs met what it needed when it was added. With
   none of those, only an identity document does, and that's removed only if it's reported stolen.
 - An active credential that still has enough untainted proofs, and isn't itself stolen, is kept.
+- A contact that was validly added stays an untainted proof through any run of confirmations,
+  whoever made them, until the time from which it's reported stolen. One that was never validly
+  added is tainted however often it's confirmed.
 - An earlier theft time removes every credential that a later one does.
 - Nothing that was validly revoked or replaced is restored, and nor is a stolen credential, a
   session or an identity document.
@@ -102,6 +108,7 @@ customer's own number too, under an id that the intruder gave it. Times are thos
 
 **Of an addition, a revocation or a report that's accepted** (src/recording.stet, src/reporting.stet):
 - A change is stored with just the proofs that were presented, which all worked and were enough.
+- An addition confirms an id just if the same contact worked under that id at the time.
 - What's added works, and what's revoked doesn't. Nothing else starts to work, and nothing else
   stops but what's displaced or is the same contact.
 - After a report, what works is just what its outcome lists as `active`.
@@ -129,7 +136,7 @@ active table would overwrite another.
   which changes are accepted, and the replies about credentials, the history, previews, reports and
   sign-in. That covers what each handler passes on, and gathering the credentials at hand.
 - **With random intruders** (src/recording.tests): a report gives back all of the quota of changes
-  that they used.
+  that they used, and if they only add her contacts again, it undoes nothing of hers.
 - **By examples:** how contacts are compared, which token has which role, that only staff present an
   identity document, the refusal of a future time, the limits, the list of reports, and crashes
   and races.

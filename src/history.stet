@@ -13,6 +13,10 @@ pub data Change {
   proofs: List<Int>,  // the credentials that were presented
   need: Need,         // what the policy asked for at the time
   recorded_by: Text,
+
+  // The id under which an added contact was active at the time. This is stored, since working it
+  // out again would give another answer after a report.
+  confirms: Int? = none,
 }
 
 // Says that the credential with this number was in an intruder's hands from this time on.

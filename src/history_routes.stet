@@ -5,7 +5,7 @@ import server/verbs { Verbs }
 import ./credentials { Id, Kind }
 import ./history { Action, Change }
 import ./policy { Need }
-import ./replay { Replay, is_tainted, replay }
+import ./replay { Replay, replay }
 import ./state { database }
 import ./views { PageQuery }
 
@@ -42,7 +42,7 @@ fn change_view(history: [Change], replayed: Replay, number: Int) -> ChangeView {
     proofs: change.proofs.map(proof => ProofView {
       id: history[proof].credential.id,
       kind: history[proof].credential.kind,
-      is_tainted: is_tainted(replayed.stolen_from, replayed.stands, proof, change.at),
+      is_tainted: replayed.taints[proof].covers(change.at),
     }),
     needed: change.need,
     recorded_by: change.recorded_by,

@@ -3,6 +3,7 @@
 import ./credentials { Kind }
 import ./history { Action, Change, Theft }
 import ./policy { Need }
+import ./replay { Taint }
 import ./unwinding { Outcome }
 
 pub spec fn is_same_thing(a: Change, b: Change) -> Bool {
@@ -37,21 +38,43 @@ pub spec fn are_theft_times(times: [Moment?], history: [Change], thefts: [Theft]
     and every n in 0..history.size { is_theft_time(times[n], history, thefts, n) }
 }
 
-// Change n had an untainted proof of every kind in one of the ways that it needed at the time. A
-// proof is untainted if its own addition stands, and it hadn't been stolen when it was presented.
+// Change n had an untainted proof of every kind in one of the ways that it needed at the time.
 pub spec fn stands(history: [Change], thefts: [Theft], n: Int) -> Bool {
-  decreases n
+  decreases (n, 0)
 
   0 <= n < history.size and any way in history[n].need {
     every kind in way {
       any p in history[n].proofs {
         0 <= p < n
           and history[p].credential.kind == kind
-          and stands(history, thefts, p)
-          and not was_stolen_by(history, thefts, p, history[n].at)
+          and not is_tainted(history, thefts, p, history[n].at)
       }
     }
   }
+}
+
+// Credential n is a tainted proof at this time if it had been stolen by then. If its addition is
+// undone, it's also tainted unless it confirms an id that isn't.
+pub spec fn is_tainted(history: [Change], thefts: [Theft], n: Int, at: Moment) -> Bool {
+  decreases (n, 1)
+
+  if not 0 <= n < history.size or was_stolen_by(history, thefts, n, at) { return true }
+  if stands(history, thefts, n) { return false }
+  older = history[n].confirms else return true
+  older >= n or is_tainted(history, thefts, older, at)
+}
+
+// `taint` covers just the times at which credential n is a tainted proof.
+pub spec fn is_taint(taint: Taint, history: [Change], thefts: [Theft], n: Int) -> Bool {
+  every at: Moment {
+    is_tainted(history, thefts, n, at)
+      == (taint is :throughout or (taint is :since(from) and from <= at))
+  }
+}
+
+pub spec fn are_taints(taints: [Taint], history: [Change], thefts: [Theft]) -> Bool {
+  taints.size == history.size
+    and every n in 0..history.size { is_taint(taints[n], history, thefts, n) }
 }
 
 // The later change revokes or displaces what the earlier one added.
@@ -78,9 +101,7 @@ pub spec fn works(history: [Change], thefts: [Theft], n: Int) -> Bool {
 
 // The change presented credential n, and at least one of its proofs was tainted.
 pub spec fn shows_with_taint(history: [Change], thefts: [Theft], change: Change, n: Int) -> Bool {
-  change.proofs.has(n) and any p in change.proofs {
-    not stands(history, thefts, p) or was_stolen_by(history, thefts, p, change.at)
-  }
+  change.proofs.has(n) and any p in change.proofs { is_tainted(history, thefts, p, change.at) }
 }
 
 // Credential n works, and it was presented in such a change, under its own id or a later one.
@@ -136,9 +157,19 @@ pub spec fn has_fitting_need(change: Change) -> Bool {
   is_fitting_need(change.need, change.action, change.credential.kind)
 }
 
+// Change n can only confirm an earlier addition of the same thing.
+pub spec fn confirms_same_thing(history: [Change], n: Int) -> Bool {
+  0 <= n < history.size
+    and if history[n].confirms is some(older) {
+      0 <= older < n and history[older].action is :add and is_same_thing(history[older], history[n])
+    }
+}
+
 // What's true of every history that's stored.
 pub spec fn is_well_kept(history: [Change]) -> Bool {
   every m in 0..history.size {
-    has_fitting_need(history[m]) and every n in 0..m { history[n].at <= history[m].at }
+    has_fitting_need(history[m])
+      and confirms_same_thing(history, m)
+      and every n in 0..m { history[n].at <= history[m].at }
   }
 }

@@ -2,7 +2,9 @@
 // `is_stored` rely on what's true of every stored history.
 import ./credentials { Kind }
 import ./history { Change, Theft }
-import ./meaning { ends, is_outcome, is_same_thing, stands, was_stolen, was_stolen_by, works }
+import ./meaning {
+  ends, is_outcome, is_same_thing, is_tainted, stands, was_stolen, was_stolen_by, works,
+}
 import ./state { State }
 import ./stored
 import ./unwinding { Outcome }
@@ -51,11 +53,61 @@ pub proof fn intruder_keeps_nothing(case: Case, n: Int) {
   require case.is_stored() and 0 <= n < case.history.size
   require case.history[n].credential.kind is not :identity_document
   require every p in case.history[n].proofs {
-    was_stolen_by(case.history, case.thefts(), p, case.history[n].at)
-      or not stands(case.history, case.thefts(), p)
+    is_tainted(case.history, case.thefts(), p, case.history[n].at)
   }
 
   claim not case.outcome.active.has(n)
+}
+
+// However often an intruder confirms a contact, it's no proof unless it was once validly added,
+// under an id that hadn't been stolen.
+pub proof fn confirming_gains_nothing(history: [Change], thefts: [Theft], p: Int, at: Moment) {
+  decreases p
+  require meaning.is_well_kept(history) and not is_tainted(history, thefts, p, at)
+  require history[p].action is :add
+
+  claim any n in 0..=p {
+    history[n].action is :add
+      and is_same_thing(history[n], history[p])
+      and stands(history, thefts, n)
+      and not was_stolen_by(history, thefts, n, at)
+  }
+
+  if not stands(history, thefts, p) and history[p].confirms is some(older) {
+    confirming_gains_nothing(history, thefts, older, at)
+  }
+}
+
+// Credential p is credential n, or comes from it by a run of confirmations.
+spec fn goes_back_to(history: [Change], p: Int, n: Int) -> Bool {
+  decreases p
+
+  0 <= p < history.size
+    and (p == n
+      or (history[p].confirms is some(older) and older < p and goes_back_to(history, older, n)))
+}
+
+// She validly added a contact as credential n, and it hadn't been stolen under that id or a later
+// one. Whoever confirmed it since, it's still a good proof.
+pub proof fn confirming_costs_nothing(
+  history: [Change],
+  thefts: [Theft],
+  p: Int,
+  n: Int,
+  at: Moment,
+) {
+  decreases p
+  require meaning.is_well_kept(history)
+    and stands(history, thefts, n)
+    and goes_back_to(history, p, n)
+  require not was_stolen_by(history, thefts, n, at)
+
+  claim not is_tainted(history, thefts, p, at)
+  claim n <= p and is_same_thing(history[n], history[p])
+
+  if p != n and history[p].confirms is some(older) {
+    confirming_costs_nothing(history, thefts, older, n, at)
+  }
 }
 
 pub proof fn independent_credentials_are_kept(case: Case, n: Int) {
@@ -190,6 +242,12 @@ proof fn worse_thefts_undo_more(history: [Change], thefts: [Theft], worse: [Thef
     if stands(history, worse, n) { stands(history, thefts, n) }
   }
 
+  claim every n in 0..size {
+    every at: Moment {
+      if is_tainted(history, thefts, n, at) { is_tainted(history, worse, n, at) }
+    }
+  }
+
   if size > 0 { worse_thefts_undo_more(history, thefts, worse, size - 1) }
 }
 
@@ -206,6 +264,14 @@ proof fn later_thefts_undo_nothing(
 
   claim every n in 0..size {
     stands(history, known + reported, n) == stands(history, known, n)
+  }
+
+  claim every n in 0..size {
+    every at: Moment {
+      if every theft in reported { at < theft.from } {
+        is_tainted(history, known + reported, n, at) == is_tainted(history, known, n, at)
+      }
+    }
   }
 
   if size > 0 {

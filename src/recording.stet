@@ -76,8 +76,8 @@ pub fn revoke(edit state: State, tx: Tx, customer: Str, id: Id, proof_ids: [Id])
   append(edit state, tx, customer, :revoke, credential, proofs, need)
 }
 
-// The one new change is the one that was asked for. Its proofs worked and were enough, and it takes
-// away just what it revokes or displaces.
+// The one new change is the one that was asked for. Its proofs worked and were enough, it confirms
+// a contact just if that worked, and it takes away just what it revokes or displaces.
 spec fn is_recorded(
   after: State,
   before: State,
@@ -92,6 +92,7 @@ spec fn is_recorded(
     and change.credential.id == id
     and stored.are_numbers_of(change.proofs, proof_ids, before.changes, customer)
     and validity.are_enough(change.proofs, change.need, before, customer)
+    and validity.confirms_what_worked(change, before, customer)
     and validity.is_applied(after, before, customer, change)
     and stored.leaves_others_alone(after, before, customer)
 }
@@ -115,19 +116,22 @@ fn append(
       and change.credential == credential
       and change.proofs == old proofs
       and change.need == old need
+      and validity.confirms_what_worked(change, old state, customer)
       and validity.is_applied(state, old state, customer, change)
       and stored.works(state, customer, result) == (action is :add)
   }
 
   number = state.changes.count_under(customer)
   at = state.next_time(customer, tx.now)
-  change = Change { at, action, credential, proofs, need, recorded_by: tx.user_id }
+  confirms = if action is :add { state.active.get(active_key(customer, credential)) } else { none }
+  change = Change { at, action, credential, proofs, need, recorded_by: tx.user_id, confirms }
   spec before = state
   spec recorded = change
   update_active(edit state.active, customer, change, number)
   state.changes.insert((customer, number), change)
   prove if is_valid(before) {
     is_valid(state)
+      and validity.confirms_what_worked(recorded, before, customer)
       and validity.is_applied(state, before, customer, recorded)
       and stored.works(state, customer, number) == (action is :add)
   } by {

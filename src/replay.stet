@@ -4,19 +4,30 @@ import ./history { Change, Theft }
 import ./meaning
 import ./policy
 
+// The times at which a proof with some credential may have come from the intruder.
+pub type Taint = clean | since(Moment) | throughout
+
+pub fn Taint.covers(self, at: Moment) -> Bool {
+  self is :throughout or (self is :since(from) and from <= at)
+}
+
+fn Taint.with_theft(self, stolen_from: Moment?) -> Taint {
+  if stolen_from is some(from) and not @covers(from) { :since(from) } else { self }
+}
+
 // For each change by number, whether it stands, whether it added a credential that works now, and
-// from when that was stolen, if it was.
-pub data Replay { stands: List<Bool>, is_active: List<Bool>, stolen_from: List<Moment?> }
+// when that's a tainted proof.
+pub data Replay { stands: List<Bool>, is_active: List<Bool>, taints: List<Taint> }
 
 pub fn replay(history: [Change], thefts: [Theft]) -> Replay {
   claim result.stands.size == history.size and result.is_active.size == history.size
   claim every n in 0..history.size { result.stands[n] == meaning.stands(history, thefts, n) }
   claim every n in 0..history.size { result.is_active[n] == meaning.works(history, thefts, n) }
-  claim meaning.are_theft_times(result.stolen_from, history, thefts)
+  claim meaning.are_taints(result.taints, history, thefts)
 
   stolen_from = find_theft_times(history, thefts)
-  stands = find_standing(history, thefts, stolen_from)
-  Replay { is_active: find_active(history, thefts, stolen_from, stands), stands, stolen_from }
+  (stands, taints) = find_standing(history, thefts, stolen_from)
+  Replay { is_active: find_active(history, thefts, stolen_from, stands), stands, taints }
 }
 
 // The thefts are grouped first, or each report would slow down all the later ones.
@@ -54,23 +65,23 @@ fn earliest_covering(of_thing: [Theft], number: Int) -> Moment? {
   copy try of_thing.filter_map(it => if number <= it.number { it.from } else { none }).min()
 }
 
-// Whether a proof that was presented at this time may have come from the intruder. `stands` has to
-// reach as far as the proof.
-pub fn is_tainted(stolen_from: [Moment?], stands: [Bool], proof: Int, at: Moment) -> Bool {
-  not stands[proof] or (stolen_from[proof] is some(from) and from <= at)
-}
-
-// Proofs come before the change that they back, so one pass follows every chain.
+// A change comes after its proofs and the id that it confirms, so one pass follows every chain.
 // Here and in `find_active`, `thefts` is only for the claims.
-fn find_standing(history: [Change], thefts: [Theft], stolen_from: [Moment?]) -> List<Bool> {
+fn find_standing(
+  history: [Change],
+  thefts: [Theft],
+  stolen_from: [Moment?],
+) -> (List<Bool>, List<Taint>) {
   proved require meaning.are_theft_times(stolen_from, history, thefts)
-  claim result.size == history.size
-  claim every n in 0..history.size { result[n] == meaning.stands(history, thefts, n) }
+  claim result.0.size == history.size
+  claim every n in 0..history.size { result.0[n] == meaning.stands(history, thefts, n) }
+  claim meaning.are_taints(result.1, history, thefts)
 
-  var stands = List<Bool>()
+  var stands = List<Bool>(), taints = List<Taint>()
   for number, change in history {
-    invariant stands.size == number
+    invariant stands.size == number and taints.size == number
     invariant every n in 0..number { stands[n] == meaning.stands(history, thefts, n) }
+    invariant every n in 0..number { meaning.is_taint(taints[n], history, thefts, n) }
 
     var kinds = List<Kind>()
     for done, proof in change.proofs {
@@ -78,20 +89,27 @@ fn find_standing(history: [Change], thefts: [Theft], stolen_from: [Moment?]) -> 
         kinds.has(kind) == any p in change.proofs[..done] {
           0 <= p < number
             and history[p].credential.kind == kind
-            and stands[p]
-            and not meaning.was_stolen_by(history, thefts, p, change.at)
+            and not meaning.is_tainted(history, thefts, p, change.at)
         }
       }
 
-      if not is_tainted(stolen_from, stands, proof, change.at) {
-        kinds.push(history[proof].credential.kind)
-      }
+      if not taints[proof].covers(change.at) { kinds.push(history[proof].credential.kind) }
     }
 
-    stands.push(policy.is_enough(change.need, kinds))
+    is_standing = policy.is_enough(change.need, kinds)
+    inherited: Taint = if is_standing {
+      :clean
+    } else if change.confirms is some(older) {
+      taints[older]
+    } else {
+      :throughout
+    }
+
+    stands.push(is_standing)
+    taints.push(inherited.with_theft(stolen_from[number]))
   }
 
-  stands
+  (stands, taints)
 }
 
 // Goes from the newest change back, so that it has seen whatever ended a credential.

@@ -2,7 +2,7 @@
 import ./credentials { Kind }
 import ./history { Change, Theft }
 import ./meaning
-import ./replay { Replay, find_theft_times, is_tainted, replay }
+import ./replay { Taint, find_theft_times, replay }
 
 // Each list has numbers, in order.
 pub data Outcome {
@@ -18,7 +18,7 @@ pub fn unwind(history: [Change], known: [Theft], reported: [Theft]) -> Outcome {
 
   thefts = known + reported
   (before, after) = (replay(history, known), replay(history, thefts))
-  presented = presented_with_taint(history, thefts, after)
+  presented = presented_with_taint(history, thefts, after.taints)
   is_exposed = find_exposed(history, after.is_active, presented)
   Outcome {
     undone: numbers_where(history.size, n => before.stands[n] and not after.stands[n]),
@@ -56,13 +56,8 @@ fn is_id_before_theft(change: Change, thefts: [Theft]) -> Bool {
     and thefts.any(it => change.at < it.from and it.credential.is_same_thing(change.credential))
 }
 
-fn presented_with_taint(history: [Change], thefts: [Theft], after: Replay) -> Set<Int> {
-  proved require meaning.are_theft_times(after.stolen_from, history, thefts)
-  proved require after.stands.size == history.size
-  proved require every n in 0..history.size {
-    after.stands[n] == meaning.stands(history, thefts, n)
-  }
-
+fn presented_with_taint(history: [Change], thefts: [Theft], taints: [Taint]) -> Set<Int> {
+  proved require meaning.are_taints(taints, history, thefts)
   claim every n: Int {
     result.has(n) == any change in history { meaning.shows_with_taint(history, thefts, change, n) }
   }
@@ -73,9 +68,7 @@ fn presented_with_taint(history: [Change], thefts: [Theft], after: Replay) -> Se
       found.has(n) == any m in 0..done { meaning.shows_with_taint(history, thefts, history[m], n) }
     }
 
-    if change.proofs.any(proof => is_tainted(after.stolen_from, after.stands, proof, change.at)) {
-      found.extend(change.proofs)
-    }
+    if change.proofs.any(proof => taints[proof].covers(change.at)) { found.extend(change.proofs) }
   }
 
   found

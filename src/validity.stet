@@ -1,7 +1,7 @@
 // What's true of the tables after every write, and the lemmas that carry it from one to the next.
 import server/store
 import ./history { Change, Theft }
-import ./meaning { ends, stands, works }
+import ./meaning { ends, is_same_thing, is_tainted, stands, works }
 import ./policy { Need, Policy }
 import ./state { Report, State }
 import ./stored { Changes, Reports }
@@ -79,6 +79,17 @@ pub spec fn are_enough(proofs: [Int], need: Need, state: State, customer: Str) -
   is_backed(proofs, need, history, stored.thefts(state.reports, customer))
 }
 
+// An addition confirms the id under which the same thing works, if there is one.
+pub spec fn confirms_what_worked(change: Change, before: State, customer: Str) -> Bool {
+  history = stored.history(before.changes, customer)
+  every n: Int {
+    (change.confirms is some(older) and older == n)
+      == (change.action is :add
+        and stored.works(before, customer, n)
+        and is_same_thing(history[n], change))
+  }
+}
+
 // Whatever worked before the change still does, unless the change ends it.
 pub spec fn is_applied(after: State, before: State, customer: Str, change: Change) -> Bool {
   every n, earlier in stored.history(before.changes, customer) {
@@ -96,6 +107,11 @@ proof fn later_changes_undo_nothing(
   require size <= history.size <= longer.size
   require every n in 0..history.size { longer[n] == history[n] }
   claim every n in 0..size { stands(longer, thefts, n) == stands(history, thefts, n) }
+  claim every n in 0..size {
+    every at: Moment {
+      is_tainted(longer, thefts, n, at) == is_tainted(history, thefts, n, at)
+    }
+  }
 
   if size > 0 {
     later_changes_undo_nothing(history, longer, thefts, size - 1)
@@ -163,6 +179,19 @@ proof fn change_keeps_agreement(
   what_works_after(history, longer, thefts, change)
 }
 
+proof fn stays_well_kept(history: [Change], longer: [Change], change: Change) {
+  require longer.size == history.size + 1 and longer[history.size] == change
+  require every n in 0..history.size { longer[n] == history[n] and history[n].at <= change.at }
+  require meaning.is_well_kept(history) and meaning.has_fitting_need(change)
+  require if change.confirms is some(older) {
+    0 <= older < history.size
+      and history[older].action is :add
+      and is_same_thing(history[older], change)
+  }
+
+  claim meaning.is_well_kept(longer)
+}
+
 proof fn same_history(a: Changes, b: Changes, customer: Str) {
   require has_no_gaps(a, customer)
   require a.count_in(:under(customer)) == b.count_in(:under(customer))
@@ -182,6 +211,7 @@ pub proof fn change_keeps_validity(before: State, after: State, customer: Str, c
   require is_updated(after.active, before.active, customer, change, number)
   require is_backed(change.proofs, change.need, history, thefts)
     and meaning.has_fitting_need(change)
+    and confirms_what_worked(change, before, customer)
   require every earlier in history { earlier.at <= change.at }
 
   claim is_valid(after) and is_applied(after, before, customer, change)
@@ -189,6 +219,8 @@ pub proof fn change_keeps_validity(before: State, after: State, customer: Str, c
 
   prove is_valid_for(before.changes, before.reports, before.active, customer)
   prove has_no_gaps(after.changes, customer)
+  prove if change.confirms is some(older) { stored.works(before, customer, older) }
+  stays_well_kept(history, stored.history(after.changes, customer), change)
   what_works_after(history, stored.history(after.changes, customer), thefts, change)
   change_keeps_agreement(
     after.active,
