@@ -155,7 +155,9 @@ pub fn Account.summary(self, stolen: [Item], from: Moment) -> Summary {
     removed: ids_of(before.working.filter(item => not after.working.has(item))),
     restored: ids_of(after.working.filter(item => not before.working.has(item))),
     active: ids_of(after.working),
-    exposed: ids_of(after.exposed),
+    exposed: ids_of(after.working.filter(item => {
+      after.exposed.has(item) or stolen.any(it => it.kind == item.kind and it.thing == item.thing)
+    })),
     undone: after.undone.filter(number => not before.undone.has(number)),
   }
 }

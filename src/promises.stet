@@ -175,6 +175,15 @@ pub proof fn stolen_contact_stops_working(case: Case, theft: Theft, n: Int) {
   worse_thefts_undo_more(case.history, case.known, case.thefts(), case.history.size)
 }
 
+// Nothing that staff report goes on working, under any id, without their being told.
+pub proof fn stolen_contact_is_gone_or_exposed(case: Case, theft: Theft, n: Int) {
+  require case.is_real() and case.reported.has(theft) and case.outcome.active.has(n)
+  require 0 <= n < case.history.size and case.history[n].credential.kind == theft.credential.kind
+  require case.history[n].credential.name == theft.credential.name
+
+  claim case.outcome.exposed.has(n)
+}
+
 // Change m ended session n, with whatever proofs.
 pub proof fn ended_sessions_stay_ended(case: Case, n: Int, m: Int) {
   require case.is_stored() and 0 <= n < m < case.history.size
