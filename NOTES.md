@@ -14,9 +14,6 @@ The spec is a short brief. These are the choices that its owner should confirm.
   that. It still counts as untainted, and previews and reports point it out.
 - **Can a report be withdrawn, or its time moved later?** No, so preview first. Another report can
   move the time earlier.
-- **Is a stolen contact safe once it's been added again after the theft?** We take it to be, as when
-  she gets her SIM back. If she only confirmed it again, unaware of the theft, a report of the old
-  id leaves it working and gives no warning. Staff have to name the new id.
 - **Should a sheet of codes that's used up come back?** It does if the bank revoked it with the
   stolen session as its proof. The bank has no way to end one without the customer's proofs.
 - **Should the ways to sign in allow for the quotas?** They don't, so a customer at a quota is shown
@@ -38,7 +35,8 @@ The spec is a short brief. These are the choices that its owner should confirm.
 9. One customer's changes and reports never affect another's credentials.
 10. A preview shows what the same report would do at that moment.
 11. Staff are told of each active credential that was presented in a change with a tainted proof,
-    and of just the ways to sign in that the customer has the credentials for.
+    of each contact that they report and that still works under a later id, and of just the ways to
+    sign in that the customer has the credentials for.
 12. A report gives me back all of the quota that the intruder used.
 13. Adding my active number again doesn't cost me what I later do with it, unless it's reported
     stolen.
@@ -63,8 +61,8 @@ The spec is a short brief. These are the choices that its owner should confirm.
 - Revoking a contact covers every id that its number or address has had so far. Reporting one covers
   the id that's named and earlier ones, so a number that the customer got back and added again is
   kept. If it was given a later id before the theft, a report that leaves that out gets 422
-  `old_id`. A contact is `exposed` in the same way, if it was presented under its own id or a later
-  one.
+  `old_id`. A contact that was presented in a change with a tainted proof is `exposed` under that id
+  and earlier ones.
 - Phone numbers have to be in international form. Emails and addresses are compared without regard
   to case or to how an accent is encoded, and addresses without regard to extra spaces of any kind.
 - Nothing expires here. The bank revokes a session that times out, and a sheet of codes that's used

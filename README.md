@@ -64,7 +64,11 @@ web $olena/credentials   # passport, pw, sim and tablet
   a device, or both a password and a phone.
 - **An outcome** has what's `removed` (sessions too), `restored` and left `active`, and the numbers
   of the `undone_changes`. `exposed` lists active credentials that were presented in a change with
-  a tainted proof. The intruder may have those as well, so consider adding them to `stolen`.
+  a tainted proof, and any contact that's left active with the number or address of one in `stolen`.
+  The intruder may have those as well, so consider adding them to `stolen`.
+- **A stolen number that's added again after the theft is kept,** since the history can't tell a SIM
+  that she got back from one that she confirmed unawares. Only a request that has one of its ids in
+  `stolen` exposes it for that reason. Earlier reports don't count, so act on the first warning.
 - **A `sign_in`** lists the `ways` that are left, each with its `reach`: `anywhere`, `with_roaming`
   (it needs a text to a +380 number) or `at_a_branch`. `best_reach` is null if there's no way.
   `out_of_reach` names what the customer doesn't have with them.
@@ -95,7 +99,8 @@ the history.
   stolen.
 - It never leaves two phones, emails, addresses, passwords or sheets of codes.
 - `exposed` has just the active credentials that were presented in a change with a tainted proof,
-  under their own id or, for a contact, a later one.
+  under their own id or, for a contact, a later one, and the active contacts that this request
+  reports under another id. So nothing in `stolen` goes on working without a warning.
 
 **Of every write, by any route** (`State.rules` in src/state.stet):
 - The table of active credentials, which the bank acts on, has just those that work according to

@@ -104,12 +104,22 @@ pub spec fn shows_with_taint(history: [Change], thefts: [Theft], change: Change,
   change.proofs.has(n) and any p in change.proofs { is_tainted(history, thefts, p, change.at) }
 }
 
-// Credential n works, and it was presented in such a change, under its own id or a later one.
-pub spec fn is_exposed(history: [Change], thefts: [Theft], n: Int) -> Bool {
-  works(history, thefts, n) and any m in n..history.size {
-    is_same_thing(history[m], history[n])
-      and any change in history { shows_with_taint(history, thefts, change, m) }
+// One of these thefts is of the same thing as the change, under whichever id.
+pub spec fn is_named(thefts: [Theft], change: Change) -> Bool {
+  any theft in thefts {
+    change.credential.kind == theft.credential.kind
+      and change.credential.name == theft.credential.name
   }
+}
+
+// Credential n works. Either the new report names the same thing, or it was presented in a change
+// with a tainted proof, under its own id or a later one.
+pub spec fn is_exposed(history: [Change], thefts: [Theft], reported: [Theft], n: Int) -> Bool {
+  works(history, thefts, n)
+    and (is_named(reported, history[n]) or any m in n..history.size {
+      is_same_thing(history[m], history[n])
+        and any change in history { shows_with_taint(history, thefts, change, m) }
+    })
 }
 
 // What comes of reporting these thefts, when those in `known` had been reported already.
@@ -125,7 +135,7 @@ pub spec fn is_outcome(
       and outcome.removed.has(n) == (works(history, known, n) and not works(history, thefts, n))
       and outcome.restored.has(n) == (works(history, thefts, n) and not works(history, known, n))
       and outcome.active.has(n) == works(history, thefts, n)
-      and outcome.exposed.has(n) == is_exposed(history, thefts, n)
+      and outcome.exposed.has(n) == is_exposed(history, thefts, reported, n)
   }
 }
 

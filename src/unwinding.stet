@@ -10,7 +10,7 @@ pub data Outcome {
   removed: List<Int>,   // credentials that were active, and no longer are
   restored: List<Int>,  // credentials that are active again
   active: List<Int>,    // all that the customer is left with
-  exposed: List<Int>,   // those of them that were presented beside a tainted proof
+  exposed: List<Int>,   // those of them that the intruder may have too
 }
 
 pub fn unwind(history: [Change], known: [Theft], reported: [Theft]) -> Outcome {
@@ -19,7 +19,7 @@ pub fn unwind(history: [Change], known: [Theft], reported: [Theft]) -> Outcome {
   thefts = known + reported
   (before, after) = (replay(history, known), replay(history, thefts))
   presented = presented_with_taint(history, thefts, after.taints)
-  is_exposed = find_exposed(history, after.is_active, presented)
+  is_exposed = find_exposed(history, after.is_active, presented, reported)
   Outcome {
     undone: numbers_where(history.size, n => before.stands[n] and not after.stands[n]),
     removed: numbers_where(history.size, n => before.is_active[n] and not after.is_active[n]),
@@ -74,16 +74,22 @@ fn presented_with_taint(history: [Change], thefts: [Theft], taints: [Taint]) -> 
   found
 }
 
-// Says for each change whether it added an active credential that was presented, under its own id
-// or a later one. An intruder who added the customer's own number again has it under either id.
-fn find_exposed(history: [Change], is_active: [Bool], presented: Set<Int>) -> List<Bool> {
+// Says for each change whether it added an active credential that's reported under another id, or
+// was presented under its own id or a later one. An intruder who has a number has it under any id.
+fn find_exposed(
+  history: [Change],
+  is_active: [Bool],
+  presented: Set<Int>,
+  reported: [Theft],
+) -> List<Bool> {
   proved require is_active.size == history.size
   claim result.size == history.size
   claim every n in 0..history.size {
     result[n]
-      == (is_active[n] and any m in n..history.size {
-        presented.has(m) and meaning.is_same_thing(history[m], history[n])
-      })
+      == (is_active[n]
+        and (meaning.is_named(reported, history[n]) or any m in n..history.size {
+          presented.has(m) and meaning.is_same_thing(history[m], history[n])
+        }))
   }
 
   var is_exposed = List.filled(history.size, false), things = Set<(Kind, Text)>()
@@ -98,7 +104,9 @@ fn find_exposed(history: [Change], is_active: [Bool], presented: Set<Int>) -> Li
 
     credential = change.credential
     if presented.has(number) { things.add((credential.kind, copy credential.name)) }
-    is_exposed[number] = is_active[number] and things.has((credential.kind, copy credential.name))
+    is_exposed[number] = is_active[number]
+      and (things.has((credential.kind, copy credential.name))
+        or reported.any(theft => theft.credential.is_same_thing(credential)))
   }
 
   is_exposed
