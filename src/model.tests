@@ -14,7 +14,7 @@ const ukrainian_number = "+380671234567"
 pub fn ids_of(items: [Item]) -> Text { items.map(item => copy item.id).join(" ") }
 
 // An addition or a revocation that someone asks for.
-pub data Attempt { is_addition: Bool, item: Item, proofs: List<Item> }
+pub data Attempt { is_addition: Bool, item: Item, proofs: List<Item>, is_used_up: Bool }
 
 pub data Event { at: Moment, attempt: Attempt, ways: List<List<Kind>> }
 
@@ -34,8 +34,9 @@ pub fn two_accounts() -> List<Account> {
 
 pub fn Account.exists(self) -> Bool { not @items.is_empty() }
 
-fn ways_for(policy: Policy, is_addition: Bool, kind: Kind) -> List<List<Kind>> {
-  match (is_addition, kind) {
+fn ways_for(policy: Policy, attempt: Attempt) -> List<List<Kind>> {
+  if attempt.is_used_up { return [[]] }
+  match (attempt.is_addition, attempt.item.kind) {
     (_, :identity_document) | (false, :session) => [[]]
     (false, _) => policy.revoke
     (true, :session) => policy.sign_in
@@ -52,15 +53,21 @@ fn meets(ways: [List<Kind>], proofs: [Item]) -> Bool {
   ways.any(way => way.all(kind => proofs.any(proof => proof.kind == kind)))
 }
 
+pub fn Account.used_up(self) -> List<Item> {
+  @events.filter(event => event.attempt.is_used_up).map(event => copy event.attempt.item)
+}
+
 pub fn Account.is_second_ending(self, attempt: Attempt) -> Bool {
+  if attempt.is_used_up { return @used_up().has(attempt.item) }
   not attempt.is_addition and attempt.item.kind is :session and not @working().has(attempt.item)
 }
 
 pub fn Account.accepts(self, policy: Policy, attempt: Attempt) -> Bool {
   working = @working()
   not @is_second_ending(attempt)
+    and (not attempt.is_used_up or attempt.item.kind is :recovery_codes)
     and attempt.proofs.all(proof => working.has(proof) and proof.kind is not :address)
-    and meets(ways_for(policy, attempt.is_addition, attempt.item.kind), attempt.proofs)
+    and meets(ways_for(policy, attempt), attempt.proofs)
 }
 
 pub fn Account.record(edit self, policy: Policy, attempt: Attempt, at: Moment) {
@@ -73,8 +80,7 @@ pub fn Account.record(edit self, policy: Policy, attempt: Attempt, at: Moment) {
     @items.push(item)
   }
 
-  ways = ways_for(policy, attempt.is_addition, item.kind)
-  @events.push(Event { at, attempt, ways })
+  @events.push(Event { at, attempt, ways: ways_for(policy, attempt) })
 }
 
 // Marks each item, and the same contact under any earlier id.
@@ -88,7 +94,7 @@ pub fn Account.steal(edit self, items: [Item], from: Moment) {
 pub fn Account.has_old_id(self, stolen: [Item], from: Moment) -> Bool {
   (covered, undone) = (stolen.flat_map(item => @with_earlier_ids(item)), @relived().undone)
   for number, event in @events {
-    Attempt { is_addition, item, proofs: _ } = event.attempt
+    Attempt { is_addition, item, .. } = event.attempt
     if not is_addition or event.at >= from or undone.has(number) or covered.has(item) { continue }
     if stolen.any(other => other.kind == item.kind and other.thing == item.thing) { return true }
   }
@@ -114,7 +120,7 @@ pub fn Account.relived(self) -> Relived {
   var working = List<Item>(), suspect = List<Item>(), undone = List<Int>()
   var tainted = List<List<Item>>()
   for number, event in @events {
-    Attempt { is_addition, item, proofs } = event.attempt
+    Attempt { is_addition, item, proofs, .. } = event.attempt
     trusted = proofs.filter(proof => @is_trusted(proof, event.at, working))
     tainted.push(proofs.filter(proof => not trusted.has(proof)))
     if trusted != proofs {
@@ -236,10 +242,18 @@ fn draw_ways(edit rng: random.Rng) -> Ways {
 fn Account.draw_attempt(self, edit rng: random.Rng, policy: Policy) -> Attempt {
   is_addition = @items.is_empty() or rng.below(4) > 0
   item = if is_addition { @draw_new_item(edit rng) } else { pick(edit rng, @items) }
+  var attempt = Attempt { is_addition, item, proofs: [], is_used_up: false }
+
+  // Now and then, the bank says that something other than a sheet is used up.
+  sheets = @items.filter(other => other.kind is :recovery_codes)
+  if not is_addition and not sheets.is_empty() and rng.below(4) == 0 {
+    attempt.is_used_up = true
+    if rng.below(4) > 0 { attempt.item = pick(edit rng, sheets) }
+  }
 
   working = @working()
   var proofs = List<Item>()
-  open = ways_for(policy, is_addition, item.kind).filter(way => meets([way], working))
+  open = ways_for(policy, attempt).filter(way => meets([way], working))
   if not open.is_empty() and rng.below(6) > 0 {
     for kind in pick(edit rng, open) {
       proofs.push(pick(edit rng, working.filter(other => other.kind == kind)))
@@ -251,7 +265,7 @@ fn Account.draw_attempt(self, edit rng: random.Rng, policy: Policy) -> Attempt {
     if not others.is_empty() { proofs.push(pick(edit rng, others)) }
   }
 
-  Attempt { is_addition, item, proofs }
+  Attempt { ..attempt, proofs }
 }
 
 // There are only two contacts of each kind, so that one is often added again. An address is

@@ -12,7 +12,7 @@ fn State.ids(self, customer: Str, numbers: [Int]) -> Text {
 fn as_ids(items: [Item]) -> List<Id> { items.map(item => Id(item.id)) }
 
 fn try_change(edit state: State, edit account: Account, tx: Tx, attempt: Attempt) {
-  Attempt { is_addition, item, proofs } = attempt
+  Attempt { is_addition, item, proofs, .. } = attempt
   credential = Credential { id: item.id, kind: item.kind, name: item.thing, detail: none }
   is_accepted = {
     if is_addition {
@@ -69,6 +69,12 @@ test "the active credentials are always those that the model is left with" (seed
     expect tx.broken_rule is none
     for each in accounts {
       expect state.ids(each.customer, state.active_numbers(each.customer)) == ids_of(each.working())
+
+      // Whatever the model makes of it, a sheet that's used up never works again.
+      for sheet in each.used_up() {
+        (number, credential) = state.find_credential(each.customer, sheet.id) else never
+        expect not state.is_active(each.customer, number, credential)
+      }
     }
   }
 }

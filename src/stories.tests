@@ -14,13 +14,14 @@ fn path(account: Account, rest: Str) -> Text { "/customers/{account.customer}/{r
 fn id_list(items: [Item]) -> List<Text> { items.map(item => copy item.id) }
 
 fn try_change(edit account: Account, policy: Policy, attempt: Attempt) {
-  Attempt { is_addition, item, proofs } = attempt
+  Attempt { is_addition, item, proofs, is_used_up } = attempt
   body = json.object().put("proofs", id_list(proofs))
   reply = if is_addition {
     added = body.put("id", item.id).put("kind", item.kind.name).put("detail", item.thing)
     staff().post(path(account, "credentials"), added.finish())
   } else {
-    staff().post(path(account, "credentials/{item.id}/revocations"), body.finish())
+    revoked = if is_used_up { body.put("used_up", true) } else { body }
+    staff().post(path(account, "credentials/{item.id}/revocations"), revoked.finish())
   }
 
   is_accepted = account.accepts(policy, attempt)
@@ -85,7 +86,7 @@ fn check_history(account: Account) {
   relived = account.relived()
   expect shown.items().count() == account.events.size
   for number, event in account.events {
-    Attempt { is_addition, item, proofs } = event.attempt
+    Attempt { is_addition, item, proofs, .. } = event.attempt
     line = shown.item(account.events.size - 1 - number)
     expect line.at("number").int() == number and time.parse(line.at("at").text()) == event.at
     expect line.at("action").text() == if is_addition { "add" } else { "revoke" }
