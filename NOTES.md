@@ -14,8 +14,6 @@ The spec is a short brief. These are the choices that its owner should confirm.
   that. It still counts as untainted, and previews and reports point it out.
 - **Can a report be withdrawn, or its time moved later?** No, so preview first. Another report can
   move the time earlier.
-- **Should a sheet of codes that's used up come back?** It does if the bank revoked it with the
-  stolen session as its proof. The bank has no way to end one without the customer's proofs.
 - **Should the ways to sign in allow for the quotas?** They don't, so a customer at a quota is shown
   ways that are then refused. If an intruder filled the quota, the report frees it.
 - **Should a customer's changes be limited by rate?** They aren't, and undone ones are kept, all in
@@ -40,6 +38,7 @@ The spec is a short brief. These are the choices that its owner should confirm.
 12. A report gives me back all of the quota that the intruder used.
 13. Adding my active number again doesn't cost me what I later do with it, unless it's reported
     stolen.
+14. A sheet of codes that's used up never works again.
 
 ## Other rules
 - The service stamps each change with its own clock, at least 1 ms after the customer's last, so a
@@ -65,10 +64,11 @@ The spec is a short brief. These are the choices that its owner should confirm.
   and earlier ones.
 - Phone numbers have to be in international form. Emails and addresses are compared without regard
   to case or to how an accent is encoded, and addresses without regard to extra spaces of any kind.
-- Nothing expires here. The bank revokes a session that times out, and a sheet of codes that's used
-  up.
+- Nothing expires here. The bank revokes a session that times out, and says when a sheet of codes is
+  used up. Other revocations of a sheet are accepted before and after that, as for any credential.
 - A customer may have 5,000 active credentials before another device, session or document is
-  refused, and 100,000 changes, apart from undone ones and the ends of sessions. Neither quota stops
-  a report, or the revocation of an active credential.
+  refused, and 100,000 changes, apart from undone ones, the ends of sessions and `used_up`
+  revocations. Neither quota stops a report, a `used_up` revocation or the revocation of an active
+  credential.
 - One request may have 16 proofs, 20 stolen credentials, 10 starting times and 100 credentials that
   are out of reach. A detail may have 500 bytes.

@@ -43,7 +43,7 @@ web $olena/credentials   # passport, pw, sim and tablet
 | Route | Who | What it does |
 |-|-|-|
 | `POST /customers/:c/credentials` | any | Adds `{id, kind, detail, proofs}`. A sign-in adds a session |
-| `POST /customers/:c/credentials/:id/revocations` | any | Revokes it, with `{proofs}`. A session needs none, and can be ended once |
+| `POST /customers/:c/credentials/:id/revocations` | any | Revokes it, with `{proofs, used_up}`. A session needs none, and can be ended once |
 | `GET /customers/:c/credentials` | any | Lists the active credentials and contact details |
 | `GET /customers/:c/credentials/:id` | any | Says whether one `is_active` |
 | `GET /customers/:c/history` | staff | Lists each change with its proofs, newest first |
@@ -56,6 +56,10 @@ web $olena/credentials   # passport, pw, sim and tablet
 
 - **Kinds** are `identity_document`, `password`, `phone`, `email`, `address`, `recovery_codes`,
   `device` and `session`. `detail` is a contact's number or address, or else an optional label.
+- **`used_up: true`** ends a sheet of codes for good. It needs no proof, though any that are given
+  are checked and recorded, and the history shows a revocation that `needed` `[[]]`. It's accepted
+  once for each sheet, active or not, and then gets 409 `already_ended`. Any other kind of
+  credential gets 422 `not_a_sheet`.
 - **A confirmation** is the addition of a contact whose number or address is active at that moment.
   It *confirms* the id that it displaces.
 - **A proof is tainted** if its id had been stolen by then. It's also tainted if its addition is
@@ -93,6 +97,7 @@ the history.
 - An earlier theft time removes every credential that a later one does.
 - Nothing that was validly revoked or replaced is restored, and nor is a stolen credential, a
   session or an identity document.
+- Once a sheet of codes is recorded as used up, that's never undone and the sheet never works.
 - A stolen contact stops working, whichever of its ids is named, unless it was added again after the
   theft began. That's checked on every call, and a report that would miss an id is refused.
 - A change from before the theft isn't undone, and what it added is kept unless that's what was
@@ -105,8 +110,9 @@ the history.
 **Of every write, by any route** (`State.rules` in src/state.stet):
 - The table of active credentials, which the bank acts on, has just those that work according to
   the history and the reports (src/validity.stet). So do the functions that read it for the bank.
-- A change is stored with what its line of the policy asked at the time. Only an identity document
-  and the end of a session need no proof, and they never need one.
+- A change is stored with what its line of the policy asked at the time. Only an identity
+  document, the end of a session and a used-up sheet need no proof, and they never need one. Nothing
+  but a sheet is used up.
 - A change is never backdated, and changes and reports are never edited or removed.
 - Only a caller with the staff's role reports a theft, sets the policy, or adds or revokes an
   identity document. The routes for histories, previews and reports ask for that role.
@@ -132,9 +138,9 @@ If it's `anywhere`, some way needs neither an identity document nor a +380 numbe
 - They stop at the functions that the handlers call, apart from those about every write and roles.
 
 ### Checked as it runs
-A write is refused unless each change is later than the last and comes after its proofs, and no id
-is used twice. A request panics, and saves nothing, if a history has a gap or a new row of the
-active table would overwrite another.
+A write is refused unless each change is later than the last and comes after its proofs, no id is
+used twice, and no sheet is used up twice. A request panics, and saves nothing, if a history has a
+gap or a new row of the active table would overwrite another.
 
 ### Only tested
 - **Against a plain model** (src/model.tests), with two customers, every kind and changing policies:

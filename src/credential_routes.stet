@@ -38,7 +38,7 @@ fn add_credential(
   })
 }
 
-data Revocation is Json { proofs: ProofIds = [] }
+data Revocation is Json { proofs: ProofIds = [], used_up: Bool = false }
 
 fn revoke_credential(
   caller: SignedIn<Text>,
@@ -48,7 +48,12 @@ fn revoke_credential(
   revocation: Revocation,
 ) -> Response {
   database.write(request, caller, (state, tx) => {
-    number = recording.revoke(edit state, tx, customer, id, revocation.proofs)
+    number = if revocation.used_up {
+      recording.use_up(edit state, tx, customer, id, revocation.proofs)
+    } else {
+      recording.revoke(edit state, tx, customer, id, revocation.proofs)
+    }
+
     Created(Recorded { number, at: state.change(customer, number).at }).respond()
   })
 }

@@ -3,8 +3,9 @@
 import ./credentials { Credential }
 import ./policy { Need }
 
-// A revocation is of the thing itself, so it also covers a contact's earlier ids.
-pub type Action = add | revoke
+// A revocation is of the thing itself, so it also covers a contact's earlier ids. `use_up` is
+// the revocation of a sheet that has no codes left.
+pub type Action = add | revoke | use_up
 
 pub data Change {
   at: Moment,

@@ -35,7 +35,7 @@ fn change_view(history: [Change], replayed: Replay, number: Int) -> ChangeView {
   ChangeView {
     number,
     at: change.at,
-    action: change.action,
+    action: if change.action is :use_up { :revoke } else { change.action },
     id: change.credential.id,
     kind: change.credential.kind,
     detail: change.credential.detail,

@@ -16,6 +16,7 @@ fn set_up_customer(name: Str) -> Customer {
     `{"id":"phone","kind":"phone","detail":"+380671234567","proofs":["passport"]}`,
     `{"id":"stolen","kind":"session","proofs":["passport"]}`,
     `{"id":"burner","kind":"phone","detail":"+380501111111","proofs":["stolen"]}`,
+    `{"id":"codes","kind":"recovery_codes","proofs":["stolen"]}`,
     `{"id":"laptop","kind":"device","proofs":["stolen"]}`,
   ] {
     expect staff().post("{path}/credentials", body).status() == 201
@@ -23,6 +24,7 @@ fn set_up_customer(name: Str) -> Customer {
 
   expect system().post("{path}/credentials/laptop/revocations", `{"proofs":["stolen"]}`).status()
     == 201
+  expect system().post("{path}/credentials/codes/revocations", `{"used_up":true}`).status() == 201
   expect staff().get("{path}/preview?stolen=stolen&from=2027-01-01T00:00:00Z").status() == 200
   expect staff()
       .post("{path}/thefts", `{"stolen":["stolen"],"from":"2027-01-01T00:00:00Z"}`)

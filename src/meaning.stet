@@ -80,7 +80,7 @@ pub spec fn are_taints(taints: [Taint], history: [Change], thefts: [Theft]) -> B
 // The later change revokes or displaces what the earlier one added.
 pub spec fn ends(later: Change, added: Change) -> Bool {
   match later.action {
-    :revoke => is_same_thing(later, added)
+    :revoke | :use_up => is_same_thing(later, added)
     :add => later.credential.kind == added.credential.kind and added.credential.kind.is_single
   }
 }
@@ -157,10 +157,13 @@ pub spec fn is_id_before_theft(change: Change, thefts: [Theft]) -> Bool {
   }
 }
 
-// Only an identity document and the end of a session need no proof, and they never need one.
+// Only an identity document, the end of a session and a used-up sheet need no proof, and they never
+// need one. Nothing but a sheet is used up.
 pub spec fn is_fitting_need(need: Need, action: Action, kind: Kind) -> Bool {
-  is_free = kind is :identity_document or (kind is :session and action is :revoke)
-  is_free == any way in need { way.size == 0 }
+  is_free =
+    kind is :identity_document or (kind is :session and action is :revoke) or action is :use_up
+  (action is not :use_up or kind is :recovery_codes)
+    and is_free == any way in need { way.size == 0 }
 }
 
 pub spec fn has_fitting_need(change: Change) -> Bool {

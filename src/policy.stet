@@ -48,7 +48,7 @@ pub const first_policy = Policy {
   revoke: signed_in_or_in_person,
 }
 
-const no_proof: Need = [[]]
+pub const no_proof: Need = [[]]
 
 // An identity document needs no proof, because staff have checked it with its holder.
 pub fn Policy.need_to_add(self, kind: Kind) -> Need {

@@ -192,6 +192,15 @@ pub proof fn ended_sessions_stay_ended(case: Case, n: Int, m: Int) {
   claim not case.outcome.active.has(n)
 }
 
+// Change m used up sheet n. Whatever has been recorded or reported since, and whatever proofs it
+// had, it isn't undone and the sheet doesn't work.
+pub proof fn used_up_sheets_never_work(history: [Change], thefts: [Theft], n: Int, m: Int) {
+  require meaning.is_well_kept(history) and 0 <= n < m < history.size
+  require history[m].action is :use_up and is_same_thing(history[m], history[n])
+
+  claim stands(history, thefts, m) and not works(history, thefts, n)
+}
+
 // However a session came to an end, a report doesn't bring it back. Nor does it an identity
 // document.
 pub proof fn no_session_is_restored(case: Case, n: Int) {

@@ -76,6 +76,33 @@ pub fn revoke(edit state: State, tx: Tx, customer: Str, id: Id, proof_ids: [Id])
   append(edit state, tx, customer, :revoke, credential, proofs, need)
 }
 
+// Revokes a sheet that has no codes left, and returns the change's number. That needs no proof, so
+// no report undoes it. No quota counts it either, so each sheet is used up just once.
+pub fn use_up(edit state: State, tx: Tx, customer: Str, id: Id, proof_ids: [Id]) -> Int {
+  claim if succeeds and is_valid(old state) {
+    is_valid(state)
+      and is_recorded(state, old state, customer, result, :use_up, id, proof_ids)
+      and state.changes.row((customer, result)) is some(change)
+      and every n, earlier in stored.history((old state).changes, customer) {
+        if earlier.action is :add and earlier.credential.id == id {
+          change.credential == earlier.credential and not stored.works(state, customer, n)
+        }
+      }
+  }
+
+  (_, credential) = error.found(state.find_credential(customer, id))
+  if credential.kind is not :recovery_codes {
+    fail error.new(422, "Only a sheet of codes can be used up.", code: "not_a_sheet")
+  }
+
+  if state.changes.count_by(it => it.used_up, (customer, id)) > 0 {
+    fail error.conflict("The sheet has already been used up.", code: "already_ended")
+  }
+
+  proofs = checked_proofs(state, tx, customer, proof_ids, policy.no_proof)
+  append(edit state, tx, customer, :use_up, credential, proofs, policy.no_proof)
+}
+
 // The one new change is the one that was asked for. Its proofs worked and were enough, it confirms
 // a contact just if that worked, and it takes away just what it revokes or displaces.
 spec fn is_recorded(
@@ -151,7 +178,7 @@ fn update_active(edit active: validity.Active, customer: Str, change: Change, nu
       if kind.is_single { _ = active.remove_range(:under((customer, kind.name))) }
       active.insert(key, number)
     }
-    :revoke => active.remove(key)
+    :revoke | :use_up => active.remove(key)
   }
 }
 
@@ -164,11 +191,11 @@ fn check_history_room(state: State, customer: Str) {
 }
 
 // Undone changes don't count, so a report gives back the room that they took. Nor does the end of a
-// session, which an intruder can bring about and no report undoes.
+// session or a used-up sheet, which an intruder can bring about and no report undoes.
 fn quota_used(state: State, customer: Str) -> Int {
   undone = state.reports.all().under(customer).values().sum(report => report.outcome.undone.size)
-  session_ends = state.changes.count_by(it => it.session_ends, customer)
-  state.changes.count_under(customer) - undone - session_ends
+  uncounted = state.changes.count_by(it => it.uncounted, customer)
+  state.changes.count_under(customer) - undone - uncounted
 }
 
 fn check_handler(tx: Tx, kind: Kind) {

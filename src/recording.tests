@@ -38,7 +38,7 @@ test "an intruder who signs out over and over doesn't lock the customer out" {
   expect add_new(edit state, tx_at(theft_time + 2h), "hers", :session, ["tablet"]) succeeds
 }
 
-// The intruder tries to add anything and to revoke anything, often twice. Their proofs are the
+// The intruder tries to add, revoke and use up anything, often twice. Their proofs are the
 // stolen session and what they've added, and sometimes they have none.
 fn intrude(edit state: State, edit rng: random.Rng) {
   tx = tx_at(theft_time)
@@ -52,6 +52,10 @@ fn intrude(edit state: State, edit rng: random.Rng) {
       theirs.push(id)
     } else {
       target = rng.choice(state.history("olena")) else never
+      if rng.below(3) == 0 {
+        _ = use_up(edit state, tx, "olena", target.credential.id, proof_ids) catch _ { continue }
+      }
+
       _ = revoke(edit state, tx, "olena", target.credential.id, proof_ids) catch _ { continue }
     }
   }
@@ -65,13 +69,14 @@ test "whatever an intruder does, a report gives back all the room that they took
   expect quota_used(state, "olena") == before
 }
 
-// Each session that counts may bring one sign-out that doesn't.
+// Each session or sheet that counts may bring one ending that doesn't.
 test "whatever an intruder does, the quota limits the size of the history" (seed: u64) {
   var state = enrolled(), rng = random.new(seed)
   intrude(edit state, edit rng)
-  sessions =
-    state.history("olena").count(it => it.action is :add and it.credential.kind is :session)
-  expect state.history("olena").size <= quota_used(state, "olena") + sessions
+  history = state.history("olena")
+  sessions = history.count(it => it.action is :add and it.credential.kind is :session)
+  used_up = Set.of(history.filter(it => it.action is :use_up).map(it => copy it.credential.id))
+  expect history.size <= quota_used(state, "olena") + sessions + used_up.size
 }
 
 // She adds and revokes anything, with whatever works but the stolen session. All that the intruder

@@ -139,7 +139,7 @@ fn find_active(
     invariant every t: (Kind, Text) {
       revoked.has(t) == any m in number..history.size {
         stands[m]
-          and history[m].action is :revoke
+          and history[m].action is not :add
           and history[m].credential.kind == t.0
           and history[m].credential.name == t.1
       }
@@ -154,7 +154,7 @@ fn find_active(
         is_active[number] = not has_ended and stolen_from[number] is none
         if kind.is_single { displaced.add(kind) }
       }
-      :revoke => revoked.add(thing)
+      :revoke | :use_up => revoked.add(thing)
     }
   }
 

@@ -12,11 +12,13 @@ fn State.ids(self, customer: Str, numbers: [Int]) -> Text {
 fn as_ids(items: [Item]) -> List<Id> { items.map(item => Id(item.id)) }
 
 fn try_change(edit state: State, edit account: Account, tx: Tx, attempt: Attempt) {
-  Attempt { is_addition, item, proofs, .. } = attempt
+  Attempt { is_addition, item, proofs, is_used_up } = attempt
   credential = Credential { id: item.id, kind: item.kind, name: item.thing, detail: none }
   is_accepted = {
     if is_addition {
       _ = recording.add(edit state, tx, account.customer, credential, as_ids(proofs))
+    } else if is_used_up {
+      _ = recording.use_up(edit state, tx, account.customer, item.id, as_ids(proofs))
     } else {
       _ = recording.revoke(edit state, tx, account.customer, item.id, as_ids(proofs))
     }

@@ -32,14 +32,18 @@ pub State is store.Tables
 pub const database = saved_state.Database<State>.new()
 
 pub data ChangeIndexes {
-  added: store.Index<(Text, Text)>,  // the change that added a credential, by customer and id
-  session_ends: store.Index<Text>,   // the changes that ended a session, by customer
+  added: store.Index<(Text, Text)>,    // the change that added a credential, by customer and id
+  used_up: store.Index<(Text, Text)>,  // the change that used up a sheet, by customer and id
+  uncounted: store.Index<Text>,        // the ends of sessions and used-up sheets, by customer
 }
 
 pub ChangeIndexes is store.Indexes<(Text, Int), Change> {
   fn add_keys(edit self, key: (Text, Int), change: Change) {
     if change.action is :add { @added.add_unique((key.0, change.credential.id)) }
-    if change.action is :revoke and change.credential.kind is :session { @session_ends.add(key.0) }
+    if change.action is :use_up { @used_up.add_unique((key.0, change.credential.id)) }
+    if (change.action, change.credential.kind) is (:revoke, :session) | (:use_up, _) {
+      @uncounted.add(key.0)
+    }
   }
 }
 
@@ -196,8 +200,8 @@ pub State is saved_state.Stored {
 // `need_to_revoke`, or a slip in one of those would change the rule too.
 fn asked_by(policy: Policy, action: Action, kind: Kind) -> Need {
   match (action, kind) {
-    (_, :identity_document) | (:revoke, :session) => [[]]
-    (:revoke, _) => policy.revoke
+    (_, :identity_document) | (:revoke, :session) | (:use_up, :recovery_codes) => [[]]
+    (:revoke | :use_up, _) => policy.revoke
     (:add, :session) => policy.sign_in
     (:add, :password) => policy.add_password
     (:add, :phone) => policy.add_phone

@@ -55,6 +55,14 @@ test "a change needs what the policy asks of it" {
   expect not is_allowed(state => state.changes.insert(("olena", 1), change))
 }
 
+test "only a sheet can be used up with no proof" {
+  kind = each(Kind.all)
+  credential = Credential { id: "codes", kind, name: "codes", detail: none }
+  change = Change { ..change_at(11, []), action: :use_up, credential, need: [[]] }
+  expect is_allowed(state => state.changes.insert(("olena", 1), change))
+    == (kind is :recovery_codes)
+}
+
 test "only staff add or revoke an identity document" {
   role = each(0, access.staff_role)
   credential = Credential {

@@ -18,6 +18,7 @@ fn Story.record(edit self, action: Action, credential: Credential, proofs: [Str]
     need: match action {
       :add => @policy.need_to_add(credential.kind)
       :revoke => @policy.need_to_revoke(credential.kind)
+      :use_up => [[]]
     },
     recorded_by: "",
   })

@@ -145,7 +145,7 @@ pub spec fn is_updated(
 ) -> Bool {
   own = (customer, change.credential.kind.name, change.credential.name)
   displaces = change.action is :add and change.credential.kind.is_single
-  (change.action is :revoke or displaces or before.row(own) is none)
+  (change.action is not :add or displaces or before.row(own) is none)
     and every key: (Text, Text, Text) {
       if key == own {
         if change.action is :add { after.row(key) == number } else { after.row(key) is none }

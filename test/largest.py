@@ -33,7 +33,19 @@ try:
 
     add_all([large("device", n) for n in range(19, MAX_ACTIVE + 1)])
     assert refusal("device") == "too_many_active"
-    add_all([large("address", n) for n in range(MAX_ACTIVE + 1, MAX_CHANGES - EARLIER_THEFTS)])
+    add_all([large("address", n) for n in range(MAX_ACTIVE + 1, MAX_CHANGES - EARLIER_THEFTS - 2)])
+
+    # The quota doesn't count a sheet that's used up, and doesn't stop one, even if it's inactive.
+    def use_up(id, status):
+        return call(SYSTEM, f"credentials/{id}/revocations", {"used_up": True}, status)
+
+    add(SYSTEM, "sheet-1", "recovery_codes", ["stolen"])
+    use_up("sheet-1", 201)
+    add(SYSTEM, "sheet-2", "recovery_codes", ["stolen"])
+    assert refusal("address") == "history_full"
+    call(SYSTEM, "credentials/sheet-2/revocations", {"proofs": ["stolen"]}, 201)
+    use_up("sheet-2", 201)
+    assert use_up("sheet-2", 409)["error"] == "already_ended"
     assert refusal("address") == "history_full"
 
     # Her quotas don't hold up another customer, and his report gives her no room.
