@@ -1,25 +1,7 @@
 # Notes
 
 ## Open questions
-The spec is a short brief. These are the choices that its owner should confirm.
-
-- **What is "enough"?** The spec gives no policy. Staff set one, and each change keeps a copy of
-  what it needed. The first policy lets one session add a phone, codes or a device, as in the spec.
-- **Does "never removes fewer" count what's restored?** We take it to be about the credentials that
-  worked just before the report. An earlier time can also restore more, so the customer may be left
-  with more than a later time would leave.
-- **Is more than contact details restored?** Yes: so is a password, a sheet of codes or a device
-  that the intruder displaced or revoked. A session that has ended never is.
-- **Was a credential stolen if the intruder presented it beside a stolen one?** Only staff decide
-  that. It still counts as untainted, and previews and reports point it out.
-- **Can a report be withdrawn, or its time moved later?** No, so preview first. Another report can
-  move the time earlier.
-- **Should the ways to sign in allow for the quotas?** They don't, so a customer at a quota is shown
-  ways that are then refused. If an intruder filled the quota, the report frees it.
-- **Should a customer's changes be limited by rate?** They aren't, and undone ones are kept, all in
-  memory. A takeover that fills the quota adds 170 MB or more. After seven of those on one customer,
-  or fewer with sign-outs, their history can't be shown or unwound (507 or 413). A server that's out
-  of memory refuses every customer's sign-ins, and may refuse a large report.
+None.
 
 ## Rules that must always hold
 1. A credential survives only if its untainted proofs would have been enough when it was added.
@@ -41,6 +23,16 @@ The spec is a short brief. These are the choices that its owner should confirm.
 14. A sheet of codes that's used up never works again.
 
 ## Other rules
+- Staff set the policy that says what's "enough", and each change keeps a copy of what it needed.
+  The first policy lets one session add a phone, codes or a device.
+- "Never removes fewer" is about the credentials that worked just before the report. An earlier time
+  can also restore more, so the customer may be left with more than a later time would leave.
+- A report restores a password, a sheet of codes or a device that the intruder displaced or revoked,
+  as it does contact details.
+- Only staff decide what was stolen. A credential that the intruder presented beside a stolen one
+  still counts as untainted, and is `exposed`.
+- A report can't be withdrawn, or its time moved later, so preview first. Another report can move
+  the time earlier.
 - The service stamps each change with its own clock, at least 1 ms after the customer's last, so a
   change can't be backdated. One at exactly a theft's time counts as after it. After a burst of
   changes, or if the clock is set back, the stamps run ahead of it, so take a time from the history.
@@ -53,6 +45,8 @@ The spec is a short brief. These are the choices that its owner should confirm.
 - A confirmation is undone like any other change, and the id that it confirmed is then restored. No
   report alters which id that was. Additions that were stored before there were confirmations
   confirm nothing.
+- An intruder who really has her number and her password keeps the sessions that they open with
+  those, even after confirming the number, until staff report one of the two.
 - A proof has to be active when it's presented. An address is never a proof.
 - A customer's credential id is never used again.
 - A credential that's no longer active can still be revoked, which keeps it from being restored. A
@@ -70,5 +64,7 @@ The spec is a short brief. These are the choices that its owner should confirm.
   refused, and 100,000 changes, apart from undone ones, the ends of sessions and `used_up`
   revocations. Neither quota stops a report, a `used_up` revocation or the revocation of an active
   credential.
+- The ways to sign in don't allow for the quotas, so a customer at a quota is shown ways that are
+  then refused. If an intruder filled the quota, the report frees it.
 - One request may have 16 proofs, 20 stolen credentials, 10 starting times and 100 credentials that
   are out of reach. A detail may have 500 bytes.

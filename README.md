@@ -6,7 +6,7 @@ and restores what they displaced, and keeps what the customer set up independent
 
 The bank's own systems verify passwords and codes. They ask this service to accept each change
 before they make it, and ask it whether a credential is active before they honor it. No secret is
-sent here, so a session's id mustn't be its token. NOTES.md has the rules and the open questions.
+sent here, so a session's id mustn't be its token. NOTES.md has the rules.
 
 ## Running it
 
@@ -37,6 +37,14 @@ staff "$olena/preview?stolen=s1&from=$theft&from=2022-02-24T00:00:00Z"
 staff $olena/thefts --json '{"stolen":["s1"],"from":"'$theft'"}'
 web $olena/credentials   # passport, pw, sim and tablet
 ```
+
+### Floods
+**The bank's own systems have to limit the rate of a customer's changes.** This service doesn't, and
+it keeps every change in memory, even one that's undone. A takeover that fills the quota of 100,000
+with the largest changes adds about 170 MB for good, or more with sign-outs and used-up sheets,
+which the quota doesn't count. From the seventh of those on one customer, or sooner with such
+endings, their history can't be shown, previewed or unwound (507 or 413). A server that's out of
+memory refuses every customer's sign-ins, and may refuse a large report.
 
 ## Routes
 
@@ -154,3 +162,5 @@ gap or a new row of the active table would overwrite another.
 - **On the built server,** test/largest.py tests the quotas. On its 100,000 changes, a report takes
   about 0.2 s, and a preview of ten times about 1 s, even after 2,000 earlier thefts.
   test/signed_out.py unwinds the most that one takeover can record, which is 200,000 changes.
+  test/confirmed.py unwinds a run of 90,000 confirmations, which is no slower. test/old_data.py
+  opens data from before there were confirmations.
