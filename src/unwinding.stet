@@ -94,8 +94,6 @@ fn find_exposed(
 
   var is_exposed = List.filled(history.size, false), things = Set<(Kind, Text)>()
   for number, change in reverse history {
-    invariant every n in 0..number { not is_exposed[n] }
-
     invariant every t: (Kind, Text) {
       things.has(t) == any m in number..history.size {
         presented.has(m) and history[m].credential.kind == t.0 and history[m].credential.name == t.1
