@@ -51,7 +51,7 @@ memory refuses every customer's sign-ins, and may refuse a large report.
 | Route | Who | What it does |
 |-|-|-|
 | `POST /customers/:c/credentials` | any | Adds `{id, kind, detail, proofs}`. A sign-in adds a session |
-| `POST /customers/:c/credentials/:id/revocations` | any | Revokes it, with `{proofs, used_up}`. A session needs none, and can be ended once |
+| `POST /customers/:c/credentials/:id/revocations` | any | Revokes it, with `{proofs, used_up}`. A session needs no proof, and can be ended once |
 | `GET /customers/:c/credentials` | any | Lists the active credentials and contact details |
 | `GET /customers/:c/credentials/:id` | any | Says whether one `is_active` |
 | `GET /customers/:c/history` | staff | Lists each change with its proofs, newest first |
@@ -141,7 +141,8 @@ If it's `anywhere`, some way needs neither an identity document nor a +380 numbe
 - They take the store's word for what its tables do.
 - That the table of active credentials is right is proved of a new store, and from each write to the
   next. Nothing checks it of data that was saved before, or edited by other means. The claims about
-  which credentials work, and the promises about sessions, documents and the past, all rest on it.
+  which credentials work, and the promises about sessions, documents, confirmations, used-up sheets
+  and the past, all rest on it.
 - They don't say that a valid request is accepted, or that nothing panics.
 - They stop at the functions that the handlers call, apart from those about every write and roles.
 
