@@ -11,16 +11,22 @@ None.
 5. Actions from before the theft stay untouched.
 6. A stolen credential never works again, and nor does a session that has ended.
 7. The record of who proved what is never rewritten, and only staff can unwind it.
-8. A credential is active just if it works according to the history and the reports.
-9. One customer's changes and reports never affect another's credentials.
+8. A credential is active just if it works according to the history and the reports, and isn't on
+   hold. If it would work but is on hold, it's held.
+9. One customer's changes, reports and holds never affect another's credentials.
 10. A preview shows what the same report would do at that moment.
-11. Staff are told of each active credential that was presented in a change with a tainted proof,
-    of each contact that they report and that still works under a later id, and of just the ways to
-    sign in that the customer has the credentials for.
+11. Staff are told of each active or held credential that was presented in a change with a tainted
+    proof, or to add one that was stolen from the start, of each contact that they report and that's
+    left under a later id, and of just the ways to sign in that the customer has the active
+    credentials for.
 12. A report gives me back all of the quota that the intruder used.
 13. Adding my active number again doesn't cost me what I later do with it, unless it's reported
     stolen.
 14. A sheet of codes that's used up never works again.
+15. Nothing that's on hold works, under any id, until staff release it.
+16. A hold that's released costs me nothing, and a release never brings back what was revoked,
+    replaced or removed.
+17. The record of holds and releases is never rewritten.
 
 ## Other rules
 - Staff set the policy that says what's "enough", and each change keeps a copy of what it needed.
@@ -31,6 +37,23 @@ None.
   as it does contact details.
 - Only staff decide what was stolen. A credential that the intruder presented beside a stolen one
   still counts as untainted, and is `exposed`.
+- A credential is stolen from the start if it counts as stolen from the time of its own addition or
+  earlier, by any report. The proofs of that addition are `exposed`, and nothing more is tainted.
+- A held credential can't be presented or used to sign in. For every other rule, it counts as
+  active. So it can be displaced, revoked, ended or used up, it fills the quota, and a report lists
+  it as `removed`, `restored` or `exposed`. What displaces it isn't held.
+- A hold stays on a credential that's no longer active, so a report may restore one as held, and a
+  number that's on hold can't be added again. `all` only holds what's active at that moment.
+- Holds and releases aren't changes. They taint nothing, aren't in the history, and no quota counts
+  or stops them. Holding twice is the same as holding once, and releasing what isn't on hold is
+  accepted.
+- An identity document can't be held or released. Of several bad `ids`, the first decides the error.
+  A null for `ids` or `all` gets 400, and so does `"all":false` beside `ids`.
+- `on_hold` comes after every other refusal of an addition. A held address that's presented gets
+  `held_proof`, and a credential that's on hold but wouldn't be active gets `inactive_proof`.
+- `hold_exposed` holds even what staff released before, and what only an earlier report exposed. Its
+  entry in the record includes what was on hold already.
+- A stored report keeps the outcome that it had. One from before holds has nothing `held`.
 - A report can't be withdrawn, or its time moved later, so preview first. Another report can move
   the time earlier.
 - The service stamps each change with its own clock, at least 1 ms after the customer's last, so a
@@ -66,5 +89,5 @@ None.
   credential.
 - The ways to sign in don't allow for the quotas, so a customer at a quota is shown ways that are
   then refused. If an intruder filled the quota, the report frees it.
-- One request may have 16 proofs, 20 stolen credentials, 10 starting times and 100 credentials that
-  are out of reach. A detail may have 500 bytes.
+- One request may have 16 proofs, 20 stolen credentials, 10 starting times, 100 credentials that are
+  out of reach and 100 to hold or release. A detail may have 500 bytes.
