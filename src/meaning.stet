@@ -99,9 +99,12 @@ pub spec fn works(history: [Change], thefts: [Theft], n: Int) -> Bool {
     and not was_validly_ended(history, thefts, n)
 }
 
-// The change presented credential n, and at least one of its proofs was tainted.
-pub spec fn shows_with_taint(history: [Change], thefts: [Theft], change: Change, n: Int) -> Bool {
-  change.proofs.has(n) and any p in change.proofs { is_tainted(history, thefts, p, change.at) }
+// The intruder probably made change c. Either one of its proofs was tainted, or it added a
+// credential that was stolen from the start.
+pub spec fn is_suspect(history: [Change], thefts: [Theft], c: Int) -> Bool {
+  0 <= c < history.size
+    and ((any p in history[c].proofs { is_tainted(history, thefts, p, history[c].at) })
+      or (history[c].action is :add and was_stolen_by(history, thefts, c, history[c].at)))
 }
 
 // One of these thefts is of the same thing as the change, under whichever id.
@@ -112,13 +115,13 @@ pub spec fn is_named(thefts: [Theft], change: Change) -> Bool {
   }
 }
 
-// Credential n works. Either the new report names the same thing, or it was presented in a change
-// with a tainted proof, under its own id or a later one.
+// Credential n works. Either the new report names the same thing, or it was presented in a suspect
+// change, under its own id or a later one.
 pub spec fn is_exposed(history: [Change], thefts: [Theft], reported: [Theft], n: Int) -> Bool {
   works(history, thefts, n)
     and (is_named(reported, history[n]) or any m in n..history.size {
       is_same_thing(history[m], history[n])
-        and any change in history { shows_with_taint(history, thefts, change, m) }
+        and any c in 0..history.size { is_suspect(history, thefts, c) and history[c].proofs.has(m) }
     })
 }
 

@@ -123,7 +123,8 @@ pub fn Account.relived(self) -> Relived {
     Attempt { is_addition, item, proofs, .. } = event.attempt
     trusted = proofs.filter(proof => @is_trusted(proof, event.at, working))
     tainted.push(proofs.filter(proof => not trusted.has(proof)))
-    if trusted != proofs {
+    is_theirs = is_addition and @stolen.any(((id, from)) => id == item.id and from <= event.at)
+    if trusted != proofs or is_theirs {
       suspect.append(proofs.flat_map(proof => @with_earlier_ids(proof)))
     }
 

@@ -229,6 +229,19 @@ pub proof fn what_the_intruder_showed_is_exposed(case: Case, m: Int, p: Int, n: 
   claim case.outcome.exposed.has(n) == case.outcome.active.has(n)
 }
 
+// Staff say that credential m was never the customer's alone, and credential p was presented to add
+// it. If that still works, even as the same contact under its earlier id n, staff are told.
+pub proof fn what_let_the_intruder_in_is_exposed(case: Case, theft: Theft, p: Int, n: Int) {
+  spec m = theft.number
+
+  require case.is_real() and case.thefts().has(theft) and 0 <= n <= p < m < case.history.size
+  require case.history[m].action is :add and case.history[m].credential == theft.credential
+  require theft.from <= case.history[m].at
+  require case.history[m].proofs.has(p) and is_same_thing(case.history[p], case.history[n])
+
+  claim case.outcome.exposed.has(n) == case.outcome.active.has(n)
+}
+
 // A restored phone never sits beside another, so codes can't go to two numbers.
 pub proof fn one_of_each_single_kind(case: Case, n: Int, m: Int) {
   require case.is_real() and 0 <= n < m < case.history.size

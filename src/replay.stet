@@ -15,19 +15,26 @@ fn Taint.with_theft(self, stolen_from: Moment?) -> Taint {
   if stolen_from is some(from) and not @covers(from) { :since(from) } else { self }
 }
 
-// For each change by number, whether it stands, whether it added a credential that works now, and
-// when that's a tainted proof.
-pub data Replay { stands: List<Bool>, is_active: List<Bool>, taints: List<Taint> }
+// For each change by number, whether it stands, whether it added a credential that works now, when
+// that's a tainted proof, and from when it was stolen.
+pub data Replay {
+  stands: List<Bool>,
+  is_active: List<Bool>,
+  taints: List<Taint>,
+  stolen_from: List<Moment?>,
+}
 
 pub fn replay(history: [Change], thefts: [Theft]) -> Replay {
   claim result.stands.size == history.size and result.is_active.size == history.size
   claim every n in 0..history.size { result.stands[n] == meaning.stands(history, thefts, n) }
   claim every n in 0..history.size { result.is_active[n] == meaning.works(history, thefts, n) }
   claim meaning.are_taints(result.taints, history, thefts)
+  claim meaning.are_theft_times(result.stolen_from, history, thefts)
 
   stolen_from = find_theft_times(history, thefts)
   (stands, taints) = find_standing(history, thefts, stolen_from)
-  Replay { is_active: find_active(history, thefts, stolen_from, stands), stands, taints }
+  is_active = find_active(history, thefts, stolen_from, stands)
+  Replay { stands, is_active, taints, stolen_from }
 }
 
 // The thefts are grouped first, or each report would slow down all the later ones.

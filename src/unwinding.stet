@@ -2,7 +2,7 @@
 import ./credentials { Kind }
 import ./history { Change, Theft }
 import ./meaning
-import ./replay { Taint, find_theft_times, replay }
+import ./replay { Replay, find_theft_times, replay }
 
 // Each list has numbers, in order.
 pub data Outcome {
@@ -18,7 +18,7 @@ pub fn unwind(history: [Change], known: [Theft], reported: [Theft]) -> Outcome {
 
   thefts = known + reported
   (before, after) = (replay(history, known), replay(history, thefts))
-  presented = presented_with_taint(history, thefts, after.taints)
+  presented = presented_by_intruder(history, thefts, after)
   is_exposed = find_exposed(history, after.is_active, presented, reported)
   Outcome {
     undone: numbers_where(history.size, n => before.stands[n] and not after.stands[n]),
@@ -56,19 +56,30 @@ fn is_id_before_theft(change: Change, thefts: [Theft]) -> Bool {
     and thefts.any(it => change.at < it.from and it.credential.is_same_thing(change.credential))
 }
 
-fn presented_with_taint(history: [Change], thefts: [Theft], taints: [Taint]) -> Set<Int> {
-  proved require meaning.are_taints(taints, history, thefts)
+// Returns the proofs of the changes that the intruder probably made.
+fn presented_by_intruder(history: [Change], thefts: [Theft], replayed: Replay) -> Set<Int> {
+  proved require meaning.are_taints(replayed.taints, history, thefts)
+  proved require meaning.are_theft_times(replayed.stolen_from, history, thefts)
   claim every n: Int {
-    result.has(n) == any change in history { meaning.shows_with_taint(history, thefts, change, n) }
+    result.has(n) == any c in 0..history.size {
+      meaning.is_suspect(history, thefts, c) and history[c].proofs.has(n)
+    }
   }
 
   var found = Set<Int>()
-  for done, change in history {
+  for number, change in history {
     invariant every n: Int {
-      found.has(n) == any m in 0..done { meaning.shows_with_taint(history, thefts, history[m], n) }
+      found.has(n) == any c in 0..number {
+        meaning.is_suspect(history, thefts, c) and history[c].proofs.has(n)
+      }
     }
 
-    if change.proofs.any(proof => taints[proof].covers(change.at)) { found.extend(change.proofs) }
+    is_stolen_from_start =
+      change.action is :add and replayed.stolen_from[number] is some(from) and from <= change.at
+    if is_stolen_from_start
+        or change.proofs.any(proof => replayed.taints[proof].covers(change.at)) {
+      found.extend(change.proofs)
+    }
   }
 
   found

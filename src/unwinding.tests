@@ -150,6 +150,26 @@ test "a number that the intruder presented isn't pointed out once the customer h
   expect unwind(story.changes, [], [story.theft("web", 5)]).exposed == []
 }
 
+test "what a session was opened with is pointed out if it was stolen from the start" {
+  story = enrolled()
+  (second, exposed) = each((-100, "password phone"), (3, "password phone"), (4, ""))
+  theft = story.theft("web", second)
+  outcome = unwind(story.changes, [], [theft])
+  expect story.ids(outcome.exposed) == exposed
+  expect story.ids(outcome.removed) == "web" and outcome.undone == []
+
+  // Later reports go on pointing it out.
+  expect story.ids(unwind(story.changes, [theft], [story.theft("app", 5)]).exposed) == exposed
+}
+
+test "a number's theft exposes what added its earlier ids, and not what revoked them" {
+  var story = enrolled()
+  story.revoke("phone", ["app"])
+  story.add("again", :phone, ["web"], name: "phone")
+  (second, exposed) = each((2, "passport password"), (5, "web"), (7, ""))
+  expect story.ids(unwind(story.changes, [], [story.theft("again", second)]).exposed) == exposed
+}
+
 test "an empty history comes to nothing" { expect unwind([], [], []).active == [] }
 
 // This takes about a second. Comparing each proof with each theft would run past the time limit.

@@ -25,7 +25,7 @@ test "a sheet that was used up in a stolen session doesn't come back" {
       removed: "s2",
       restored: "",
       active: "passport pw sim s1 tablet",
-      exposed: "",
+      exposed: "pw",
       undone: [],
     }
 
