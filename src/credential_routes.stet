@@ -6,7 +6,7 @@ import server/verbs { Verbs }
 import ./credentials { Credential, Detail, Id, Kind }
 import ./recording
 import ./state { database }
-import ./views { CredentialView, credential_view, credential_views }
+import ./views { CredentialLists, CredentialView, credential_lists, credential_view }
 
 pub fn add_routes(edit router: http.Router<Text>) {
   router.write("POST /customers/:customer/credentials", add_credential)
@@ -58,24 +58,24 @@ fn revoke_credential(
   })
 }
 
-data ActiveList is Json { active: List<CredentialView> }
-
-fn list_active(_: SignedIn<Text>, request: Request, customer: Id) -> ActiveList {
+fn list_active(_: SignedIn<Text>, request: Request, customer: Id) -> CredentialLists {
   database.read(request, state => {
     state.check_customer(customer)
-    ActiveList { active: credential_views(state, customer, state.active_numbers(customer)) }
+    credential_lists(state, customer)
   })
 }
 
-data Status is Json { credential: CredentialView, is_active: Bool }
+data Status is Json { credential: CredentialView, is_active: Bool, is_held: Bool }
 
 // The bank asks this before it honors a session, which is how ending one takes effect.
 fn show(_: SignedIn<Text>, request: Request, customer: Id, id: Id) -> Status {
   database.read(request, state => {
     (number, credential) = error.found(state.find_credential(customer, id))
+    status = state.status(customer, number, credential)
     Status {
       credential: credential_view(state.change(customer, number)),
-      is_active: state.is_active(customer, number, credential),
+      is_active: status is :active,
+      is_held: status is :held,
     }
   })
 }

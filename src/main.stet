@@ -10,6 +10,7 @@ import server/saved_state
 import ./access
 import ./credential_routes
 import ./history_routes
+import ./hold_routes
 import ./policy_routes
 import ./preview_routes
 import ./state { database }
@@ -17,6 +18,7 @@ import ./theft_routes
 
 fn add_routes(edit router: http.Router<Text>) {
   credential_routes.add_routes(edit router)
+  hold_routes.add_routes(edit router)
   policy_routes.add_routes(edit router)
 
   // These replay a customer's whole history.

@@ -25,6 +25,8 @@ fn set_up_customer(name: Str) -> Customer {
   expect system().post("{path}/credentials/laptop/revocations", `{"proofs":["stolen"]}`).status()
     == 201
   expect system().post("{path}/credentials/codes/revocations", `{"used_up":true}`).status() == 201
+  expect staff().post("{path}/holds", `{"ids":["phone","burner"]}`).status() == 201
+  expect staff().post("{path}/releases", `{"ids":["burner"]}`).status() == 201
   expect staff().get("{path}/preview?stolen=stolen&from=2027-01-01T00:00:00Z").status() == 200
   expect staff()
       .post("{path}/thefts", `{"stolen":["stolen"],"from":"2027-01-01T00:00:00Z"}`)

@@ -90,7 +90,8 @@ pub spec fn was_validly_ended(history: [Change], thefts: [Theft], n: Int) -> Boo
     and any m in n + 1..history.size { stands(history, thefts, m) and ends(history[m], history[n]) }
 }
 
-// Change n added a credential that the customer can use now.
+// Change n added a credential that the customer can use now, unless it's on hold. So one that works
+// is either active or held.
 pub spec fn works(history: [Change], thefts: [Theft], n: Int) -> Bool {
   0 <= n < history.size
     and history[n].action is :add

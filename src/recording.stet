@@ -44,6 +44,10 @@ pub fn add(
 
   need = state.policy.need_to_add(credential.kind)
   proofs = checked_proofs(state, tx, customer, proof_ids, need)
+  if state.is_on_hold(customer, credential) {
+    fail error.conflict("This number or address is on hold.", code: "on_hold")
+  }
+
   append(edit state, tx, customer, :add, credential, proofs, need)
 }
 
@@ -62,7 +66,7 @@ pub fn revoke(edit state: State, tx: Tx, customer: Str, id: Id, proof_ids: [Id])
   check_handler(tx, credential.kind)
 
   // A quota never keeps a credential working.
-  if not state.is_active(customer, number, credential) {
+  if state.status(customer, number, credential) is :inactive {
     // No report restores a session, and no quota counts its end. So each is ended just once.
     if credential.kind is :session {
       fail error.conflict("The session has already ended.", code: "already_ended")
@@ -223,11 +227,16 @@ fn checked_proofs(state: State, tx: Tx, customer: Str, ids: [Id], need: Need) ->
     (number, credential) = state.find_credential(customer, id)
       else fail error.new(422, "proofs[{at}] isn't one of the customer's.", code: "unknown_proof")
     check_handler(tx, credential.kind)
+    status = state.status(customer, number, credential)
+    if status is :held {
+      fail error.new(422, "proofs[{at}] is on hold.", code: "held_proof")
+    }
+
     if not credential.kind.is_proof {
       fail error.new(422, "proofs[{at}] can't be used as a proof.", code: "not_a_proof")
     }
 
-    if not state.is_active(customer, number, credential) {
+    if status is :inactive {
       fail error.new(422, "proofs[{at}] is no longer active.", code: "inactive_proof")
     }
 

@@ -75,7 +75,7 @@ test "the active credentials are always those that the model is left with" (seed
       // Whatever the model makes of it, a sheet that's used up never works again.
       for sheet in each.used_up() {
         (number, credential) = state.find_credential(each.customer, sheet.id) else never
-        expect not state.is_active(each.customer, number, credential)
+        expect state.status(each.customer, number, credential) is :inactive
       }
     }
   }

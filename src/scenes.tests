@@ -42,6 +42,19 @@ pub fn report(client: TestClient, stolen: [Str], from: Str) -> Reply {
   client.post("/customers/olena/thefts", body)
 }
 
+pub fn hold(held_ids: [Str]) -> Reply {
+  staff().post("/customers/olena/holds", json.object().put("ids", held_ids).finish())
+}
+
+pub fn release(held_ids: [Str]) -> Reply {
+  staff().post("/customers/olena/releases", json.object().put("ids", held_ids).finish())
+}
+
+pub fn hold_all() -> Reply { staff().post("/customers/olena/holds", `{"all":true}`) }
+pub fn release_all() -> Reply { staff().post("/customers/olena/releases", `{"all":true}`) }
+
+pub fn refusal(reply: Reply) -> Text { "{reply.status()} {reply.text_at("error")}" }
+
 // Olena opens her account at a branch, and then signs in.
 pub fn enroll() {
   expect add(staff(), "passport", "identity_document", []).status() == 201
@@ -67,6 +80,11 @@ pub fn ids(reply: Reply, path: Str) -> Text {
 }
 
 pub fn active() -> Text { ids(system().get("/customers/olena/credentials"), "active") }
+
+// What's active and then what's held, as in "a b / c".
+pub fn lists(reply: Reply) -> Text { "{ids(reply, "active")} / {ids(reply, "held")}".trim() }
+
+pub fn listed() -> Text { lists(system().get("/customers/olena/credentials")) }
 
 // The outcome at this path.
 pub fn summary(reply: Reply, at: Str) -> Summary {

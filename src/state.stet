@@ -20,9 +20,13 @@ pub type State {
   // Each customer's reports, in order.
   pub reports: store.Table<(Text, Int), Report> = store.Table(),
 
-  // The numbers of the credentials that work now, by `active_key`. It follows from the tables
-  // above, and is kept so that a sign-in doesn't have to replay them.
+  // The numbers of the credentials that are active or held, by `active_key`. It follows from the
+  // tables above, and is kept so that a sign-in doesn't have to replay them.
   pub active: store.Table<(Text, Text, Text), Int> = store.Table(),
+
+  // What's on hold, whether or not it would be active. It's by `active_key` too, which is the same
+  // for all of a contact's ids.
+  pub on_hold: store.Table<(Text, Text, Text), ()> = store.Table(),
 
   pub policy: Policy = first_policy,
 }
@@ -109,27 +113,46 @@ pub fn State.find_credential(self, customer: Str, id: Str) -> (Int, Credential)?
   (number, change.credential)
 }
 
-pub fn State.is_active(self, customer: Str, number: Int, credential: Credential) -> Bool {
+pub fn State.is_on_hold(self, customer: Str, credential: Credential) -> Bool {
+  claim result == stored.is_on_hold(@on_hold, customer, credential)
+
+  @on_hold.has(active_key(customer, credential))
+}
+
+// A credential is held if it's on hold, and would otherwise be active.
+pub type Status = active | held | inactive
+
+pub fn State.status(self, customer: Str, number: Int, credential: Credential) -> Status {
   claim if validity.is_valid(self) and stored.is_added(@changes, customer, number, credential) {
-    result == stored.works(self, customer, number)
+    (result is :active) == stored.is_active(self, customer, number)
+      and (result is :held) == stored.is_held(self, customer, number)
   }
 
-  @active.get(active_key(customer, credential)) == number
+  key = active_key(customer, credential)
+  if @active.get(key) != number { return :inactive }
+  if @on_hold.has(key) { :held } else { :active }
 }
 
 pub fn State.active_numbers(self, customer: Str) -> List<Int> {
   claim if validity.is_valid(self) {
-    every n: Int { result.has(n) == stored.works(self, customer, n) }
+    every n: Int { result.has(n) == stored.is_active(self, customer, n) }
   }
 
-  numbers = @active.all().under(customer).values()
-  prove if validity.is_valid(self) {
-    every n: Int { numbers.has(n) == stored.works(self, customer, n) }
-  } by {
-    prove validity.is_valid_for(@changes, @reports, @active, customer)
-    prove every i in 0..numbers.size { stored.works(self, customer, numbers[i]) }
+  @working_numbers(customer, is_held: false)
+}
+
+pub fn State.held_numbers(self, customer: Str) -> List<Int> {
+  claim if validity.is_valid(self) {
+    every n: Int { result.has(n) == stored.is_held(self, customer, n) }
   }
 
+  @working_numbers(customer, is_held: true)
+}
+
+fn State.working_numbers(self, customer: Str, is_held: Bool) -> List<Int> {
+  rows = @active.all().under(customer).to_list()
+  numbers =
+    rows.filter_map(((key, number)) => if @on_hold.has(key) == is_held { number } else { none })
   numbers.sorted()
 }
 
@@ -143,7 +166,7 @@ pub fn State.next_time(self, customer: Str, now: Moment) -> Moment {
 pub State is saved_state.Stored {
   fn rules(before: State, after: State, edit tx: Tx) {
     // A new table won't compile until it's listed here.
-    State { changes, reports, active: _, policy: _ } = after
+    State { changes, reports, active: _, on_hold, policy: _ } = after
 
     only_added = changes.all_old_rows(before.changes, _ => false)
     kept_only_added = tx.keeps_rule("a recorded change is never edited or removed", only_added)
@@ -188,6 +211,10 @@ pub State is saved_state.Stored {
       only_filed,
     )
     proved require kept_only_filed
+
+    only_staff_hold = is_staff or on_hold.all_changes(before.on_hold, (_, _, _) => false)
+    kept_only_staff_hold = tx.keeps_rule("only staff hold or release", only_staff_hold)
+    proved require kept_only_staff_hold
 
     // Nothing tests this as the server runs, since it would take a replay for each write.
     if not tx.skips_proof {

@@ -19,11 +19,12 @@ fn report_by(name: Str) -> Report {
 }
 
 // Returns whether the rules allow this edit, once Olena has made one change, at second 10, and
-// has one report.
+// has one report and one hold.
 fn is_allowed(make_edit: fn(edit State), role: Int = 0, now: Moment = Moment.epoch()) -> Bool {
   var before = State {}
   before.changes.insert(("olena", 0), change_at(10, []))
   before.reports.insert(("olena", 0), report_by("iryna"))
+  before.on_hold.put(("olena", "device", "held"), ())
   var after = copy before, tx = saved_state.fake_tx("someone", now, role)
   make_edit(edit after)
   saved_state.run_rules(before, after, edit tx)
@@ -86,4 +87,10 @@ test "only staff report a theft, and a report is never edited or removed" {
   expect is_allowed(state => state.reports.put(("olena", 1), report_by("x")), role) == (role != 0)
   expect not is_allowed(state => state.reports.put(("olena", 0), report_by("x")), role)
   expect not is_allowed(state => state.reports.remove(("olena", 0)), role)
+}
+
+test "only staff hold or release" {
+  role = each(0, access.staff_role)
+  expect is_allowed(state => state.on_hold.put(("olena", "device", "d10"), ()), role) == (role != 0)
+  expect is_allowed(state => state.on_hold.remove(("olena", "device", "held")), role) == (role != 0)
 }

@@ -8,6 +8,7 @@ import ./unwinding { Outcome }
 
 pub type Changes = store.Table<(Text, Int), Change, store.InMemory, ChangeIndexes>
 pub type Reports = store.Table<(Text, Int), Report>
+pub type OnHold = store.Table<(Text, Text, Text), ()>
 
 // The customer's changes, by number.
 pub spec fn history(changes: Changes, customer: Str) -> [Change] {
@@ -75,6 +76,21 @@ pub spec fn works(state: State, customer: Str, n: Int) -> Bool {
   meaning.works(history(state.changes, customer), thefts(state.reports, customer), n)
 }
 
+// The credential is on hold, under this id or another.
+pub spec fn is_on_hold(on_hold: OnHold, customer: Str, credential: Credential) -> Bool {
+  on_hold.row((customer, credential.kind.name, credential.name)) is not none
+}
+
+pub spec fn is_held(state: State, customer: Str, n: Int) -> Bool {
+  works(state, customer, n)
+    and is_on_hold(state.on_hold, customer, history(state.changes, customer)[n].credential)
+}
+
+// The customer can use credential n now.
+pub spec fn is_active(state: State, customer: Str, n: Int) -> Bool {
+  works(state, customer, n) and not is_held(state, customer, n)
+}
+
 // The list has the numbers of just the customer's credentials with these ids.
 pub spec fn are_numbers_of(numbers: [Int], ids: [Id], changes: Changes, customer: Str) -> Bool {
   (every id in ids {
@@ -85,7 +101,7 @@ pub spec fn are_numbers_of(numbers: [Int], ids: [Id], changes: Changes, customer
     }
 }
 
-// No other customer's history, reports or active credentials have changed.
+// No other customer's history, reports, active credentials or holds have changed.
 pub spec fn leaves_others_alone(after: State, before: State, customer: Str) -> Bool {
   (every key: (Text, Int) {
     key.0 == customer
@@ -93,6 +109,8 @@ pub spec fn leaves_others_alone(after: State, before: State, customer: Str) -> B
         and after.reports.row(key) == before.reports.row(key))
   })
     and every key: (Text, Text, Text) {
-      key.0 == customer or after.active.row(key) == before.active.row(key)
+      key.0 == customer
+        or (after.active.row(key) == before.active.row(key)
+          and after.on_hold.row(key) == before.on_hold.row(key))
     }
 }

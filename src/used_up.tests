@@ -3,7 +3,8 @@ import json
 import tasks
 import server/scenarios { Reply, TestClient, kill, start }
 import ./model { Summary }
-import ./scenes { active, added, enroll_with_tablet, reported, revoke, staff, system, with_server }
+import ./scenes { active, added, enroll_with_tablet, refusal, reported, revoke, staff, system }
+import ./scenes { with_server }
 
 with scenarios
 
@@ -12,8 +13,6 @@ fn use_up(client: TestClient, id: Str, proofs: [Str] = []) -> Reply {
   if not proofs.is_empty() { body = body.put("proofs", proofs) }
   client.post("/customers/olena/credentials/{id}/revocations", body.finish())
 }
-
-fn refusal(reply: Reply) -> Text { "{reply.status()} {reply.text_at("error")}" }
 
 test "a sheet that was used up in a stolen session doesn't come back" {
   with_server(() => {

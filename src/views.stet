@@ -19,8 +19,17 @@ pub fn credential_view(added: Change) -> CredentialView {
   }
 }
 
-pub fn credential_views(state: State, customer: Str, numbers: [Int]) -> List<CredentialView> {
+fn credential_views(state: State, customer: Str, numbers: [Int]) -> List<CredentialView> {
   numbers.map(number => credential_view(state.change(customer, number)))
+}
+
+pub data CredentialLists is Json { active: List<CredentialView>, held: List<CredentialView> }
+
+pub fn credential_lists(state: State, customer: Str) -> CredentialLists {
+  CredentialLists {
+    active: credential_views(state, customer, state.active_numbers(customer)),
+    held: credential_views(state, customer, state.held_numbers(customer)),
+  }
 }
 
 pub data OutcomeView is Json {

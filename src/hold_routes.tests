@@ -1,0 +1,120 @@
+import server/scenarios { power_loss, start }
+import ./scenes { add, added, enroll_with_tablet, her_number, hold, hold_all, listed, lists }
+import ./scenes { refusal, release, release_all, revoke, staff, system, with_server }
+
+with scenarios
+
+const nothing_held = "passport pw sim s1 tablet /"
+
+// Its `is_active` and `is_held`.
+fn flags(id: Str) -> Text {
+  reply = system().get("/customers/olena/credentials/{id}")
+  "{reply.json_at("is_active")} {reply.json_at("is_held")}"
+}
+
+test "holding all stops everything but a document, and a session that ends meanwhile stays ended" {
+  with_server(() => {
+    enroll_with_tablet()
+    reply = hold_all()
+    expect reply.status() == 201 and lists(reply) == "passport / pw sim s1 tablet"
+
+    power_loss()
+    start([])
+    expect listed() == "passport / pw sim s1 tablet"
+    expect flags("s1") == "false true" and flags("passport") == "true false"
+    expect staff().get("/customers/olena/sign-in").text_at("best_reach") == "at_a_branch"
+    for caller in [system(), staff()] {
+      expect refusal(add(caller, "laptop", "device", ["s1"])) == "422 held_proof"
+      expect refusal(revoke(caller, "tablet", ["s1"])) == "422 held_proof"
+    }
+
+    ended = revoke(system(), "s1", [])
+    expect ended.status() == 201 and ended.int_at("number") == 5
+    expect flags("s1") == "false false"
+    expect refusal(add(system(), "laptop", "device", ["s1"])) == "422 inactive_proof"
+
+    released = release_all()
+    expect released.status() == 201 and lists(released) == "passport pw sim tablet /"
+    expect staff().get("/customers/olena/history").int_at("changes.size") == 6
+  })
+}
+
+test "a hold covers a number under every id, and keeps it from being added again" {
+  with_server(() => {
+    enroll_with_tablet()
+    _ = added("sim2", "phone", ["s1"], her_number)
+    expect lists(hold(["sim"])) == "passport pw s1 tablet / sim2"
+    expect refusal(add(system(), "sim3", "phone", ["s1"], her_number)) == "409 on_hold"
+    expect refusal(add(system(), "sim3", "phone", ["pw"], her_number)) == "422 not_enough_proof"
+    expect refusal(add(system(), "sim2", "phone", ["s1"], her_number)) == "409 id_taken"
+
+    _ = added("polish", "phone", ["s1"], "+48512345678")
+    expect listed() == "passport pw s1 tablet polish /"
+    expect refusal(add(staff(), "sim3", "phone", ["passport"], her_number)) == "409 on_hold"
+    expect lists(release(["sim2"])) == "passport pw s1 tablet polish /"
+    _ = added("sim3", "phone", ["s1"], her_number)
+  })
+}
+
+test "a held address can't be presented, or added again in another spelling" {
+  with_server(() => {
+    enroll_with_tablet()
+    _ = added("home", "address", ["s1"], "Львів, Ринок 1")
+    expect lists(hold(["home"])) == "passport pw sim s1 tablet / home"
+    expect refusal(add(system(), "laptop", "device", ["s1", "home"])) == "422 held_proof"
+    expect refusal(add(system(), "again", "address", ["s1"], "ЛЬВІВ,  ринок 1")) == "409 on_hold"
+  })
+}
+
+test "only staff hold or release, and a request that's refused changes nothing" {
+  with_server(() => {
+    enroll_with_tablet()
+    route = each("holds", "releases")
+    if route == "releases" { _ = hold(["pw"]) }
+    (path, before) = ("/customers/olena/{route}", listed())
+
+    expect system().post(path, `{"ids":["pw"]}`).status() == 403
+    for body in [
+      `{}`,
+      `{"ids":[]}`,
+      `{"all":false}`,
+      `{"ids":["pw"],"all":true}`,
+      `{"ids":["pw"],"all":false}`,
+      `{"ids":null,"all":true}`,
+      `{"ids":["pw"],"all":null}`,
+    ] {
+      expect staff().post(path, body).status() == 400
+    }
+
+    expect refusal(staff().post(path, `{"ids":["pw","passport"]}`)) == "422 not_holdable"
+    expect refusal(staff().post(path, `{"ids":["pw","nobody"]}`)) == "422 unknown_credential"
+    for body in [`{"all":true}`, `{"ids":["pw"]}`] {
+      expect refusal(staff().post("/customers/taras/{route}", body)) == "404 unknown_customer"
+    }
+
+    expect listed() == before
+  })
+}
+
+test "a request may have 100 ids, and one release lifts any number of holds" {
+  with_server(() => {
+    enroll_with_tablet()
+    many = List.filled_by(101, _ => "pw"[..])
+    expect hold(many).status() == 400 and release(many).status() == 400
+    expect lists(hold(many[..100])) == "passport sim s1 tablet / pw"
+    expect lists(hold(["pw"])) == "passport sim s1 tablet / pw"
+    expect lists(release(["pw", "tablet"])) == nothing_held
+  })
+}
+
+test "a hold leaves another customer's phone with the same number active" {
+  with_server(() => {
+    enroll_with_tablet()
+    path = "/customers/taras/credentials"
+    _ = staff().post(path, `{"id":"passport","kind":"identity_document"}`)
+    _ = staff()
+      .post(path, `{"id":"sim","kind":"phone","detail":"+380671234567","proofs":["passport"]}`)
+    expect hold(["sim"]).status() == 201
+    expect lists(system().get(path)) == "passport sim /"
+  })
+}
