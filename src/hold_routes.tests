@@ -1,6 +1,7 @@
 import server/scenarios { power_loss, start }
-import ./scenes { add, added, enroll_with_tablet, her_number, hold, hold_all, listed, lists }
-import ./scenes { refusal, release, release_all, revoke, staff, system, with_server }
+import ./model { Summary }
+import ./scenes { add, added, enroll_with_tablet, her_number, hold, hold_all, listed, lists, ids }
+import ./scenes { refusal, release, release_all, reported, revoke, staff, system, with_server }
 
 with scenarios
 
@@ -116,5 +117,46 @@ test "a hold leaves another customer's phone with the same number active" {
       .post(path, `{"id":"sim","kind":"phone","detail":"+380671234567","proofs":["passport"]}`)
     expect hold(["sim"]).status() == 201
     expect lists(system().get(path)) == "passport sim /"
+  })
+}
+
+test "a report restores a number as held, if it's on hold under any id" {
+  with_server(() => {
+    enroll_with_tablet()
+    from = added("sim2", "phone", ["s1"], her_number)
+    expect ids(hold(["sim"]), "held") == "sim2"
+
+    shown = staff().get("/customers/olena/preview?stolen=s1&from={from}&out_of_reach=tablet")
+    expect shown.text_at("previews.0.sign_in.best_reach") == "at_a_branch"
+    expect reported("s1", from) == Summary {
+      removed: "s1 sim2",
+      restored: "sim",
+      active: "passport pw tablet",
+      held: "sim",
+      exposed: "",
+      undone: [5],
+    }
+
+    expect lists(release(["sim2"])) == "passport pw sim tablet /"
+  })
+}
+
+test "a password that's held while it's displaced is restored as held, and the report keeps that" {
+  with_server(() => {
+    enroll_with_tablet()
+    from = added("pw2", "password", ["s1", "pw"])
+    expect ids(hold(["pw", "pw2"]), "held") == "pw2"
+    expect reported("s1", from) == Summary {
+      removed: "s1 pw2",
+      restored: "pw",
+      active: "passport sim tablet",
+      held: "pw",
+      exposed: "pw",
+      undone: [5],
+    }
+
+    expect hold(["pw"]).status() == 201
+    expect lists(release(["pw", "pw2"])) == "passport pw sim tablet /"
+    expect ids(staff().get("/customers/olena/thefts"), "reports.0.outcome.held") == "pw"
   })
 }

@@ -126,6 +126,10 @@ pub spec fn is_exposed(history: [Change], thefts: [Theft], reported: [Theft], n:
     })
 }
 
+pub spec fn is_left(outcome: Outcome, n: Int) -> Bool {
+  outcome.active.has(n) or outcome.held.has(n)
+}
+
 // What comes of reporting these thefts, when those in `known` had been reported already.
 pub spec fn is_outcome(
   outcome: Outcome,
@@ -138,7 +142,7 @@ pub spec fn is_outcome(
     outcome.undone.has(n) == (stands(history, known, n) and not stands(history, thefts, n))
       and outcome.removed.has(n) == (works(history, known, n) and not works(history, thefts, n))
       and outcome.restored.has(n) == (works(history, thefts, n) and not works(history, known, n))
-      and outcome.active.has(n) == works(history, thefts, n)
+      and is_left(outcome, n) == works(history, thefts, n)
       and outcome.exposed.has(n) == is_exposed(history, thefts, reported, n)
   }
 }

@@ -152,7 +152,14 @@ fn Account.is_trusted(self, proof: Item, at: Moment, working: [Item]) -> Bool {
 pub fn Account.working(self) -> List<Item> { @relived().working }
 
 // What a report has to say, with the credentials in each list as `ids_of` gives them.
-pub data Summary { removed: Text, restored: Text, active: Text, exposed: Text, undone: List<Int> }
+pub data Summary {
+  removed: Text,
+  restored: Text,
+  active: Text,
+  held: Text = "",
+  exposed: Text,
+  undone: List<Int>,
+}
 
 pub fn Account.summary(self, stolen: [Item], from: Moment) -> Summary {
   var reported = copy self

@@ -46,7 +46,9 @@ fn checked_thefts(
 // Covering the later id unasked would let an earlier theft time remove fewer credentials.
 fn checked_outcome(history: [Change], known: [Theft], reported: [Theft]) -> Outcome {
   claim succeeds == meaning.covers_every_id(history, known, reported)
-  claim if succeeds { meaning.is_outcome(result, history, known, reported) }
+  claim if succeeds {
+    meaning.is_outcome(result, history, known, reported) and result.held.is_empty()
+  }
 
   if unwinding.find_missed_id(history, known, reported) is some(number) {
     fail error.new(
@@ -57,6 +59,20 @@ fn checked_outcome(history: [Change], known: [Theft], reported: [Theft]) -> Outc
   }
 
   unwinding.unwind(history, known, reported)
+}
+
+// Moves what's on hold from `active` to `held`.
+fn with_holds(take outcome: Outcome, state: State, customer: Str, history: [Change]) -> Outcome {
+  var active = List<Int>(), held = List<Int>()
+  for number in outcome.active {
+    if state.is_on_hold(customer, history[number].credential) {
+      held.push(number)
+    } else {
+      active.push(number)
+    }
+  }
+
+  Outcome { ..outcome, active, held }
 }
 
 pub data Preview { from: Moment, thefts: List<Theft>, outcome: Outcome }
@@ -81,7 +97,8 @@ pub fn preview(
   var previews = List<Preview>()
   for from in times {
     thefts = checked_thefts(state, customer, ids, from, now)
-    previews.push(Preview { from, outcome: checked_outcome(history, known, thefts), thefts })
+    outcome = with_holds(checked_outcome(history, known, thefts), state, customer, history)
+    previews.push(Preview { from, outcome, thefts })
   }
 
   previews
@@ -97,23 +114,25 @@ pub fn report(edit state: State, tx: Tx, customer: Str, ids: [Id], from: Moment)
 
   claim if succeeds { stored.leaves_others_alone(state, old state, customer) }
 
-  // What staff are told is left is what works from now on.
+  // What staff are told is active or held is so from now on.
   claim if succeeds and is_valid(old state) {
     is_valid(state) and every n: Int {
-      stored.works(state, customer, n) == result.outcome.active.has(n)
+      stored.is_active(state, customer, n) == result.outcome.active.has(n)
+        and stored.is_held(state, customer, n) == result.outcome.held.has(n)
     }
   }
 
   thefts = checked_thefts(state, customer, ids, from, tx.now)
   history = state.history(customer)
-  outcome = checked_outcome(history, state.thefts(customer), thefts)
+  outcome =
+    with_holds(checked_outcome(history, state.thefts(customer), thefts), state, customer, history)
   spec before = state
   update_active(edit state.active, customer, history, outcome)
   filed = Report { at: tx.now, reported_by: tx.user_id, thefts, outcome }
   state.reports.insert((customer, state.reports.count_under(customer)), filed)
   prove if is_valid(before) {
     is_valid(state) and every n: Int {
-      stored.works(state, customer, n) == filed.outcome.active.has(n)
+      stored.works(state, customer, n) == meaning.is_left(filed.outcome, n)
     }
   } by {
     validity.report_keeps_validity(before, state, customer, filed)

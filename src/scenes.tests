@@ -92,6 +92,7 @@ pub fn summary(reply: Reply, at: Str) -> Summary {
     removed: ids(reply, "{at}.removed"),
     restored: ids(reply, "{at}.restored"),
     active: ids(reply, "{at}.active"),
+    held: ids(reply, "{at}.held"),
     exposed: ids(reply, "{at}.exposed"),
     undone: json.decode<List<Int>>(reply.json_at("{at}.undone_changes")),
   }

@@ -65,11 +65,15 @@ pub spec fn are_asked_for(
 }
 
 // What comes of these thefts, given the customer's whole history and all of their earlier reports.
-// They leave out no id that a stolen contact had.
+// They leave out no id that a stolen contact had. What's left is held just if it's on hold.
 pub spec fn is_outcome(outcome: Outcome, state: State, customer: Str, reported: [Theft]) -> Bool {
   (changes, known) = (history(state.changes, customer), thefts(state.reports, customer))
   meaning.is_outcome(outcome, changes, known, reported)
     and meaning.covers_every_id(changes, known, reported)
+    and (every n in outcome.active {
+      not is_on_hold(state.on_hold, customer, changes[n].credential)
+    })
+    and every n in outcome.held { is_on_hold(state.on_hold, customer, changes[n].credential) }
 }
 
 pub spec fn works(state: State, customer: Str, n: Int) -> Bool {

@@ -4,17 +4,19 @@ import ./history { Change, Theft }
 import ./meaning
 import ./replay { Replay, find_theft_times, replay }
 
-// Each list has numbers, in order.
+// Each list has numbers, in order. A held credential counts as active in all of them but `active`.
 pub data Outcome {
-  undone: List<Int>,    // changes that stood, and no longer do
-  removed: List<Int>,   // credentials that were active, and no longer are
-  restored: List<Int>,  // credentials that are active again
-  active: List<Int>,    // all that the customer is left with
-  exposed: List<Int>,   // those of them that the intruder may have too
+  undone: List<Int>,     // changes that stood, and no longer do
+  removed: List<Int>,    // credentials that were active, and no longer are
+  restored: List<Int>,   // credentials that are active again
+  active: List<Int>,     // all that the customer is left with, and can use
+  held: List<Int> = [],  // all that they're left with, and is on hold
+  exposed: List<Int>,    // those of either that the intruder may have too
 }
 
+// This knows nothing of holds, so all that's left is `active`.
 pub fn unwind(history: [Change], known: [Theft], reported: [Theft]) -> Outcome {
-  claim meaning.is_outcome(result, history, known, reported)
+  claim meaning.is_outcome(result, history, known, reported) and result.held.is_empty()
 
   thefts = known + reported
   (before, after) = (replay(history, known), replay(history, thefts))

@@ -324,7 +324,7 @@ pub proof fn report_keeps_validity(before: State, after: State, customer: Str, r
 
   claim is_valid(after)
   claim every n: Int {
-    stored.works(after, customer, n) == report.outcome.active.has(n)
+    stored.works(after, customer, n) == meaning.is_left(report.outcome, n)
   }
 
   prove is_valid_for(before.changes, before.reports, before.active, customer)

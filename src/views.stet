@@ -36,6 +36,7 @@ pub data OutcomeView is Json {
   removed: List<CredentialView>,
   restored: List<CredentialView>,
   active: List<CredentialView>,
+  held: List<CredentialView>,
   exposed: List<CredentialView>,
   undone_changes: List<Int>,
 }
@@ -45,6 +46,7 @@ pub fn outcome_view(state: State, customer: Str, outcome: Outcome) -> OutcomeVie
     removed: credential_views(state, customer, outcome.removed),
     restored: credential_views(state, customer, outcome.restored),
     active: credential_views(state, customer, outcome.active),
+    held: credential_views(state, customer, outcome.held),
     exposed: credential_views(state, customer, outcome.exposed),
     undone_changes: outcome.undone,
   }
