@@ -1,7 +1,10 @@
+import tasks
 import server/scenarios { power_loss, start }
 import ./model { Summary }
 import ./scenes { add, added, enroll_with_tablet, her_number, hold, hold_all, listed, lists, ids }
-import ./scenes { refusal, release, release_all, reported, revoke, staff, system, with_server }
+import ./scenes {
+  record, refusal, release, release_all, reported, revoke, staff, system, with_server,
+}
 
 with scenarios
 
@@ -37,6 +40,7 @@ test "holding all stops everything but a document, and a session that ends meanw
     released = release_all()
     expect released.status() == 201 and lists(released) == "passport pw sim tablet /"
     expect staff().get("/customers/olena/history").int_at("changes.size") == 6
+    expect record() == ["hold null", "release null"]
   })
 }
 
@@ -72,7 +76,7 @@ test "only staff hold or release, and a request that's refused changes nothing" 
     enroll_with_tablet()
     route = each("holds", "releases")
     if route == "releases" { _ = hold(["pw"]) }
-    (path, before) = ("/customers/olena/{route}", listed())
+    (path, before, entries) = ("/customers/olena/{route}", listed(), record())
 
     expect system().post(path, `{"ids":["pw"]}`).status() == 403
     for body in [
@@ -93,7 +97,7 @@ test "only staff hold or release, and a request that's refused changes nothing" 
       expect refusal(staff().post("/customers/taras/{route}", body)) == "404 unknown_customer"
     }
 
-    expect listed() == before
+    expect listed() == before and record() == entries
   })
 }
 
@@ -158,5 +162,55 @@ test "a password that's held while it's displaced is restored as held, and the r
     expect hold(["pw"]).status() == 201
     expect lists(release(["pw", "pw2"])) == "passport pw sim tablet /"
     expect ids(staff().get("/customers/olena/thefts"), "reports.0.outcome.held") == "pw"
+  })
+}
+
+test "staff read the record in pages, oldest first, with each request's ids as they were sent" {
+  with_server(() => {
+    expect refusal(staff().get("/customers/olena/holds")) == "404 unknown_customer"
+    enroll_with_tablet()
+    expect system().get("/customers/olena/holds").status() == 403
+    expect staff().get("/customers/olena/holds").body == `{"holds":[],"next":null}`
+
+    _ = hold(["tablet", "pw", "tablet"])
+    _ = release(["sim"])
+    _ = hold_all()
+    expect record() == [`hold ["tablet","pw","tablet"]`, `release ["sim"]`, "hold null"]
+
+    first = staff().get("/customers/olena/holds?limit=2")
+    expect first.int_at("holds.size") == 2 and first.text_at("holds.0.recorded_by") == "staff:iryna"
+    expect first.text_at("holds.0.at").starts_with("2027-03-01T09:00:00")
+    rest = staff().get("/customers/olena/holds?limit=2&cursor={first.text_at("next")}")
+    expect rest.int_at("holds.size") == 1 and rest.json_at("holds.0.ids") == "null"
+    expect rest.json_at("next") == "null"
+  })
+}
+
+test "whatever fails, a retry holds or releases once" {
+  with_server(() => {
+    enroll_with_tablet()
+    _ = hold(["pw"])
+    before = listed()
+    (route, after) = each(("holds", "passport / pw sim s1 tablet"), ("releases", nothing_held))
+    client = staff().with_header("idempotency-key", "case-1")
+    first = simulate(() => client.post("/customers/olena/{route}", `{"all":true}`))
+    expect (listed(), record().size) == (after, 2)
+      or (first.end is not :status(201) and (listed(), record().size) == (before, 1))
+
+    expect lists(client.post("/customers/olena/{route}", `{"all":true}`)) == after
+    expect listed() == after and record().size == 2
+  })
+}
+
+test "an intruder who races a hold of all is left with nothing that works" {
+  with_server(() => {
+    enroll_with_tablet()
+    _ = simulate(only: [], () => tasks.map_index(3, i => match i {
+      0 => add(system(), "theirs", "device", ["s1"])
+      1 => hold_all()
+      else => add(system(), "s2", "session", ["pw", "sim"])
+    }))
+
+    expect listed().starts_with("passport / pw sim s1 tablet")
   })
 }

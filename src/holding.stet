@@ -1,10 +1,11 @@
 // Puts credentials on hold and releases them. Neither is a change, so the history is left alone.
 import error
+import server/saved_state { Tx }
 import ./credentials { Credential, Id }
-import ./state { State, active_key }
+import ./state { HoldAction, HoldEntry, State, active_key }
 
 // With no ids, it holds all that's active, apart from identity documents.
-pub fn hold(edit state: State, customer: Str, ids: List<Id>?) {
+pub fn hold(edit state: State, tx: Tx, customer: Str, ids: List<Id>?) {
   state.check_customer(customer)
   credentials = if ids is some(named) {
     checked_credentials(state, customer, named)
@@ -14,10 +15,11 @@ pub fn hold(edit state: State, customer: Str, ids: List<Id>?) {
   }
 
   for credential in credentials { state.on_hold.put(active_key(customer, credential), ()) }
+  enter(edit state, tx, customer, :hold, ids)
 }
 
 // With no ids, it lifts every hold.
-pub fn release(edit state: State, customer: Str, ids: List<Id>?) {
+pub fn release(edit state: State, tx: Tx, customer: Str, ids: List<Id>?) {
   state.check_customer(customer)
   if ids is some(named) {
     for credential in checked_credentials(state, customer, named) {
@@ -26,6 +28,13 @@ pub fn release(edit state: State, customer: Str, ids: List<Id>?) {
   } else {
     _ = state.on_hold.remove_range(:under(customer))
   }
+
+  enter(edit state, tx, customer, :release, ids)
+}
+
+fn enter(edit state: State, tx: Tx, customer: Str, action: HoldAction, ids: List<Id>?) {
+  entry = HoldEntry { at: tx.now, recorded_by: tx.user_id, action, ids }
+  state.holds.insert((customer, state.holds.count_under(customer)), entry)
 }
 
 fn checked_credentials(state: State, customer: Str, ids: [Id]) -> List<Credential> {

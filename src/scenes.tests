@@ -86,6 +86,14 @@ pub fn lists(reply: Reply) -> Text { "{ids(reply, "active")} / {ids(reply, "held
 
 pub fn listed() -> Text { lists(system().get("/customers/olena/credentials")) }
 
+// Each entry in the record of holds, as in `hold ["pw"]`.
+pub fn record() -> List<Text> {
+  reply = staff().get("/customers/olena/holds")
+  List.filled_by(reply.int_at("holds.size"), i => {
+    "{reply.text_at("holds.{i}.action")} {reply.json_at("holds.{i}.ids")}"
+  })
+}
+
 // The outcome at this path.
 pub fn summary(reply: Reply, at: Str) -> Summary {
   Summary {

@@ -3,7 +3,7 @@ import error
 import server/saved_state { Tx }
 import server/store
 import ./access
-import ./credentials { Credential, Kind }
+import ./credentials { Credential, Id, Kind }
 import ./history { Action, Change, Theft }
 import ./policy { Need, Policy, first_policy }
 import ./stored
@@ -12,6 +12,11 @@ import ./validity
 
 // A report of theft, and what it did when it was made.
 pub data Report { at: Moment, reported_by: Text, thefts: List<Theft>, outcome: Outcome }
+
+pub type HoldAction = hold | release
+
+// An entry in the record of holds. `ids` is none for all.
+pub data HoldEntry { at: Moment, recorded_by: Text, action: HoldAction, ids: List<Id>? }
 
 pub type State {
   // Each customer's history, by customer and number.
@@ -27,6 +32,9 @@ pub type State {
   // What's on hold, whether or not it would be active. It's by `active_key` too, which is the same
   // for all of a contact's ids.
   pub on_hold: store.Table<(Text, Text, Text), ()> = store.Table(),
+
+  // Each customer's record of holds and releases, in order.
+  pub holds: store.Table<(Text, Int), HoldEntry> = store.Table(),
 
   pub policy: Policy = first_policy,
 }
@@ -166,7 +174,7 @@ pub fn State.next_time(self, customer: Str, now: Moment) -> Moment {
 pub State is saved_state.Stored {
   fn rules(before: State, after: State, edit tx: Tx) {
     // A new table won't compile until it's listed here.
-    State { changes, reports, active: _, on_hold, policy: _ } = after
+    State { changes, reports, active: _, on_hold, holds, policy: _ } = after
 
     only_added = changes.all_old_rows(before.changes, _ => false)
     kept_only_added = tx.keeps_rule("a recorded change is never edited or removed", only_added)
@@ -215,6 +223,23 @@ pub State is saved_state.Stored {
     only_staff_hold = is_staff or on_hold.all_changes(before.on_hold, (_, _, _) => false)
     kept_only_staff_hold = tx.keeps_rule("only staff hold or release", only_staff_hold)
     proved require kept_only_staff_hold
+
+    only_entered = holds.all_changes(before.holds, (_, was, _) => is_staff and was is none)
+    kept_only_entered = tx.keeps_rule(
+      "only staff add to the record of holds, and an entry is never edited or removed",
+      only_entered,
+    )
+    proved require kept_only_entered
+
+    // `read` saves copying a long entry for each credential in it.
+    is_entered = on_hold.all_changes(before.on_hold, ((customer, _, _), _, new) => {
+      action = holds.read((customer, before.holds.count_under(customer)), entry => entry.action)
+      action == if new is none { HoldAction.release } else { HoldAction.hold }
+    })
+
+    kept_is_entered =
+      tx.keeps_rule("a hold begins or ends only with an entry that says so", is_entered)
+    proved require kept_is_entered
 
     // Nothing tests this as the server runs, since it would take a replay for each write.
     if not tx.skips_proof {

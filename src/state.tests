@@ -25,6 +25,7 @@ fn is_allowed(make_edit: fn(edit State), role: Int = 0, now: Moment = Moment.epo
   before.changes.insert(("olena", 0), change_at(10, []))
   before.reports.insert(("olena", 0), report_by("iryna"))
   before.on_hold.put(("olena", "device", "held"), ())
+  before.holds.insert(("olena", 0), entry_for(:hold))
   var after = copy before, tx = saved_state.fake_tx("someone", now, role)
   make_edit(edit after)
   saved_state.run_rules(before, after, edit tx)
@@ -89,8 +90,29 @@ test "only staff report a theft, and a report is never edited or removed" {
   expect not is_allowed(state => state.reports.remove(("olena", 0)), role)
 }
 
-test "only staff hold or release" {
+fn entry_for(action: HoldAction) -> HoldEntry {
+  HoldEntry { at: Moment.epoch(), recorded_by: "iryna", action, ids: none }
+}
+
+fn State.hold_or_release(edit self, action: HoldAction) {
+  match action {
+    :hold => @on_hold.put(("olena", "device", "d10"), ())
+    :release => @on_hold.remove(("olena", "device", "held"))
+  }
+}
+
+test "only staff hold or release, and only with an entry that says so" {
+  (role, action, entered) = (each(0, access.staff_role), each(HoldAction.all), each(HoldAction.all))
+  expect not is_allowed(state => state.hold_or_release(action), role)
+  expect is_allowed(state => {
+    state.hold_or_release(action)
+    state.holds.insert(("olena", 1), entry_for(entered))
+  }, role) == (role != 0 and entered == action)
+}
+
+test "only staff add to the record of holds, and an entry is never edited or removed" {
   role = each(0, access.staff_role)
-  expect is_allowed(state => state.on_hold.put(("olena", "device", "d10"), ()), role) == (role != 0)
-  expect is_allowed(state => state.on_hold.remove(("olena", "device", "held")), role) == (role != 0)
+  expect is_allowed(state => state.holds.put(("olena", 1), entry_for(:hold)), role) == (role != 0)
+  expect not is_allowed(state => state.holds.put(("olena", 0), entry_for(:release)), role)
+  expect not is_allowed(state => state.holds.remove(("olena", 0)), role)
 }

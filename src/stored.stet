@@ -110,7 +110,8 @@ pub spec fn leaves_others_alone(after: State, before: State, customer: Str) -> B
   (every key: (Text, Int) {
     key.0 == customer
       or (after.changes.row(key) == before.changes.row(key)
-        and after.reports.row(key) == before.reports.row(key))
+        and after.reports.row(key) == before.reports.row(key)
+        and after.holds.row(key) == before.holds.row(key))
   })
     and every key: (Text, Text, Text) {
       key.0 == customer
