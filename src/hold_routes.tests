@@ -1,7 +1,9 @@
 import tasks
 import server/scenarios { power_loss, start }
 import ./model { Summary }
-import ./scenes { add, added, enroll_with_tablet, her_number, hold, hold_all, listed, lists, ids }
+import ./scenes {
+  add, added, enroll_with_tablet, flags, her_number, hold, hold_all, listed, lists, ids,
+}
 import ./scenes {
   record, refusal, release, release_all, reported, revoke, staff, system, with_server,
 }
@@ -9,12 +11,6 @@ import ./scenes {
 with scenarios
 
 const nothing_held = "passport pw sim s1 tablet /"
-
-// Its `is_active` and `is_held`.
-fn flags(id: Str) -> Text {
-  reply = system().get("/customers/olena/credentials/{id}")
-  "{reply.json_at("is_active")} {reply.json_at("is_held")}"
-}
 
 test "holding all stops everything but a document, and a session that ends meanwhile stays ended" {
   with_server(() => {

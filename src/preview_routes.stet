@@ -38,6 +38,7 @@ type MissingIds = List<Id> where it.size <= 100
 data PreviewQuery is http.Query {
   stolen: StolenIds,
   from: StartingTimes,
+  hold_exposed: Bool = false,
   out_of_reach: MissingIds = [],
 }
 
@@ -47,7 +48,7 @@ data Previews is Json { previews: List<PreviewView> }
 fn preview(_: Staff<Text>, request: Request, customer: Id, query: PreviewQuery) -> Previews {
   now = Clock.now()
   database.read(request, state => {
-    previews = reporting.preview(state, customer, query.stolen, query.from, now)
+    previews = reporting.preview(state, customer, query.stolen, query.from, now, query.hold_exposed)
     Previews {
       previews: previews.map(shown => PreviewView {
         from: shown.from,

@@ -3,6 +3,7 @@ import error
 import server/saved_state { Tx }
 import ./credentials { Id }
 import ./history { Change, Theft }
+import ./holding
 import ./meaning
 import ./state { Report, State, active_key }
 import ./stored
@@ -61,11 +62,24 @@ fn checked_outcome(history: [Change], known: [Theft], reported: [Theft]) -> Outc
   unwinding.unwind(history, known, reported)
 }
 
-// Moves what's on hold from `active` to `held`.
-fn with_holds(take outcome: Outcome, state: State, customer: Str, history: [Change]) -> Outcome {
+// Returns the credentials that the report itself holds.
+fn numbers_to_hold(history: [Change], exposed: [Int], hold_exposed: Bool) -> List<Int> {
+  if not hold_exposed { return [] }
+  exposed.filter(number => history[number].credential.kind is not :identity_document)
+}
+
+// Moves from `active` to `held` whatever is on hold, or will be after the report.
+fn with_holds(
+  take outcome: Outcome,
+  state: State,
+  customer: Str,
+  history: [Change],
+  hold_exposed: Bool,
+) -> Outcome {
+  to_hold = Set.of(numbers_to_hold(history, outcome.exposed, hold_exposed))
   var active = List<Int>(), held = List<Int>()
   for number in outcome.active {
-    if state.is_on_hold(customer, history[number].credential) {
+    if to_hold.has(number) or state.is_on_hold(customer, history[number].credential) {
       held.push(number)
     } else {
       active.push(number)
@@ -84,12 +98,14 @@ pub fn preview(
   ids: [Id],
   times: [Moment],
   now: Moment,
+  hold_exposed: Bool,
 ) -> List<Preview> {
   claim if succeeds {
     result.size == times.size and every at, shown in result {
       shown.from == times[at]
         and stored.are_asked_for(shown.thefts, state.changes, customer, ids, shown.from)
         and stored.is_outcome(shown.outcome, state, customer, shown.thefts)
+        and stored.shows_holds(shown.outcome, state, customer, hold_exposed)
     }
   }
 
@@ -97,7 +113,8 @@ pub fn preview(
   var previews = List<Preview>()
   for from in times {
     thefts = checked_thefts(state, customer, ids, from, now)
-    outcome = with_holds(checked_outcome(history, known, thefts), state, customer, history)
+    unwound = checked_outcome(history, known, thefts)
+    outcome = with_holds(unwound, state, customer, history, hold_exposed)
     previews.push(Preview { from, outcome, thefts })
   }
 
@@ -106,10 +123,18 @@ pub fn preview(
 
 // It unwinds the history as it is now, which may have grown since a preview. Refusing for that
 // reason would let an intruder hold staff off by staying busy.
-pub fn report(edit state: State, tx: Tx, customer: Str, ids: [Id], from: Moment) -> Report {
+pub fn report(
+  edit state: State,
+  tx: Tx,
+  customer: Str,
+  ids: [Id],
+  from: Moment,
+  hold_exposed: Bool = false,
+) -> Report {
   claim if succeeds {
     stored.are_asked_for(result.thefts, (old state).changes, customer, ids, from)
       and stored.is_outcome(result.outcome, old state, customer, result.thefts)
+      and stored.shows_holds(result.outcome, old state, customer, hold_exposed)
   }
 
   claim if succeeds { stored.leaves_others_alone(state, old state, customer) }
@@ -124,8 +149,8 @@ pub fn report(edit state: State, tx: Tx, customer: Str, ids: [Id], from: Moment)
 
   thefts = checked_thefts(state, customer, ids, from, tx.now)
   history = state.history(customer)
-  outcome =
-    with_holds(checked_outcome(history, state.thefts(customer), thefts), state, customer, history)
+  unwound = checked_outcome(history, state.thefts(customer), thefts)
+  outcome = with_holds(unwound, state, customer, history, hold_exposed)
   spec before = state
   update_active(edit state.active, customer, history, outcome)
   filed = Report { at: tx.now, reported_by: tx.user_id, thefts, outcome }
@@ -136,6 +161,16 @@ pub fn report(edit state: State, tx: Tx, customer: Str, ids: [Id], from: Moment)
     }
   } by {
     validity.report_keeps_validity(before, state, customer, filed)
+  }
+
+  to_hold = numbers_to_hold(history, outcome.exposed, hold_exposed)
+  if not to_hold.is_empty() {
+    holding.hold(
+      edit state,
+      tx,
+      customer,
+      to_hold.map(number => copy history[number].credential.id),
+    )
   }
 
   filed

@@ -86,6 +86,12 @@ pub fn lists(reply: Reply) -> Text { "{ids(reply, "active")} / {ids(reply, "held
 
 pub fn listed() -> Text { lists(system().get("/customers/olena/credentials")) }
 
+// Its `is_active` and `is_held`.
+pub fn flags(id: Str) -> Text {
+  reply = system().get("/customers/olena/credentials/{id}")
+  "{reply.json_at("is_active")} {reply.json_at("is_held")}"
+}
+
 // Each entry in the record of holds, as in `hold ["pw"]`.
 pub fn record() -> List<Text> {
   reply = staff().get("/customers/olena/holds")

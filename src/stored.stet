@@ -65,15 +65,22 @@ pub spec fn are_asked_for(
 }
 
 // What comes of these thefts, given the customer's whole history and all of their earlier reports.
-// They leave out no id that a stolen contact had. What's left is held just if it's on hold.
+// They leave out no id that a stolen contact had.
 pub spec fn is_outcome(outcome: Outcome, state: State, customer: Str, reported: [Theft]) -> Bool {
   (changes, known) = (history(state.changes, customer), thefts(state.reports, customer))
   meaning.is_outcome(outcome, changes, known, reported)
     and meaning.covers_every_id(changes, known, reported)
-    and (every n in outcome.active {
-      not is_on_hold(state.on_hold, customer, changes[n].credential)
-    })
-    and every n in outcome.held { is_on_hold(state.on_hold, customer, changes[n].credential) }
+}
+
+// What the outcome leaves is held just if it was on hold, or the report holds it as exposed.
+pub spec fn shows_holds(outcome: Outcome, state: State, customer: Str, hold_exposed: Bool) -> Bool {
+  every n, change in history(state.changes, customer) {
+    is_stopped = is_on_hold(state.on_hold, customer, change.credential)
+      or (hold_exposed
+        and outcome.exposed.has(n)
+        and change.credential.kind is not :identity_document)
+    if is_stopped { not outcome.active.has(n) } else { not outcome.held.has(n) }
+  }
 }
 
 pub spec fn works(state: State, customer: Str, n: Int) -> Bool {

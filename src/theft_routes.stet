@@ -32,11 +32,11 @@ fn report_view(state: State, customer: Str, report: Report) -> ReportView {
   }
 }
 
-data NewReport is Json { stolen: StolenIds, from: Moment }
+data NewReport is Json { stolen: StolenIds, from: Moment, hold_exposed: Bool = false }
 
 fn report_theft(caller: Staff<Text>, request: Request, customer: Id, new: NewReport) -> Response {
   database.write(request, caller, (state, tx) => {
-    report = reporting.report(edit state, tx, customer, new.stolen, new.from)
+    report = reporting.report(edit state, tx, customer, new.stolen, new.from, new.hold_exposed)
     Created(report_view(state, customer, report)).respond()
   })
 }
