@@ -1,6 +1,7 @@
 // A plain model of one customer's account, and random steps to take in it. The model lives each
 // story again from the start, as if the bank had always known about the thefts. It calls none of
 // the code that it checks.
+import json
 import random
 import ./credentials { Kind }
 import ./policy { Policy, Ways }
@@ -24,6 +25,8 @@ pub type Account {
   pub readonly events: List<Event> = [],
   stolen: List<(Text, Moment)> = [],
   confirmed: Map<Item, Item> = Map(),  // for a contact's new id, the one that it confirmed
+  on_hold: List<Item> = [],
+  pub readonly entries: List<Text> = [],  // the record of holds, as `scenes.record` gives it
 }
 
 // One name begins with the other, and both customers draw on the same ids and contacts, so that
@@ -63,10 +66,15 @@ pub fn Account.is_second_ending(self, attempt: Attempt) -> Bool {
 }
 
 pub fn Account.accepts(self, policy: Policy, attempt: Attempt) -> Bool {
-  working = @working()
+  @is_in_order(policy, attempt) and not (attempt.is_addition and @is_on_hold(attempt.item))
+}
+
+// Whether nothing is wrong with the attempt, unless it adds something that's on hold.
+pub fn Account.is_in_order(self, policy: Policy, attempt: Attempt) -> Bool {
+  active = @active()
   not @is_second_ending(attempt)
     and (not attempt.is_used_up or attempt.item.kind is :recovery_codes)
-    and attempt.proofs.all(proof => working.has(proof) and proof.kind is not :address)
+    and attempt.proofs.all(proof => active.has(proof) and proof.kind is not :address)
     and meets(ways_for(policy, attempt), attempt.proofs)
 }
 
@@ -84,7 +92,7 @@ pub fn Account.record(edit self, policy: Policy, attempt: Attempt, at: Moment) {
 }
 
 // Marks each item, and the same contact under any earlier id.
-pub fn Account.steal(edit self, items: [Item], from: Moment) {
+fn Account.steal(edit self, items: [Item], from: Moment) {
   for item in items {
     for other in @with_earlier_ids(item) { @stolen.push((other.id, from)) }
   }
@@ -149,7 +157,52 @@ fn Account.is_trusted(self, proof: Item, at: Moment, working: [Item]) -> Bool {
   working.has(proof) or (@confirmed.get(proof) is some(older) and @is_trusted(older, at, working))
 }
 
+// All that's active or held.
 pub fn Account.working(self) -> List<Item> { @relived().working }
+
+pub fn Account.active(self) -> List<Item> { @working().filter(item => not @is_on_hold(item)) }
+pub fn Account.held(self) -> List<Item> { @working().filter(item => @is_on_hold(item)) }
+
+fn Account.is_on_hold(self, item: Item) -> Bool {
+  @on_hold.any(other => other.kind == item.kind and other.thing == item.thing)
+}
+
+// A hold or a release that staff ask for. It has no items if it's of all.
+pub data Order { is_hold: Bool, items: List<Item>? }
+
+pub fn Order.is_accepted(self) -> Bool {
+  (@items else []).all(item => item.kind is not :identity_document)
+}
+
+pub fn Account.obey(edit self, order: Order) {
+  if order.is_hold {
+    items = order.items else @active()
+    @on_hold.append(items.filter(item => item.kind is not :identity_document))
+  } else {
+    for item in order.items else copy @on_hold {
+      @on_hold.retain(other => other.kind != item.kind or other.thing != item.thing)
+    }
+  }
+
+  sent = order.items.map(items => json.encode(items.map(item => copy item.id)))
+  @entries.push("{if order.is_hold { "hold" } else { "release" }} {sent else "null"}")
+}
+
+// What staff ask for in a preview or a report.
+pub data Alarm { stolen: List<Item>, from: Moment, hold_exposed: Bool }
+
+fn Account.exposed(self, stolen: [Item]) -> List<Item> {
+  relived = @relived()
+  relived.working.filter(item => {
+    relived.exposed.has(item) or stolen.any(it => it.kind == item.kind and it.thing == item.thing)
+  })
+}
+
+pub fn Account.report(edit self, alarm: Alarm) {
+  @steal(alarm.stolen, alarm.from)
+  items = @exposed(alarm.stolen).filter(item => item.kind is not :identity_document)
+  if alarm.hold_exposed and not items.is_empty() { @obey(Order { is_hold: true, items }) }
+}
 
 // What a report has to say, with the credentials in each list as `ids_of` gives them.
 pub data Summary {
@@ -161,23 +214,22 @@ pub data Summary {
   undone: List<Int>,
 }
 
-pub fn Account.summary(self, stolen: [Item], from: Moment) -> Summary {
+pub fn Account.summary(self, alarm: Alarm) -> Summary {
   var reported = copy self
-  reported.steal(stolen, from)
+  reported.report(alarm)
   (before, after) = (@relived(), reported.relived())
   Summary {
     removed: ids_of(before.working.filter(item => not after.working.has(item))),
     restored: ids_of(after.working.filter(item => not before.working.has(item))),
-    active: ids_of(after.working),
-    exposed: ids_of(after.working.filter(item => {
-      after.exposed.has(item) or stolen.any(it => it.kind == item.kind and it.thing == item.thing)
-    })),
+    active: ids_of(reported.active()),
+    held: ids_of(reported.held()),
+    exposed: ids_of(reported.exposed(alarm.stolen)),
     undone: after.undone.filter(number => not before.undone.has(number)),
   }
 }
 
 pub fn Account.prospects(self, policy: Policy, out_of_reach: [Item]) -> Prospects {
-  at_hand = @working().filter(item => {
+  at_hand = @active().filter(item => {
     out_of_reach.all(other => other.kind != item.kind or other.thing != item.thing)
   })
 
@@ -202,14 +254,19 @@ pub fn Account.prospects(self, policy: Policy, out_of_reach: [Item]) -> Prospect
 
 // ## Random steps
 
-pub type Step = change(Attempt) | report(List<Item>, Moment) | set_policy(Policy)
+pub type Step = change(Attempt) | report(Alarm) | order(Order) | set_policy(Policy)
 
 pub fn Account.draw_step(self, edit rng: random.Rng, policy: Policy) -> Step {
-  match rng.below(12) {
+  match rng.below(14) {
     0 => :set_policy(draw_policy(edit rng))
     1 | 2 if @events.size > 4 => {
       stolen = @draw_items(edit rng, at_least: 1)
-      :report(stolen, pick(edit rng, @events).at + 1ms * (rng.below(3) - 1))
+      from = pick(edit rng, @events).at + 1ms * (rng.below(3) - 1)
+      :report(Alarm { stolen, from, hold_exposed: rng.below(2) == 0 })
+    }
+    3 | 4 if @exists() => {
+      items = if rng.below(3) == 0 { none } else { some(@draw_items(edit rng, at_least: 1)) }
+      :order(Order { is_hold: rng.below(2) == 0, items })
     }
     else => :change(@draw_attempt(edit rng, policy))
   }
@@ -246,7 +303,7 @@ fn draw_ways(edit rng: random.Rng) -> Ways {
   ways
 }
 
-// Most attempts have the proofs for one way. Some have others too, which may no longer work.
+// Most attempts have the proofs for one way. Some have others too, which may be held or ended.
 fn Account.draw_attempt(self, edit rng: random.Rng, policy: Policy) -> Attempt {
   is_addition = @items.is_empty() or rng.below(4) > 0
   item = if is_addition { @draw_new_item(edit rng) } else { pick(edit rng, @items) }
@@ -259,17 +316,22 @@ fn Account.draw_attempt(self, edit rng: random.Rng, policy: Policy) -> Attempt {
     if rng.below(4) > 0 { attempt.item = pick(edit rng, sheets) }
   }
 
-  working = @working()
+  active = @active()
   var proofs = List<Item>()
-  open = ways_for(policy, attempt).filter(way => meets([way], working))
+  open = ways_for(policy, attempt).filter(way => meets([way], active))
   if not open.is_empty() and rng.below(6) > 0 {
     for kind in pick(edit rng, open) {
-      proofs.push(pick(edit rng, working.filter(other => other.kind == kind)))
+      proofs.push(pick(edit rng, active.filter(other => other.kind == kind)))
     }
   }
 
   for _ in 0..rng.below(3) {
-    others = if rng.below(10) == 0 { @items } else { working }
+    others = match rng.below(10) {
+      0 => copy @items
+      1 => @working()
+      else => copy active
+    }
+
     if not others.is_empty() { proofs.push(pick(edit rng, others)) }
   }
 

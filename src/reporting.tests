@@ -2,7 +2,7 @@
 import random
 import ./access
 import ./credentials { Credential }
-import ./model { Account, Attempt, Item, Summary, ids_of, two_accounts }
+import ./model { Account, Alarm, Attempt, Item, Order, Summary, ids_of, two_accounts }
 import ./recording
 
 fn State.ids(self, customer: Str, numbers: [Int]) -> Text {
@@ -32,10 +32,11 @@ fn try_change(edit state: State, edit account: Account, tx: Tx, attempt: Attempt
   if is_accepted { account.record(state.policy, attempt, tx.now) }
 }
 
-fn try_report(edit state: State, edit account: Account, tx: Tx, stolen: [Item], from: Moment) {
+fn try_report(edit state: State, edit account: Account, tx: Tx, alarm: Alarm) {
+  Alarm { stolen, from, hold_exposed } = alarm
   customer = copy account.customer
   if account.has_old_id(stolen, from) {
-    expect report(edit state, tx, customer, as_ids(stolen), from) fails error.Error {
+    expect report(edit state, tx, customer, as_ids(stolen), from, hold_exposed) fails error.Error {
       code: "old_id",
       ..,
     }
@@ -43,34 +44,55 @@ fn try_report(edit state: State, edit account: Account, tx: Tx, stolen: [Item], 
     return
   }
 
-  outcome = report(edit state, tx, customer, as_ids(stolen), from).outcome
-  expect account.summary(stolen, from) == Summary {
+  outcome = report(edit state, tx, customer, as_ids(stolen), from, hold_exposed).outcome
+  expect account.summary(alarm) == Summary {
     removed: state.ids(customer, outcome.removed),
     restored: state.ids(customer, outcome.restored),
     active: state.ids(customer, outcome.active),
+    held: state.ids(customer, outcome.held),
     exposed: state.ids(customer, outcome.exposed),
     undone: outcome.undone,
   }
 
-  account.steal(stolen, from)
+  account.report(alarm)
 }
 
-test "the active credentials are always those that the model is left with" (seed: u64) {
+fn try_order(edit state: State, edit account: Account, tx: Tx, order: Order) {
+  ids = order.items.map(items => as_ids(items))
+  is_accepted = {
+    if order.is_hold {
+      holding.hold(edit state, tx, account.customer, ids)
+    } else {
+      holding.release(edit state, tx, account.customer, ids)
+    }
+
+    true
+  } catch _ {
+    false
+  }
+
+  expect is_accepted == order.is_accepted()
+  if is_accepted { account.obey(order) }
+}
+
+test "the active and held credentials are always those that the model is left with" (seed: u64) {
   var state = State {}, accounts = two_accounts(), rng = random.new(seed)
-  for second in 0..120 {
+  for second in 0..140 {
     var tx = saved_state.fake_tx("iryna", Moment.from_seconds(second), access.staff_role)
     before = copy state
     edit account = accounts[rng.below(2)]
     match account.draw_step(edit rng, state.policy) {
       :change(attempt) => try_change(edit state, edit account, tx, attempt)
-      :report(stolen, from) => try_report(edit state, edit account, tx, stolen, from)
+      :report(alarm) => try_report(edit state, edit account, tx, alarm)
+      :order(order) => try_order(edit state, edit account, tx, order)
       :set_policy(policy) => state.policy = policy
     }
 
     saved_state.run_rules(before, state, edit tx)
     expect tx.broken_rule is none
     for each in accounts {
-      expect state.ids(each.customer, state.active_numbers(each.customer)) == ids_of(each.working())
+      expect state.ids(each.customer, state.active_numbers(each.customer)) == ids_of(each.active())
+      expect state.ids(each.customer, state.held_numbers(each.customer)) == ids_of(each.held())
 
       // Whatever the model makes of it, a sheet that's used up never works again.
       for sheet in each.used_up() {

@@ -93,8 +93,8 @@ pub fn flags(id: Str) -> Text {
 }
 
 // Each entry in the record of holds, as in `hold ["pw"]`.
-pub fn record() -> List<Text> {
-  reply = staff().get("/customers/olena/holds")
+pub fn record(customer: Str = "olena") -> List<Text> {
+  reply = staff().get("/customers/{customer}/holds")
   List.filled_by(reply.int_at("holds.size"), i => {
     "{reply.text_at("holds.{i}.action")} {reply.json_at("holds.{i}.ids")}"
   })

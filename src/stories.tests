@@ -4,9 +4,9 @@ import json
 import random
 import time
 import server/scenarios
-import ./model { Account, Attempt, Item, ids_of, two_accounts }
+import ./model { Account, Alarm, Attempt, Item, Order, ids_of, two_accounts }
 import ./policy { Policy, first_policy }
-import ./scenes { ids, staff, summary, system, with_server }
+import ./scenes { ids, lists, record, staff, summary, system, with_server }
 
 with scenarios
 
@@ -25,7 +25,8 @@ fn try_change(edit account: Account, policy: Policy, attempt: Attempt) {
   }
 
   is_accepted = account.accepts(policy, attempt)
-  refusal = if account.is_second_ending(attempt) { 409 } else { 422 }
+  is_conflict = account.is_second_ending(attempt) or account.is_in_order(policy, attempt)
+  refusal = if is_conflict { 409 } else { 422 }
   expect reply.status() == if is_accepted { 201 } else { refusal }
   if is_accepted {
     account.record(policy, attempt, time.parse(reply.text_at("at")) else never)
@@ -35,8 +36,32 @@ fn try_change(edit account: Account, policy: Policy, attempt: Attempt) {
   if is_addition and not is_accepted {
     expect shown.status() == 404
   } else {
-    expect shown.json_at("is_active") == "{account.working().has(item)}"
+    expect shown.json_at("is_active") == "{account.active().has(item)}"
+    expect shown.json_at("is_held") == "{account.held().has(item)}"
   }
+}
+
+// What `scenes.lists` has to give.
+fn lists_of(account: Account) -> Text {
+  "{ids_of(account.active())} / {ids_of(account.held())}".trim()
+}
+
+fn try_order(edit account: Account, order: Order) {
+  body = if order.items is some(items) {
+    json.object().put("ids", id_list(items))
+  } else {
+    json.object().put("all", true)
+  }
+
+  route = if order.is_hold { "holds" } else { "releases" }
+  reply = staff().post(path(account, route), body.finish())
+  if not order.is_accepted() {
+    expect reply.text_at("error") == "not_holdable"
+    return
+  }
+
+  account.obey(order)
+  expect reply.status() == 201 and lists(reply) == lists_of(account)
 }
 
 fn parameters(name: Str, items: [Item]) -> Text { items.map(item => "{name}={item.id}").join("&") }
@@ -47,34 +72,31 @@ fn check_sign_in(account: Account, policy: Policy, missing: [Item]) {
 }
 
 // Staff preview the report's time beside a far earlier one, and then make the report.
-fn preview_and_report(
-  edit account: Account,
-  policy: Policy,
-  stolen: [Item],
-  from: Moment,
-  missing: [Item],
-) {
+fn preview_and_report(edit account: Account, policy: Policy, alarm: Alarm, missing: [Item]) {
+  Alarm { stolen, from, hold_exposed } = alarm
+  times = "from={Moment.epoch()}&from={from}"
   query = "{parameters("stolen", stolen)}&{parameters("out_of_reach", missing)}"
-  shown = staff().get(path(account, "preview?from={Moment.epoch()}&from={from}&{query}"))
-  body = json.object().put("stolen", id_list(stolen)).put("from", "{from}").finish()
-  reply = staff().post(path(account, "thefts"), body)
+  shown = staff().get(path(account, "preview?{times}&hold_exposed={hold_exposed}&{query}"))
+  body = json.object().put("stolen", id_list(stolen)).put("from", "{from}")
+  reply = staff().post(path(account, "thefts"), body.put("hold_exposed", hold_exposed).finish())
   if account.has_old_id(stolen, from) {
     expect shown.text_at("error") == "old_id" and reply.text_at("error") == "old_id"
     return
   }
 
   for at, start in [Moment.epoch(), from] {
-    expect summary(shown, "previews.{at}.outcome") == account.summary(stolen, start)
+    asked = Alarm { ..alarm, from: start }
+    expect summary(shown, "previews.{at}.outcome") == account.summary(asked)
 
     var after = copy account
-    after.steal(stolen, start)
+    after.report(asked)
     expect shown.json_at("previews.{at}.sign_in") == json.encode(after.prospects(policy, missing))
   }
 
   expect reply.json_at("outcome") == shown.json_at("previews.1.outcome")
   expect ids(reply, "stolen") == ids_of(without_repeats(stolen))
   expect time.parse(reply.text_at("stolen.0.from")) == from
-  account.steal(stolen, from)
+  account.report(alarm)
 }
 
 fn without_repeats(items: [Item]) -> List<Item> { Set.of(items).keys() }
@@ -104,14 +126,15 @@ fn check_history(account: Account) {
 test "the server's replies are always those of the model" (seed: u64) {
   with_server(() => {
     var accounts = two_accounts(), policy = first_policy, rng = random.new(seed)
-    for _ in 0..50 {
+    for _ in 0..58 {
       edit account = accounts[rng.below(2)]
       match account.draw_step(edit rng, policy) {
         :change(attempt) => try_change(edit account, policy, attempt)
-        :report(stolen, from) => {
+        :report(alarm) => {
           missing = account.draw_items(edit rng)
-          preview_and_report(edit account, policy, stolen, from, missing)
+          preview_and_report(edit account, policy, alarm, missing)
         }
+        :order(order) => try_order(edit account, order)
         :set_policy(new) => {
           expect staff().put("/policy", json.encode(new)).status() == 200
           policy = new
@@ -119,11 +142,14 @@ test "the server's replies are always those of the model" (seed: u64) {
       }
 
       for each in accounts.filter(it => it.exists()) {
-        expect ids(system().get(path(each, "credentials")), "active") == ids_of(each.working())
+        expect lists(system().get(path(each, "credentials"))) == lists_of(each)
         check_sign_in(each, policy, each.draw_items(edit rng))
       }
     }
 
-    for account in accounts.filter(it => it.exists()) { check_history(account) }
+    for account in accounts.filter(it => it.exists()) {
+      check_history(account)
+      expect record(account.customer) == account.entries
+    }
   })
 }
