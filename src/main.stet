@@ -18,12 +18,12 @@ import ./theft_routes
 
 fn add_routes(edit router: http.Router<Text>) {
   credential_routes.add_routes(edit router)
-  hold_routes.add_routes(edit router)
   policy_routes.add_routes(edit router)
 
-  // These replay a customer's whole history.
+  // These replay a customer's whole history, or may lift a hold on all that's in it.
   router.with(http.Options { memory: 1 << 30, cpu: 10s }, group => {
     history_routes.add_routes(edit group)
+    hold_routes.add_routes(edit group)
     preview_routes.add_routes(edit group)
     theft_routes.add_routes(edit group)
   })
