@@ -26,7 +26,7 @@ pub fn add(
     is_valid(state)
       and is_recorded(state, old state, customer, result, :add, credential.id, proof_ids)
       and stored.is_added(state.changes, customer, result, credential)
-      and stored.works(state, customer, result)
+      and stored.is_active(state, customer, result)
   }
 
   check_handler(tx, credential.kind)
@@ -107,8 +107,9 @@ pub fn use_up(edit state: State, tx: Tx, customer: Str, id: Id, proof_ids: [Id])
   append(edit state, tx, customer, :use_up, credential, proofs, policy.no_proof)
 }
 
-// The one new change is the one that was asked for. Its proofs worked and were enough, it confirms
-// a contact just if that worked, and it takes away just what it revokes or displaces.
+// The one new change is the one that was asked for. Its proofs were active and enough, it confirms
+// a contact just if that worked, it takes away just what it revokes or displaces, and no hold
+// begins or ends.
 spec fn is_recorded(
   after: State,
   before: State,
@@ -125,6 +126,7 @@ spec fn is_recorded(
     and validity.are_enough(change.proofs, change.need, before, customer)
     and validity.confirms_what_worked(change, before, customer)
     and validity.is_applied(after, before, customer, change)
+    and identical(after.on_hold, before.on_hold)
     and stored.leaves_others_alone(after, before, customer)
 }
 
@@ -139,7 +141,9 @@ fn append(
 ) -> Int {
   proved require meaning.is_fitting_need(need, action, credential.kind)
   proved require if is_valid(state) { validity.are_enough(proofs, need, state, customer) }
+  proved require action is not :add or not stored.is_on_hold(state.on_hold, customer, credential)
   claim stored.leaves_others_alone(state, old state, customer)
+  claim identical(state.on_hold, (old state).on_hold)
   claim if is_valid(old state) {
     is_valid(state)
       and state.changes.row((customer, result)) is some(change)
@@ -216,7 +220,7 @@ fn checked_proofs(state: State, tx: Tx, customer: Str, ids: [Id], need: Need) ->
   var numbers = List<Int>(), kinds = List<Kind>()
   for at, id in ids {
     invariant if is_valid(state) {
-      (every p in numbers { stored.works(state, customer, p) }) and every kind in kinds {
+      (every p in numbers { stored.is_active(state, customer, p) }) and every kind in kinds {
         any p in numbers {
           stored.works(state, customer, p)
             and stored.history(state.changes, customer)[p].credential.kind == kind

@@ -64,21 +64,46 @@ fn checked_outcome(history: [Change], known: [Theft], reported: [Theft]) -> Outc
 
 // Returns the credentials that the report itself holds.
 fn numbers_to_hold(history: [Change], exposed: [Int], hold_exposed: Bool) -> List<Int> {
+  proved require every n in exposed { 0 <= n < history.size }
+  claim every n: Int {
+    result.has(n)
+      == (hold_exposed and exposed.has(n) and history[n].credential.kind is not :identity_document)
+  }
+
   if not hold_exposed { return [] }
   exposed.filter(number => history[number].credential.kind is not :identity_document)
 }
 
-// Moves from `active` to `held` whatever is on hold, or will be after the report.
+// Moves from `active` to `held` whatever is on hold, or will be after the report. `reported` is
+// only for the claims.
 fn with_holds(
-  take outcome: Outcome,
+  outcome: Outcome,
   state: State,
   customer: Str,
   history: [Change],
+  reported: [Theft],
   hold_exposed: Bool,
 ) -> Outcome {
+  proved require history == stored.history(state.changes, customer)
+  proved require stored.is_outcome(outcome, state, customer, reported) and outcome.held.is_empty()
+  claim stored.is_outcome(result, state, customer, reported)
+  claim stored.shows_holds(result, state, customer, hold_exposed)
+
   to_hold = Set.of(numbers_to_hold(history, outcome.exposed, hold_exposed))
   var active = List<Int>(), held = List<Int>()
-  for number in outcome.active {
+  for done, number in outcome.active {
+    invariant every n: Int {
+      (active.has(n) or held.has(n)) == outcome.active[..done].has(n)
+    }
+
+    invariant every n in active {
+      not (to_hold.has(n) or stored.is_on_hold(state.on_hold, customer, history[n].credential))
+    }
+
+    invariant every n in held {
+      to_hold.has(n) or stored.is_on_hold(state.on_hold, customer, history[n].credential)
+    }
+
     if to_hold.has(number) or state.is_on_hold(customer, history[number].credential) {
       held.push(number)
     } else {
@@ -114,7 +139,7 @@ pub fn preview(
   for from in times {
     thefts = checked_thefts(state, customer, ids, from, now)
     unwound = checked_outcome(history, known, thefts)
-    outcome = with_holds(unwound, state, customer, history, hold_exposed)
+    outcome = with_holds(unwound, state, customer, history, thefts, hold_exposed)
     previews.push(Preview { from, outcome, thefts })
   }
 
@@ -139,6 +164,11 @@ pub fn report(
 
   claim if succeeds { stored.leaves_others_alone(state, old state, customer) }
 
+  // A report lifts no hold.
+  claim every key: (Text, Text, Text) {
+    (old state).on_hold.row(key) is none or state.on_hold.row(key) is not none
+  }
+
   // What staff are told is active or held is so from now on.
   claim if succeeds and is_valid(old state) {
     is_valid(state) and every n: Int {
@@ -150,7 +180,7 @@ pub fn report(
   thefts = checked_thefts(state, customer, ids, from, tx.now)
   history = state.history(customer)
   unwound = checked_outcome(history, state.thefts(customer), thefts)
-  outcome = with_holds(unwound, state, customer, history, hold_exposed)
+  outcome = with_holds(unwound, state, customer, history, thefts, hold_exposed)
   spec before = state
   update_active(edit state.active, customer, history, outcome)
   filed = Report { at: tx.now, reported_by: tx.user_id, thefts, outcome }
@@ -165,12 +195,8 @@ pub fn report(
 
   to_hold = numbers_to_hold(history, outcome.exposed, hold_exposed)
   if not to_hold.is_empty() {
-    holding.hold(
-      edit state,
-      tx,
-      customer,
-      to_hold.map(number => copy history[number].credential.id),
-    )
+    credentials = to_hold.map(number => copy history[number].credential)
+    holding.put_on_hold(edit state, tx, customer, credentials, credentials.map(it => copy it.id))
   }
 
   filed

@@ -158,9 +158,44 @@ pub fn State.held_numbers(self, customer: Str) -> List<Int> {
 }
 
 fn State.working_numbers(self, customer: Str, is_held: Bool) -> List<Int> {
+  claim if validity.is_valid(self) {
+    every n: Int {
+      result.has(n)
+        == (stored.works(self, customer, n) and stored.is_held(self, customer, n) == is_held)
+    }
+  }
+
   rows = @active.all().under(customer).to_list()
-  numbers =
-    rows.filter_map(((key, number)) => if @on_hold.has(key) == is_held { number } else { none })
+  var numbers = List<Int>()
+  for done, (key, number) in rows {
+    invariant every n: Int {
+      numbers.has(n) == any i in 0..done {
+        rows[i].1 == n and (@on_hold.row(rows[i].0) is not none) == is_held
+      }
+    }
+
+    if @on_hold.has(key) == is_held { numbers.push(number) }
+  }
+
+  prove if validity.is_valid(self) {
+    every n: Int {
+      numbers.has(n)
+        == (stored.works(self, customer, n) and stored.is_held(self, customer, n) == is_held)
+    }
+  } by {
+    prove validity.is_valid_for(@changes, @reports, @active, customer)
+    prove every i in 0..rows.size {
+      stored.works(self, customer, rows[i].1)
+        and stored.is_held(self, customer, rows[i].1) == (@on_hold.row(rows[i].0) is not none)
+    }
+
+    prove every n: Int {
+      if stored.works(self, customer, n) {
+        any i in 0..rows.size { rows[i].1 == n }
+      }
+    }
+  }
+
   numbers.sorted()
 }
 
@@ -223,6 +258,13 @@ pub State is saved_state.Stored {
     only_staff_hold = is_staff or on_hold.all_changes(before.on_hold, (_, _, _) => false)
     kept_only_staff_hold = tx.keeps_rule("only staff hold or release", only_staff_hold)
     proved require kept_only_staff_hold
+
+    no_document = on_hold.all_changes(before.on_hold, ((_, kind, _), _, new) => {
+      new is none or kind != Kind.identity_document.name
+    })
+
+    kept_no_document = tx.keeps_rule("an identity document is never put on hold", no_document)
+    proved require kept_no_document
 
     only_entered = holds.all_changes(before.holds, (_, was, _) => is_staff and was is none)
     kept_only_entered = tx.keeps_rule(

@@ -116,3 +116,11 @@ test "only staff add to the record of holds, and an entry is never edited or rem
   expect not is_allowed(state => state.holds.put(("olena", 0), entry_for(:release)), role)
   expect not is_allowed(state => state.holds.remove(("olena", 0)), role)
 }
+
+test "an identity document is never put on hold" {
+  kind = each(Kind.all)
+  expect is_allowed(state => {
+    state.on_hold.put(("olena", kind.name, "c1"), ())
+    state.holds.insert(("olena", 1), entry_for(:hold))
+  }, access.staff_role) == (kind is not :identity_document)
+}

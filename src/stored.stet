@@ -87,6 +87,10 @@ pub spec fn works(state: State, customer: Str, n: Int) -> Bool {
   meaning.works(history(state.changes, customer), thefts(state.reports, customer), n)
 }
 
+pub spec fn is_key(key: (Text, Text, Text), customer: Str, credential: Credential) -> Bool {
+  key.0 == customer and key.1 == credential.kind.name and key.2 == credential.name
+}
+
 // The credential is on hold, under this id or another.
 pub spec fn is_on_hold(on_hold: OnHold, customer: Str, credential: Credential) -> Bool {
   on_hold.row((customer, credential.kind.name, credential.name)) is not none

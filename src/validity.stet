@@ -74,9 +74,11 @@ spec fn is_backed(proofs: [Int], need: Need, history: [Change], thefts: [Theft])
   }
 }
 
+// The same, and none of them is held.
 pub spec fn are_enough(proofs: [Int], need: Need, state: State, customer: Str) -> Bool {
   history = stored.history(state.changes, customer)
   is_backed(proofs, need, history, stored.thefts(state.reports, customer))
+    and every p in proofs { stored.is_active(state, customer, p) }
 }
 
 // An addition confirms the id under which the same thing works, if there is one.
