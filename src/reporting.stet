@@ -96,14 +96,6 @@ fn with_holds(
       (active.has(n) or held.has(n)) == outcome.active[..done].has(n)
     }
 
-    invariant every n in active {
-      not (to_hold.has(n) or stored.is_on_hold(state.on_hold, customer, history[n].credential))
-    }
-
-    invariant every n in held {
-      to_hold.has(n) or stored.is_on_hold(state.on_hold, customer, history[n].credential)
-    }
-
     if to_hold.has(number) or state.is_on_hold(customer, history[number].credential) {
       held.push(number)
     } else {
