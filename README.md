@@ -2,7 +2,8 @@
 
 A bank's security service that records which credentials authorized each new one. When staff mark a
 credential as stolen from a certain time, it removes what the intruder added, ends their sessions
-and restores what they displaced, and keeps what the customer set up independently.
+and restores what they displaced, and keeps what the customer set up independently. Staff can also
+put credentials on hold, which stops them until they're released.
 
 The bank's own systems verify passwords and codes. They ask this service to accept each change
 before they make it, and ask it whether a credential is active before they honor it. No secret is
@@ -36,6 +37,9 @@ web $olena/credentials --json '{"id":"codes","kind":"recovery_codes","proofs":["
 staff "$olena/preview?stolen=s1&from=$theft&from=2022-02-24T00:00:00Z"
 staff $olena/thefts --json '{"stolen":["s1"],"from":"'$theft'"}'
 web $olena/credentials   # passport, pw, sim and tablet
+
+staff $olena/holds --json '{"ids":["pw","sim"]}'   # Neither can be used to sign in,
+staff $olena/releases --json '{"all":true}'        # until this.
 ```
 
 ### Floods
@@ -46,18 +50,25 @@ which the quota doesn't count. From the seventh of those on one customer, or soo
 endings, their history can't be shown, previewed or unwound (507 or 413). A server that's out of
 memory refuses every customer's sign-ins, and may refuse a large report.
 
+A release of `all` is one write, of at most 64 MiB. That's room for a whole quota of the longest
+addresses. If staff have held far more than that for one customer, it gets 413, and they have to
+release some by `ids` first.
+
 ## Routes
 
 | Route | Who | What it does |
 |-|-|-|
 | `POST /customers/:c/credentials` | any | Adds `{id, kind, detail, proofs}`. A sign-in adds a session |
 | `POST /customers/:c/credentials/:id/revocations` | any | Revokes it, with `{proofs, used_up}`. A session needs no proof, and can be ended once |
-| `GET /customers/:c/credentials` | any | Lists the active credentials and contact details |
-| `GET /customers/:c/credentials/:id` | any | Says whether one `is_active` |
+| `GET /customers/:c/credentials` | any | Lists the credentials and contact details that are `active`, and those that are `held` |
+| `GET /customers/:c/credentials/:id` | any | Says whether one `is_active`, and whether it `is_held` |
 | `GET /customers/:c/history` | staff | Lists each change with its proofs, newest first |
-| `GET /customers/:c/preview?stolen=&from=&out_of_reach=` | staff | Gives an `outcome` and a `sign_in` for each `from`, and saves nothing |
-| `POST /customers/:c/thefts` | staff | Reports `{stolen, from}`, and unwinds it |
+| `GET /customers/:c/preview?stolen=&from=&hold_exposed=&out_of_reach=` | staff | Gives an `outcome` and a `sign_in` for each `from`, and saves nothing |
+| `POST /customers/:c/thefts` | staff | Reports `{stolen, from, hold_exposed}`, and unwinds it |
 | `GET /customers/:c/thefts` | staff | Lists the reports, and what each did |
+| `POST /customers/:c/holds` | staff | Holds `{ids}` or `{"all":true}`, and gives `active` and `held` |
+| `POST /customers/:c/releases` | staff | Releases `{ids}` or `{"all":true}`, and gives the same |
+| `GET /customers/:c/holds` | staff | Lists each hold and release as `{at, recorded_by, action, ids}`, oldest first |
 | `GET /customers/:c/sign-in?out_of_reach=` | staff | Says how the customer could sign in now |
 | `GET /policy`, `PUT /policy` | any, staff | Shows or replaces the policy |
 | `GET /healthz` | public | Says that the server is up |
@@ -74,20 +85,31 @@ memory refuses every customer's sign-ins, and may refuse a large report.
   undone, unless that confirms an id that wouldn't itself have been a tainted proof then.
 - **The policy** lists the ways to authorize each change. `[["device"],["password","phone"]]` means
   a device, or both a password and a phone.
-- **An outcome** has what's `removed` (sessions too), `restored` and left `active`, and the numbers
-  of the `undone_changes`. `exposed` lists active credentials that were presented in a change with
-  a tainted proof, and any contact that's left active with the number or address of one in `stolen`.
-  The intruder may have those as well, so consider adding them to `stolen`.
+- **A hold** covers a contact's number or address under every id. `ids` may name any credential,
+  active or not, but an identity document (422 `not_holdable`). `all` holds all that's active except
+  those, and in a release it lifts every hold. In the record, `ids` is as it was sent, or null for
+  `all`.
+- **A credential is held** if it's on hold and would otherwise be active. Presenting it gets 422
+  `held_proof`, so leave it out of the proofs when you end a session or use up a sheet. Adding a
+  number or an address that's on hold gets 409 `on_hold`.
+- **An outcome** has what's `removed` (sessions too), `restored`, left `active` and left `held`, and
+  the numbers of the `undone_changes`. `exposed` lists what's left and was presented in a change
+  with a tainted proof, or to add a credential that's stolen from the time of its addition or
+  earlier. It also lists any contact that's left with the number or address of one in `stolen`. The
+  intruder may have those as well, so consider holding them, or adding them to `stolen`.
+- **`hold_exposed: true`** has a report also hold all that it lists as `exposed`, except identity
+  documents, and add those ids to the record. A number that was validly added again after the
+  intruder presented it isn't `exposed`, so hold that by its id if in doubt.
 - **A stolen number that's added again after the theft is kept,** since the history can't tell a SIM
   that she got back from one that she confirmed unawares. Only a request that has one of its ids in
   `stolen` exposes it for that reason. Earlier reports don't count, so act on the first warning.
 - **A `sign_in`** lists the `ways` that are left, each with its `reach`: `anywhere`, `with_roaming`
   (it needs a text to a +380 number) or `at_a_branch`. `best_reach` is null if there's no way.
   `out_of_reach` names what the customer doesn't have with them.
-- Repeat a query's parameter to give several values, and write a time's `+` as `%2B`. The history
-  and the reports come in pages: pass `next` as `cursor`. To retry a write safely, send an
-  `Idempotency-Key`. The retry of a very large report gets 409 `already_done` in place of its reply.
-  An error is `{error, message}`.
+- Repeat a query's parameter to give several values, and write a time's `+` as `%2B`. The history,
+  the reports and the record of holds come in pages: pass `next` as `cursor`. To retry a write
+  safely, send an `Idempotency-Key`. If the reply to a report, a hold or a release was over about
+  1 MB, its retry gets 409 `already_done` instead. An error is `{error, message}`.
 
 ## What's proved, and what isn't
 
@@ -95,7 +117,7 @@ memory refuses every customer's sign-ins, and may refuse a large report.
 **Of each preview and report** (src/promises.stet, in the terms of src/meaning.stet). Both are
 worked out from the customer's whole stored history, all of their earlier reports and nobody else's,
 and just the credentials and the time that were asked for (src/reporting.stet). Times are those in
-the history.
+the history. In this first list, a held credential counts as active, except in the last line.
 - A credential survives only if its untainted proofs met what it needed when it was added. With
   none of those, only an identity document does, and that's removed only if it's reported stolen.
 - An active credential that still has enough untainted proofs, and isn't itself stolen, is kept.
@@ -111,27 +133,44 @@ the history.
 - A change from before the theft isn't undone, and what it added is kept unless that's what was
   stolen.
 - It never leaves two phones, emails, addresses, passwords or sheets of codes.
-- `exposed` has just the active credentials that were presented in a change with a tainted proof,
-  under their own id or, for a contact, a later one, and the active contacts that this request
-  reports under another id. So nothing in `stolen` goes on working without a warning.
+- `exposed` has just the active credentials that were presented in a change with a tainted proof or
+  to add one that was stolen from the start, under their own id or, for a contact, a later one, and
+  the active contacts that this request reports under another id. So nothing in `stolen` goes on
+  working without a warning.
+- What's left is in `held` just if it was on hold, or `hold_exposed` was asked for and it's exposed
+  and isn't an identity document. The rest is in `active`.
 
 **Of every write, by any route** (`State.rules` in src/state.stet):
-- The table of active credentials, which the bank acts on, has just those that work according to
-  the history and the reports (src/validity.stet). So do the functions that read it for the bank.
+- The table of active credentials has just those that work according to the history and the
+  reports, holds aside (src/validity.stet). The functions that read it for the bank call one of
+  those held just if it's on hold under any id, and active otherwise.
 - A change is stored with what its line of the policy asked at the time. Only an identity
   document, the end of a session and a used-up sheet need no proof, and they never need one. Nothing
   but a sheet is used up.
-- A change is never backdated, and changes and reports are never edited or removed.
-- Only a caller with the staff's role reports a theft, sets the policy, or adds or revokes an
-  identity document. The routes for histories, previews and reports ask for that role.
+- A change is never backdated, and changes, reports and the record of holds are never edited or
+  removed.
+- A hold begins only in a write that records a hold for that customer, and ends only in one that
+  records a release. An identity document is never put on hold.
+- Only a caller with the staff's role reports a theft, holds, releases, sets the policy, or adds or
+  revokes an identity document. The routes for histories, previews, reports and holds ask for that
+  role.
 
 **Of an addition, a revocation or a report that's accepted** (src/recording.stet, src/reporting.stet):
-- A change is stored with just the proofs that were presented, which all worked and were enough.
+- A change is stored with just the proofs that were presented, which were enough, and all active
+  and not held.
 - An addition confirms an id just if the same contact worked under that id at the time.
-- What's added works, and what's revoked doesn't. Nothing else starts to work, and nothing else
-  stops but what's displaced or is the same contact.
-- After a report, what works is just what its outcome lists as `active`.
-- No other customer's history, reports or active credentials change.
+- What's added is active and isn't on hold, and what's revoked is neither active nor held. Nothing
+  else starts to work, and nothing else stops but what's displaced or is the same contact.
+- After a report, what's active and what's held are just what its outcome says. None of the three
+  lifts a hold.
+- No other customer's history, reports, holds or active credentials change.
+
+**Of a hold or a release that's accepted** (src/holding.stet):
+- It holds or releases just the credentials that it names, under all of their ids. `all` holds just
+  what's active and isn't an identity document, or lifts every one of the customer's holds.
+- It adds one entry to the record, with its time, its caller and its `ids`. It changes nothing else
+  that's stored, so it costs the customer no credential and none of their quota.
+- A release makes nothing active but what was held, and a release of `all` makes all of that active.
 
 **Of the ways to sign in,** given the credentials at hand (src/sign_in_promises.stet): they're just
 those of the policy's that the customer can complete, and `best_reach` is null just if there's none.
@@ -153,15 +192,17 @@ gap or a new row of the active table would overwrite another.
 
 ### Only tested
 - **Against a plain model** (src/model.tests), with two customers, every kind and changing policies:
-  which changes are accepted, and the replies about credentials, the history, previews, reports and
-  sign-in. That covers what each handler passes on, and gathering the credentials at hand.
+  which changes and holds are accepted, and the replies about credentials, the history, previews,
+  reports, holds and sign-in. That covers what each handler passes on, gathering the credentials at
+  hand so that none is held, and the entry that a report adds to the record.
 - **With random intruders** (src/recording.tests): a report gives back all of the quota of changes
   that they used, and if they only add her contacts again, it undoes nothing of hers.
 - **By examples:** how contacts are compared, which token has which role, that only staff present an
-  identity document, the refusal of a future time, the limits, the list of reports, and crashes
-  and races.
+  identity document, the refusal of a future time, the limits, the list of reports, the codes
+  of refusals, and crashes and races.
 - **On the built server,** test/largest.py tests the quotas. On its 100,000 changes, a report takes
   about 0.2 s, and a preview of ten times about 1 s, even after 2,000 earlier thefts.
   test/signed_out.py unwinds the most that one takeover can record, which is 200,000 changes.
-  test/confirmed.py unwinds a run of 90,000 confirmations, which is no slower. test/old_data.py
-  opens data from before there were confirmations.
+  test/confirmed.py unwinds a run of 90,000 confirmations, which is no slower. test/held.py holds
+  all that the quotas allow, and lifts 95,000 holds in about 0.5 s. test/old_data.py opens data from
+  before there were confirmations, and test/before_holds.py from before there were holds.
