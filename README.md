@@ -51,8 +51,8 @@ endings, their history can't be shown, previewed or unwound (507 or 413). A serv
 memory refuses every customer's sign-ins, and may refuse a large report.
 
 A release of `all` is one write, of at most 64 MiB. That's room for a whole quota of the longest
-addresses. If staff have held far more than that for one customer, it gets 413, and they have to
-release some by `ids` first.
+addresses. If staff have held more than that for one customer, over several takeovers, it may get
+413, and they then have to release some by `ids` first.
 
 ## Routes
 
@@ -159,8 +159,8 @@ the history. In this first list, a held credential counts as active, except in t
 - A change is stored with just the proofs that were presented, which were enough, and all active
   and not held.
 - An addition confirms an id just if the same contact worked under that id at the time.
-- What's added is active and isn't on hold, and what's revoked is neither active nor held. Nothing
-  else starts to work, and nothing else stops but what's displaced or is the same contact.
+- What's added is active and isn't on hold, and what's revoked is neither active nor held.
+  Nothing else starts to work, and nothing else stops but what's displaced or is the same contact.
 - After a report, what's active and what's held are just what its outcome says. None of the three
   lifts a hold.
 - No other customer's history, reports, holds or active credentials change.
