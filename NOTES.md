@@ -27,6 +27,8 @@ None.
 16. A hold that's released costs me nothing, and a release never brings back what was revoked,
     replaced or removed.
 17. The record of holds and releases is never rewritten.
+18. Once I revoke a device, no session that was opened with it works.
+19. Revoking a device costs me nothing but the device and those sessions.
 
 ## Other rules
 - Staff set the policy that says what's "enough", and each change keeps a copy of what it needed.
@@ -34,7 +36,12 @@ None.
 - "Never removes fewer" is about the credentials that worked just before the report. An earlier time
   can also restore more, so the customer may be left with more than a later time would leave.
 - A report restores a password, a sheet of codes or a device that the intruder displaced or revoked,
-  as it does contact details.
+  as it does contact details. The sessions that ended with that device stay ended, by rule 6, and
+  the undone revocation still lists them. The customer can sign in with the device again.
+- A session was opened with a device if that was among its own proofs, needed or not. Revoking the
+  device ends those that are active or held, even if the device itself is held or no longer active.
+- A revocation that was stored before devices were signed out ended no sessions, so rule 18 isn't
+  about it. Revoking the device again ends them.
 - Only staff decide what was stolen. A credential that the intruder presented beside a stolen one
   still counts as untainted, and is `exposed`.
 - A credential is stolen from the start if it counts as stolen from the time of its own addition or
@@ -85,8 +92,8 @@ None.
   used up. Other revocations of a sheet are accepted before and after that, as for any credential.
 - A customer may have 5,000 active credentials before another device, session or document is
   refused, and 100,000 changes, apart from undone ones, the ends of sessions and `used_up`
-  revocations. Neither quota stops a report, a `used_up` revocation or the revocation of an active
-  credential.
+  revocations. Neither quota stops a report, a `used_up` revocation, the revocation of an active
+  credential, or that of an inactive device that still has a session to end.
 - The ways to sign in don't allow for the quotas, so a customer at a quota is shown ways that are
   then refused. If an intruder filled the quota, the report frees it.
 - One request may have 16 proofs, 20 stolen credentials, 10 starting times, 100 credentials that are
