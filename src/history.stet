@@ -18,6 +18,9 @@ pub data Change {
   // The id under which an added contact was active at the time. This is stored, since working it
   // out again would give another answer after a report.
   confirms: Int? = none,
+
+  // The sessions that a device's revocation ended, in order. They stay ended even if it's undone.
+  ended_sessions: List<Int> = [],
 }
 
 // Says that the credential with this number was in an intruder's hands from this time on.

@@ -90,6 +90,11 @@ pub spec fn was_validly_ended(history: [Change], thefts: [Theft], n: Int) -> Boo
     and any m in n + 1..history.size { stands(history, thefts, m) and ends(history[m], history[n]) }
 }
 
+// Session n ended with the revocation of a device, whether or not that stands.
+pub spec fn was_signed_out(history: [Change], n: Int) -> Bool {
+  0 <= n and any m in n + 1..history.size { history[m].ended_sessions.has(n) }
+}
+
 // Change n added a credential that the customer can use now, unless it's on hold. So one that works
 // is either active or held.
 pub spec fn works(history: [Change], thefts: [Theft], n: Int) -> Bool {
@@ -98,6 +103,7 @@ pub spec fn works(history: [Change], thefts: [Theft], n: Int) -> Bool {
     and stands(history, thefts, n)
     and not was_stolen(history, thefts, n)
     and not was_validly_ended(history, thefts, n)
+    and not was_signed_out(history, n)
 }
 
 // The intruder probably made change c. Either one of its proofs was tainted, or it added a

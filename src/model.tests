@@ -17,7 +17,7 @@ pub fn ids_of(items: [Item]) -> Text { items.map(item => copy item.id).join(" ")
 // An addition or a revocation that someone asks for.
 pub data Attempt { is_addition: Bool, item: Item, proofs: List<Item>, is_used_up: Bool }
 
-pub data Event { at: Moment, attempt: Attempt, ways: List<List<Kind>> }
+pub data Event { at: Moment, attempt: Attempt, ways: List<List<Kind>>, ended_sessions: List<Item> }
 
 pub type Account {
   pub readonly customer: Text,
@@ -88,7 +88,14 @@ pub fn Account.record(edit self, policy: Policy, attempt: Attempt, at: Moment) {
     @items.push(item)
   }
 
-  @events.push(Event { at, attempt, ways: ways_for(policy, attempt) })
+  ended_sessions = @sessions_ended_by(attempt)
+  @events.push(Event { at, attempt, ways: ways_for(policy, attempt), ended_sessions })
+}
+
+fn Account.sessions_ended_by(self, attempt: Attempt) -> List<Item> {
+  if attempt.is_addition or attempt.item.kind is not :device { return [] }
+  opened = @events.filter(it => it.attempt.is_addition and it.attempt.proofs.has(attempt.item))
+  @working().filter(item => item.kind is :session and opened.any(it => it.attempt.item == item))
 }
 
 // Marks each item, and the same contact under any earlier id.
@@ -136,6 +143,8 @@ pub fn Account.relived(self) -> Relived {
       suspect.append(proofs.flat_map(proof => @with_earlier_ids(proof)))
     }
 
+    // A session that has ended never works again, whoever ended it.
+    working.retain(other => not event.ended_sessions.has(other))
     if not meets(event.ways, trusted) {
       undone.push(number)
     } else if is_addition {

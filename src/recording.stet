@@ -52,7 +52,8 @@ pub fn add(
 }
 
 // Returns the change's number. A credential that's no longer active can be revoked too, so that a
-// customer can disown a phone that an intruder has displaced, and it won't be restored.
+// customer can disown a phone that an intruder has displaced, and it won't be restored. Revoking a
+// device also ends the sessions that were opened with it.
 pub fn revoke(edit state: State, tx: Tx, customer: Str, id: Id, proof_ids: [Id]) -> Int {
   claim if succeeds and is_valid(old state) {
     is_valid(state)
@@ -77,7 +78,14 @@ pub fn revoke(edit state: State, tx: Tx, customer: Str, id: Id, proof_ids: [Id])
 
   need = state.policy.need_to_revoke(credential.kind)
   proofs = checked_proofs(state, tx, customer, proof_ids, need)
-  append(edit state, tx, customer, :revoke, credential, proofs, need)
+  sessions = if credential.kind is :device { sessions_with(state, customer, number) } else { [] }
+  append(edit state, tx, customer, :revoke, credential, proofs, need, sessions)
+}
+
+// Returns the active and held sessions that had this credential among their proofs, in order.
+fn sessions_with(state: State, customer: Str, proof: Int) -> List<Int> {
+  sessions = state.active.all().under((customer, Kind.session.name)).values()
+  sessions.filter(number => state.change(customer, number).proofs.has(proof)).sorted()
 }
 
 // Revokes a sheet that has no codes left, and returns the change's number. That needs no proof, so
@@ -138,6 +146,7 @@ fn append(
   credential: Credential,
   take proofs: List<Int>,
   take need: Need,
+  take ended_sessions: List<Int> = [],
 ) -> Int {
   proved require meaning.is_fitting_need(need, action, credential.kind)
   proved require if is_valid(state) { validity.are_enough(proofs, need, state, customer) }
@@ -159,9 +168,12 @@ fn append(
   number = state.changes.count_under(customer)
   at = state.next_time(customer, tx.now)
   confirms = if action is :add { state.active.get(active_key(customer, credential)) } else { none }
-  change = Change { at, action, credential, proofs, need, recorded_by: tx.user_id, confirms }
+  recorded_by = tx.user_id
+  change = Change { at, action, credential, proofs, need, recorded_by, confirms, ended_sessions }
   spec before = state
   spec recorded = change
+  signed_out = change.ended_sessions.map(session => state.change(customer, session).credential)
+  for session in signed_out { state.active.remove(active_key(customer, session)) }
   update_active(edit state.active, customer, change, number)
   state.changes.insert((customer, number), change)
   prove if is_valid(before) {

@@ -11,12 +11,12 @@ fn add_new(edit state: State, tx: Tx, id: Id, kind: Kind, proof_ids: [Id]) {
 }
 
 // Olena has a tablet, and a session that will be stolen.
-fn enrolled() -> State {
+fn enrolled(signed_in_with: Id = "tablet") -> State {
   var state = State {}
   tx = tx_at(Moment.epoch(), access.staff_role)
   add_new(edit state, tx, "passport", :identity_document, [])
   add_new(edit state, tx, "tablet", :device, ["passport"])
-  add_new(edit state, tx, "stolen", :session, ["tablet"])
+  add_new(edit state, tx, "stolen", :session, [signed_in_with])
   state
 }
 
@@ -80,9 +80,10 @@ test "whatever an intruder does, the quota limits the size of the history" (seed
 }
 
 // She adds and revokes anything, with whatever works but the stolen session. All that the intruder
-// does is to add her active contacts again.
+// does is to add her active contacts again. That session isn't the tablet's, since she may revoke
+// it.
 test "a contact that an intruder adds again costs her nothing that she does" (seed: u64) {
-  var state = enrolled(), rng = random.new(seed), theirs = List<Int>()
+  var state = enrolled(signed_in_with: "passport"), rng = random.new(seed), theirs = List<Int>()
   state.policy.sign_in = [[:device], [:phone], [:email]]
   state.policy.revoke = [[:session], [:phone, :email]]
   tx = tx_at(theft_time)

@@ -133,7 +133,7 @@ fn find_active(
   claim every n in 0..history.size { result[n] == meaning.works(history, thefts, n) }
 
   var is_active = List.filled(history.size, false)
-  var displaced = Set<Kind>(), revoked = Set<(Kind, Text)>()
+  var displaced = Set<Kind>(), revoked = Set<(Kind, Text)>(), signed_out = Set<Int>()
   for number, change in reverse history {
     invariant every n in number..history.size { is_active[n] == meaning.works(history, thefts, n) }
     invariant every k: Kind {
@@ -152,12 +152,14 @@ fn find_active(
       }
     }
 
+    // No report brings a session back, so these count even if the change is undone.
+    signed_out.extend(change.ended_sessions)
     if not stands[number] { continue }
     kind = change.credential.kind
     thing = (kind, copy change.credential.name)
     match change.action {
       :add => {
-        has_ended = displaced.has(kind) or revoked.has(thing)
+        has_ended = displaced.has(kind) or revoked.has(thing) or signed_out.has(number)
         is_active[number] = not has_ended and stolen_from[number] is none
         if kind.is_single { displaced.add(kind) }
       }

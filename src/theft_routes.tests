@@ -89,13 +89,16 @@ test "a stolen number can't be reported just by an id that it had lost before th
 test "an intruder who races the report keeps nothing" {
   with_server(() => {
     from = take_over()
-    _ = simulate(only: [], () => tasks.map_index(3, i => match i {
+    replies = simulate(only: [], () => tasks.map_index(3, i => match i {
       0 => add(system(), "spare", "device", ["theirs"])
       1 => report(staff(), ["session"], from)
       else => revoke(system(), "tablet", ["session"])
     }))
 
-    expect active() == hers_alone
+    // If they got to revoke her tablet, it's restored, and her session on it stays ended.
+    is_signed_out = replies[2].status() == 201
+    expect active()
+      == if is_signed_out { "passport password phone tablet email" } else { hers_alone }
   })
 }
 

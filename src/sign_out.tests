@@ -1,0 +1,124 @@
+// What comes of a device's sessions when it's revoked, through the real server.
+import tasks
+import server/scenarios { kill, start }
+import ./model { Summary }
+import ./scenes { active, add, added, enroll_with_tablet, flags, hold, listed, previewed, refusal }
+import ./scenes { release_all, reported, revoke, staff, system, with_server }
+
+with scenarios
+
+// Olena has signed in on her tablet as `t1`. The next change is number 6.
+fn sign_in_on_tablet() {
+  enroll_with_tablet()
+  _ = added("t1", "session", ["tablet"])
+}
+
+test "revoking a device ends its sessions, even one whose other proofs were enough" {
+  with_server(() => {
+    sign_in_on_tablet()
+    _ = added("t2", "session", ["tablet", "pw", "sim"])
+    reply = revoke(system(), "tablet", ["s1"])
+    expect reply.status() == 201 and reply.int_at("number") == 7
+
+    for _ in 0..2 {
+      expect listed() == "passport pw sim s1 /"
+      expect refusal(add(system(), "theirs", "device", ["t1"])) == "422 inactive_proof"
+      expect refusal(revoke(system(), "t1", [])) == "409 already_ended"
+      expect staff().get("/customers/olena/history").int_at("changes.size") == 8
+      kill()
+      start([])
+    }
+  })
+}
+
+test "a session can revoke its own device, and what it added is kept" {
+  with_server(() => {
+    sign_in_on_tablet()
+    _ = added("laptop", "device", ["t1"])
+    _ = added("l1", "session", ["laptop"])
+    _ = added("s2", "session", ["pw", "sim", "t1"])
+    expect revoke(system(), "tablet", ["t1"]).status() == 201
+    expect active() == "passport pw sim s1 laptop l1 s2"
+  })
+}
+
+test "a held device's held session ends too, and no release brings it back" {
+  with_server(() => {
+    sign_in_on_tablet()
+    _ = added("t2", "session", ["tablet"])
+    expect revoke(system(), "t1", []).int_at("number") == 7
+    expect hold(["tablet", "t2"]).status() == 201
+    expect revoke(system(), "tablet", ["s1"]).status() == 201
+    expect listed() == "passport pw sim s1 /" and flags("t2") == "false false"
+    expect refusal(add(system(), "theirs", "device", ["t2"])) == "422 inactive_proof"
+    expect refusal(revoke(system(), "t2", [])) == "409 already_ended"
+    expect release_all().status() == 201
+    expect listed() == "passport pw sim s1 /"
+  })
+}
+
+test "a refused revocation ends no session, and nor does that of a phone" {
+  with_server(() => {
+    sign_in_on_tablet()
+    expect refusal(revoke(system(), "tablet", ["pw"])) == "422 not_enough_proof"
+    expect flags("t1") == "true false"
+    expect revoke(system(), "sim", ["t1"]).status() == 201
+    expect active() == "passport pw s1 tablet t1"
+  })
+}
+
+test "a device that was reported stolen keeps its earlier session until it's revoked" {
+  with_server(() => {
+    sign_in_on_tablet()
+    from = added("mail", "email", ["s1"], "olena@ukr.net")
+    expect reported("tablet", from).removed == "tablet"
+    expect flags("t1") == "true false"
+    expect revoke(staff(), "tablet", ["passport"]).int_at("number") == 7
+    expect flags("t1") == "false false"
+    expect revoke(staff(), "tablet", ["passport"]).int_at("number") == 8
+    expect active() == "passport pw sim s1 mail"
+  })
+}
+
+test "holding a device ends no session" {
+  with_server(() => {
+    sign_in_on_tablet()
+    expect hold(["tablet"]).status() == 201
+    expect listed() == "passport pw sim s1 t1 / tablet"
+  })
+}
+
+test "a report restores a device that the intruder revoked, and not its sessions" {
+  with_server(() => {
+    sign_in_on_tablet()
+    from = revoke(system(), "tablet", ["s1"]).text_at("at")
+    outcome = Summary {
+      removed: "s1",
+      restored: "tablet",
+      active: "passport pw sim tablet",
+      exposed: "",
+      undone: [6],
+    }
+
+    expect previewed("s1", from) == outcome and reported("s1", from) == outcome
+    expect refusal(revoke(system(), "t1", [])) == "409 already_ended"
+
+    // She signs in again, and a later report doesn't hold the undone revocation against that.
+    _ = added("t2", "session", ["tablet"])
+    expect reported("s1", from).active == "passport pw sim tablet t2"
+  })
+}
+
+test "a sign-in that races with its device's revocation is refused or ended" {
+  with_server(() => {
+    sign_in_on_tablet()
+    statuses = simulate(only: [], () => tasks.map_index(3, i => match i {
+      0 => add(system(), "t2", "session", ["tablet"]).status()
+      1 => revoke(system(), "tablet", ["s1"]).status()
+      else => revoke(staff(), "t1", []).status()
+    }))
+
+    expect statuses is [201 | 422, 201, 201 | 409]
+    expect listed() == "passport pw sim s1 /"
+  })
+}
