@@ -39,6 +39,7 @@ fn add_credential(
 }
 
 data Revocation is Json { proofs: ProofIds = [], used_up: Bool = false }
+data Revoked is Json { number: Int, at: Moment, ended_sessions: List<Text> }
 
 fn revoke_credential(
   caller: SignedIn<Text>,
@@ -54,7 +55,9 @@ fn revoke_credential(
       recording.revoke(edit state, tx, customer, id, revocation.proofs)
     }
 
-    Created(Recorded { number, at: state.change(customer, number).at }).respond()
+    change = state.change(customer, number)
+    ended_sessions = change.ended_sessions.map(it => state.change(customer, it).credential.id)
+    Created(Revoked { number, at: change.at, ended_sessions }).respond()
   })
 }
 

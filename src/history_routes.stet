@@ -28,6 +28,7 @@ data ChangeView is Json {
   needed: Need,
   recorded_by: Text,
   is_undone: Bool,
+  ended_sessions: List<Text>,
 }
 
 fn change_view(history: [Change], replayed: Replay, number: Int) -> ChangeView {
@@ -47,6 +48,7 @@ fn change_view(history: [Change], replayed: Replay, number: Int) -> ChangeView {
     needed: change.need,
     recorded_by: change.recorded_by,
     is_undone: not replayed.stands[number],
+    ended_sessions: change.ended_sessions.map(session => copy history[session].credential.id),
   }
 }
 

@@ -1,6 +1,7 @@
 // What comes of a device's sessions when it's revoked, through the real server.
+import json
 import tasks
-import server/scenarios { kill, start }
+import server/scenarios { Reply, kill, start }
 import ./model { Summary }
 import ./scenes { active, add, added, enroll_with_tablet, flags, hold, listed, previewed, refusal }
 import ./scenes { release_all, reported, revoke, staff, system, with_server }
@@ -13,18 +14,36 @@ fn sign_in_on_tablet() {
   _ = added("t1", "session", ["tablet"])
 }
 
+// The number of an accepted revocation and the sessions that it ended, as in "7: t1 t2".
+fn ended(reply: Reply) -> Text {
+  expect reply.status() == 201
+  "{reply.int_at("number")}: {sessions_at(reply, "ended_sessions")}".trim()
+}
+
+fn sessions_at(reply: Reply, path: Str) -> Text {
+  json.decode<List<Text>>(reply.json_at(path)).join(" ")
+}
+
+// What each change in the history ended, newest first.
+fn ended_in_history() -> List<Text> {
+  reply = staff().get("/customers/olena/history")
+  List.filled_by(
+    reply.int_at("changes.size"),
+    i => sessions_at(reply, "changes.{i}.ended_sessions"),
+  )
+}
+
 test "revoking a device ends its sessions, even one whose other proofs were enough" {
   with_server(() => {
     sign_in_on_tablet()
     _ = added("t2", "session", ["tablet", "pw", "sim"])
-    reply = revoke(system(), "tablet", ["s1"])
-    expect reply.status() == 201 and reply.int_at("number") == 7
+    expect ended(revoke(system(), "tablet", ["s1"])) == "7: t1 t2"
 
     for _ in 0..2 {
       expect listed() == "passport pw sim s1 /"
       expect refusal(add(system(), "theirs", "device", ["t1"])) == "422 inactive_proof"
       expect refusal(revoke(system(), "t1", [])) == "409 already_ended"
-      expect staff().get("/customers/olena/history").int_at("changes.size") == 8
+      expect ended_in_history() == ["t1 t2", "", "", "", "", "", "", ""]
       kill()
       start([])
     }
@@ -37,7 +56,7 @@ test "a session can revoke its own device, and what it added is kept" {
     _ = added("laptop", "device", ["t1"])
     _ = added("l1", "session", ["laptop"])
     _ = added("s2", "session", ["pw", "sim", "t1"])
-    expect revoke(system(), "tablet", ["t1"]).status() == 201
+    expect ended(revoke(system(), "tablet", ["t1"])) == "9: t1"
     expect active() == "passport pw sim s1 laptop l1 s2"
   })
 }
@@ -46,9 +65,9 @@ test "a held device's held session ends too, and no release brings it back" {
   with_server(() => {
     sign_in_on_tablet()
     _ = added("t2", "session", ["tablet"])
-    expect revoke(system(), "t1", []).int_at("number") == 7
+    expect ended(revoke(system(), "t1", [])) == "7:"
     expect hold(["tablet", "t2"]).status() == 201
-    expect revoke(system(), "tablet", ["s1"]).status() == 201
+    expect ended(revoke(system(), "tablet", ["s1"])) == "8: t2"
     expect listed() == "passport pw sim s1 /" and flags("t2") == "false false"
     expect refusal(add(system(), "theirs", "device", ["t2"])) == "422 inactive_proof"
     expect refusal(revoke(system(), "t2", [])) == "409 already_ended"
@@ -62,7 +81,7 @@ test "a refused revocation ends no session, and nor does that of a phone" {
     sign_in_on_tablet()
     expect refusal(revoke(system(), "tablet", ["pw"])) == "422 not_enough_proof"
     expect flags("t1") == "true false"
-    expect revoke(system(), "sim", ["t1"]).status() == 201
+    expect ended(revoke(system(), "sim", ["t1"])) == "6:"
     expect active() == "passport pw s1 tablet t1"
   })
 }
@@ -73,10 +92,18 @@ test "a device that was reported stolen keeps its earlier session until it's rev
     from = added("mail", "email", ["s1"], "olena@ukr.net")
     expect reported("tablet", from).removed == "tablet"
     expect flags("t1") == "true false"
-    expect revoke(staff(), "tablet", ["passport"]).int_at("number") == 7
+    expect ended(revoke(staff(), "tablet", ["passport"])) == "7: t1"
     expect flags("t1") == "false false"
-    expect revoke(staff(), "tablet", ["passport"]).int_at("number") == 8
+    expect ended(revoke(staff(), "tablet", ["passport"])) == "8:"
     expect active() == "passport pw sim s1 mail"
+  })
+}
+
+test "the ended sessions are listed in order of addition, and not of id" {
+  with_server(() => {
+    sign_in_on_tablet()
+    for id in ["z", "a"] { _ = added(id, "session", ["tablet"]) }
+    expect ended(revoke(system(), "tablet", ["s1"])) == "8: t1 z a"
   })
 }
 
@@ -101,6 +128,7 @@ test "a report restores a device that the intruder revoked, and not its sessions
     }
 
     expect previewed("s1", from) == outcome and reported("s1", from) == outcome
+    expect ended_in_history()[0] == "t1"
     expect refusal(revoke(system(), "t1", [])) == "409 already_ended"
 
     // She signs in again, and a later report doesn't hold the undone revocation against that.
@@ -112,13 +140,27 @@ test "a report restores a device that the intruder revoked, and not its sessions
 test "a sign-in that races with its device's revocation is refused or ended" {
   with_server(() => {
     sign_in_on_tablet()
-    statuses = simulate(only: [], () => tasks.map_index(3, i => match i {
-      0 => add(system(), "t2", "session", ["tablet"]).status()
-      1 => revoke(system(), "tablet", ["s1"]).status()
-      else => revoke(staff(), "t1", []).status()
+    replies = simulate(only: [], () => tasks.map_index(3, i => match i {
+      0 => add(system(), "t2", "session", ["tablet"])
+      1 => revoke(system(), "tablet", ["s1"])
+      else => revoke(staff(), "t1", [])
     }))
 
-    expect statuses is [201 | 422, 201, 201 | 409]
+    outcome = (replies[0].status(), replies[2].status(), sessions_at(replies[1], "ended_sessions"))
+    expect outcome is (201, 201, "t2") | (201, 409, "t1 t2") | (422, 201, "") | (422, 409, "t1")
     expect listed() == "passport pw sim s1 /"
+  })
+}
+
+test "whatever fails, a device and its sessions end together, and a retry says which" {
+  with_server(() => {
+    sign_in_on_tablet()
+    before = active()
+    client = system().with_header("idempotency-key", "lost-tablet")
+    first = simulate(() => revoke(client, "tablet", ["t1"]))
+    expect active() == "passport pw sim s1"
+      or (first.end is not :status(201) and active() == before)
+    expect ended(revoke(client, "tablet", ["t1"])) == "6: t1"
+    expect active() == "passport pw sim s1"
   })
 }

@@ -30,6 +30,11 @@ fn try_change(edit account: Account, policy: Policy, attempt: Attempt) {
   expect reply.status() == if is_accepted { 201 } else { refusal }
   if is_accepted {
     account.record(policy, attempt, time.parse(reply.text_at("at")) else never)
+    expect reply.contains("ended_sessions") == not is_addition
+    if not is_addition {
+      event = account.events.last() else never
+      expect reply.json_at("ended_sessions") == json.encode(id_list(event.ended_sessions))
+    }
   }
 
   shown = system().get(path(account, "credentials/{item.id}"))
@@ -116,6 +121,7 @@ fn check_history(account: Account) {
     expect line.at("needed").decode<List<List<Text>>>()
       == event.ways.map(way => way.map(kind => copy kind.name))
     expect line.at("is_undone").bool() == relived.undone.has(number)
+    expect line.at("ended_sessions").decode<List<Text>>() == id_list(event.ended_sessions)
     expect line.at("proofs")
         .items()
         .map(it => (copy it.at("id").text(), it.at("is_tainted").bool()))
