@@ -65,9 +65,10 @@ pub fn revoke(edit state: State, tx: Tx, customer: Str, id: Id, proof_ids: [Id])
 
   (number, credential) = error.found(state.find_credential(customer, id))
   check_handler(tx, credential.kind)
+  sessions = if credential.kind is :device { sessions_with(state, customer, number) } else { [] }
 
-  // A quota never keeps a credential working.
-  if state.status(customer, number, credential) is :inactive {
+  // A quota never keeps a credential working, even a session of an inactive device.
+  if state.status(customer, number, credential) is :inactive and sessions.is_empty() {
     // No report restores a session, and no quota counts its end. So each is ended just once.
     if credential.kind is :session {
       fail error.conflict("The session has already ended.", code: "already_ended")
@@ -78,7 +79,6 @@ pub fn revoke(edit state: State, tx: Tx, customer: Str, id: Id, proof_ids: [Id])
 
   need = state.policy.need_to_revoke(credential.kind)
   proofs = checked_proofs(state, tx, customer, proof_ids, need)
-  sessions = if credential.kind is :device { sessions_with(state, customer, number) } else { [] }
   append(edit state, tx, customer, :revoke, credential, proofs, need, sessions)
 }
 
