@@ -189,10 +189,11 @@ pub proof fn stolen_contact_is_gone_or_exposed(case: Case, theft: Theft, n: Int)
   claim case.outcome.exposed.has(n)
 }
 
-// Change m ended session n, with whatever proofs.
+// Change m ended session n or revoked its device, with whatever proofs.
 pub proof fn ended_sessions_stay_ended(case: Case, n: Int, m: Int) {
   require case.is_stored() and 0 <= n < m < case.history.size
-  require case.history[n].credential.kind is :session and ends(case.history[m], case.history[n])
+  require case.history[n].credential.kind is :session
+  require ends(case.history[m], case.history[n]) or case.history[m].ended_sessions.has(n)
 
   claim not case.leaves(n)
 }

@@ -63,6 +63,27 @@ pub fn revoke(edit state: State, tx: Tx, customer: Str, id: Id, proof_ids: [Id])
       }
   }
 
+  // No session that was opened with the device works.
+  claim if succeeds and is_valid(old state) {
+    every n: Int {
+      if stored.was_opened_with((old state).changes, customer, n, id) {
+        not stored.works(state, customer, n)
+      }
+    }
+  }
+
+  // It costs the customer nothing but the thing itself and those sessions.
+  claim if succeeds and is_valid(old state) {
+    history = stored.history((old state).changes, customer)
+    every n, earlier in history {
+      if stored.works(old state, customer, n) and not stored.works(state, customer, n) {
+        stored.was_opened_with((old state).changes, customer, n, id) or any named in history {
+          named.credential.id == id and meaning.is_same_thing(named, earlier)
+        }
+      }
+    }
+  }
+
   (number, credential) = error.found(state.find_credential(customer, id))
   check_handler(tx, credential.kind)
   sessions = if credential.kind is :device { sessions_with(state, customer, number) } else { [] }
@@ -84,8 +105,58 @@ pub fn revoke(edit state: State, tx: Tx, customer: Str, id: Id, proof_ids: [Id])
 
 // Returns the active and held sessions that had this credential among their proofs, in order.
 fn sessions_with(state: State, customer: Str, proof: Int) -> List<Int> {
-  sessions = state.active.all().under((customer, Kind.session.name)).values()
-  sessions.filter(number => state.change(customer, number).proofs.has(proof)).sorted()
+  claim result.is_sorted()
+  claim if is_valid(state) {
+    every n: Int {
+      result.has(n)
+        == (stored.works(state, customer, n)
+          and state.changes.row((customer, n)) is some(added)
+          and added.credential.kind is :session
+          and added.proofs.has(proof))
+    }
+  }
+
+  rows = state.active.all().under((customer, Kind.session.name)).to_list()
+  var numbers = List<Int>()
+  for done, (_, number) in rows {
+    invariant every n: Int {
+      numbers.has(n)
+        == (state.changes.row((customer, n)) is some(added)
+          and added.proofs.has(proof)
+          and any i in 0..done { rows[i].1 == n })
+    }
+
+    if state.change(customer, number).proofs.has(proof) { numbers.push(number) }
+  }
+
+  prove if is_valid(state) {
+    every n: Int {
+      (any i in 0..rows.size { rows[i].1 == n })
+        == (stored.works(state, customer, n)
+          and state.changes.row((customer, n)) is some(added)
+          and added.credential.kind is :session)
+    }
+  } by {
+    prove validity.is_valid_for(state.changes, state.reports, state.active, customer)
+    prove every i in 0..rows.size {
+      rows[i].0.0 == customer
+        and rows[i].0.1 == Kind.session.name
+        and state.active.row(rows[i].0) == rows[i].1
+    }
+
+    prove every i in 0..rows.size { stored.works(state, customer, rows[i].1) }
+    prove every i in 0..rows.size {
+      state.changes.row((customer, rows[i].1)) is some(added) and added.credential.kind is :session
+    }
+
+    prove every n, added in stored.history(state.changes, customer) {
+      if stored.works(state, customer, n) and added.credential.kind is :session {
+        any i in 0..rows.size { rows[i].1 == n }
+      }
+    }
+  }
+
+  numbers.sorted()
 }
 
 // Revokes a sheet that has no codes left, and returns the change's number. That needs no proof, so
@@ -116,8 +187,8 @@ pub fn use_up(edit state: State, tx: Tx, customer: Str, id: Id, proof_ids: [Id])
 }
 
 // The one new change is the one that was asked for. Its proofs were active and enough, it confirms
-// a contact just if that worked, it takes away just what it revokes or displaces, and no hold
-// begins or ends.
+// a contact just if that worked, it takes away just what it revokes or displaces and a revoked
+// device's sessions, and no hold begins or ends.
 spec fn is_recorded(
   after: State,
   before: State,
@@ -133,6 +204,13 @@ spec fn is_recorded(
     and stored.are_numbers_of(change.proofs, proof_ids, before.changes, customer)
     and validity.are_enough(change.proofs, change.need, before, customer)
     and validity.confirms_what_worked(change, before, customer)
+    and change.ended_sessions.is_sorted()
+    and (every n: Int {
+      change.ended_sessions.has(n)
+        == (action is :revoke
+          and stored.works(before, customer, n)
+          and stored.was_opened_with(before.changes, customer, n, id))
+    })
     and validity.is_applied(after, before, customer, change)
     and identical(after.on_hold, before.on_hold)
     and stored.leaves_others_alone(after, before, customer)
@@ -151,6 +229,11 @@ fn append(
   proved require meaning.is_fitting_need(need, action, credential.kind)
   proved require if is_valid(state) { validity.are_enough(proofs, need, state, customer) }
   proved require action is not :add or not stored.is_on_hold(state.on_hold, customer, credential)
+  proved require action is :revoke or ended_sessions.is_empty()
+  proved require if is_valid(state) {
+    every n in ended_sessions { stored.works(state, customer, n) }
+  }
+
   claim stored.leaves_others_alone(state, old state, customer)
   claim identical(state.on_hold, (old state).on_hold)
   claim if is_valid(old state) {
@@ -160,6 +243,7 @@ fn append(
       and change.credential == credential
       and change.proofs == old proofs
       and change.need == old need
+      and change.ended_sessions == old ended_sessions
       and validity.confirms_what_worked(change, old state, customer)
       and validity.is_applied(state, old state, customer, change)
       and stored.works(state, customer, result) == (action is :add)
@@ -173,8 +257,7 @@ fn append(
   spec before = state
   spec recorded = change
   signed_out = change.ended_sessions.map(session => state.change(customer, session).credential)
-  for session in signed_out { state.active.remove(active_key(customer, session)) }
-  update_active(edit state.active, customer, change, number)
+  update_active(edit state.active, customer, change, number, signed_out)
   state.changes.insert((customer, number), change)
   prove if is_valid(before) {
     is_valid(state)
@@ -183,14 +266,20 @@ fn append(
       and stored.works(state, customer, number) == (action is :add)
   } by {
     prove validity.is_valid_for(before.changes, before.reports, before.active, customer)
-    validity.change_keeps_validity(before, state, customer, recorded)
+    validity.change_keeps_validity(before, state, customer, recorded, signed_out)
   }
 
   number
 }
 
-fn update_active(edit active: validity.Active, customer: Str, change: Change, number: Int) {
-  claim validity.is_updated(active, old active, customer, change, number)
+fn update_active(
+  edit active: validity.Active,
+  customer: Str,
+  change: Change,
+  number: Int,
+  signed_out: [Credential],
+) {
+  claim validity.is_updated(active, old active, customer, change, number, signed_out)
 
   (key, kind) = (active_key(customer, change.credential), change.credential.kind)
   match change.action {
@@ -198,7 +287,10 @@ fn update_active(edit active: validity.Active, customer: Str, change: Change, nu
       if kind.is_single { _ = active.remove_range(:under((customer, kind.name))) }
       active.insert(key, number)
     }
-    :revoke | :use_up => active.remove(key)
+    :revoke | :use_up => {
+      active.remove(key)
+      for session in signed_out { active.remove(active_key(customer, session)) }
+    }
   }
 }
 

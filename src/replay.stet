@@ -152,14 +152,19 @@ fn find_active(
       }
     }
 
+    invariant every n: Int {
+      signed_out.has(n) == any m in number..history.size { history[m].ended_sessions.has(n) }
+    }
+
     // No report brings a session back, so these count even if the change is undone.
+    is_signed_out = signed_out.has(number)
     signed_out.extend(change.ended_sessions)
     if not stands[number] { continue }
     kind = change.credential.kind
     thing = (kind, copy change.credential.name)
     match change.action {
       :add => {
-        has_ended = displaced.has(kind) or revoked.has(thing) or signed_out.has(number)
+        has_ended = displaced.has(kind) or revoked.has(thing) or is_signed_out
         is_active[number] = not has_ended and stolen_from[number] is none
         if kind.is_single { displaced.add(kind) }
       }

@@ -188,7 +188,19 @@ pub fn report(
   to_hold = numbers_to_hold(history, outcome.exposed, hold_exposed)
   if not to_hold.is_empty() {
     credentials = to_hold.map(number => copy history[number].credential)
+    spec unheld = state
     holding.put_on_hold(edit state, tx, customer, credentials, credentials.map(it => copy it.id))
+    prove if is_valid(before) {
+      every n, change in history {
+        if stored.works(unheld, customer, n) {
+          stored.is_on_hold(state.on_hold, customer, change.credential)
+            == (stored.is_on_hold(before.on_hold, customer, change.credential) or to_hold.has(n))
+        }
+      }
+    } by {
+      prove validity.is_valid_for(unheld.changes, unheld.reports, unheld.active, customer)
+      prove every n in to_hold { stored.works(unheld, customer, n) }
+    }
   }
 
   filed

@@ -106,6 +106,18 @@ pub spec fn is_active(state: State, customer: Str, n: Int) -> Bool {
   works(state, customer, n) and not is_held(state, customer, n)
 }
 
+// Credential n is a session that had the customer's device with this id among its proofs.
+pub spec fn was_opened_with(changes: Changes, customer: Str, n: Int, id: Id) -> Bool {
+  changes.row((customer, n)) is some(session)
+    and session.credential.kind is :session
+    and any p in session.proofs {
+      changes.row((customer, p)) is some(device)
+        and device.action is :add
+        and device.credential.kind is :device
+        and device.credential.id == id
+    }
+}
+
 // The list has the numbers of just the customer's credentials with these ids.
 pub spec fn are_numbers_of(numbers: [Int], ids: [Id], changes: Changes, customer: Str) -> Bool {
   (every id in ids {

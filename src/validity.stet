@@ -1,5 +1,6 @@
 // What's true of the tables after every write, and the lemmas that carry it from one to the next.
 import server/store
+import ./credentials { Credential }
 import ./history { Change, Theft }
 import ./meaning { ends, is_same_thing, is_tainted, stands, works }
 import ./policy { Need, Policy }
@@ -96,7 +97,9 @@ pub spec fn confirms_what_worked(change: Change, before: State, customer: Str) -
 pub spec fn is_applied(after: State, before: State, customer: Str, change: Change) -> Bool {
   every n, earlier in stored.history(before.changes, customer) {
     stored.works(after, customer, n)
-      == (stored.works(before, customer, n) and not ends(change, earlier))
+      == (stored.works(before, customer, n)
+        and not ends(change, earlier)
+        and not change.ended_sessions.has(n))
   }
 }
 
@@ -128,13 +131,30 @@ proof fn what_works_after(history: [Change], longer: [Change], thefts: [Theft], 
 
   claim works(longer, thefts, history.size) == (change.action is :add)
   claim every n in 0..history.size {
-    works(longer, thefts, n) == (works(history, thefts, n) and not ends(change, history[n]))
+    works(longer, thefts, n)
+      == (works(history, thefts, n)
+        and not ends(change, history[n])
+        and not change.ended_sessions.has(n))
   }
 
   later_changes_undo_nothing(history, longer, thefts, history.size)
 
   // A proof that works isn't stolen from any time, so the new change stands.
   prove stands(longer, thefts, history.size)
+}
+
+// `signed_out` has the sessions that the change ends with a device, and all of them worked.
+spec fn are_signed_out(
+  signed_out: [Credential],
+  change: Change,
+  history: [Change],
+  thefts: [Theft],
+) -> Bool {
+  (change.action is :revoke or signed_out.size == 0)
+    and signed_out.size == change.ended_sessions.size
+    and every at, n in change.ended_sessions {
+      works(history, thefts, n) and signed_out[at] == history[n].credential
+    }
 }
 
 // `after` is `before` without what the change ends, and with what it adds.
@@ -144,6 +164,7 @@ pub spec fn is_updated(
   customer: Str,
   change: Change,
   number: Int,
+  signed_out: [Credential],
 ) -> Bool {
   own = (customer, change.credential.kind.name, change.credential.name)
   displaces = change.action is :add and change.credential.kind.is_single
@@ -152,6 +173,9 @@ pub spec fn is_updated(
       if key == own {
         if change.action is :add { after.row(key) == number } else { after.row(key) is none }
       } else if displaces and key.0 == own.0 and key.1 == own.1 {
+        after.row(key) is none
+      } else if change.action is not :add
+          and any session in signed_out { stored.is_key(key, customer, session) } {
         after.row(key) is none
       } else {
         after.row(key) == before.row(key)
@@ -167,6 +191,7 @@ proof fn change_keeps_agreement(
   longer: [Change],
   thefts: [Theft],
   change: Change,
+  signed_out: [Credential],
 ) {
   require history.size < Int.max_value()
   require longer.size == history.size + 1 and longer[history.size] == change
@@ -174,7 +199,8 @@ proof fn change_keeps_agreement(
   require is_backed(change.proofs, change.need, history, thefts)
   require every theft in thefts { theft.number < history.size }
   require agrees(before, customer, history, thefts)
-    and is_updated(after, before, customer, change, history.size)
+    and are_signed_out(signed_out, change, history, thefts)
+    and is_updated(after, before, customer, change, history.size, signed_out)
 
   claim agrees(after, customer, longer, thefts)
 
@@ -201,7 +227,13 @@ proof fn same_history(a: Changes, b: Changes, customer: Str) {
   claim identical(stored.history(a, customer), stored.history(b, customer))
 }
 
-pub proof fn change_keeps_validity(before: State, after: State, customer: Str, change: Change) {
+pub proof fn change_keeps_validity(
+  before: State,
+  after: State,
+  customer: Str,
+  change: Change,
+  signed_out: [Credential],
+) {
   spec history = stored.history(before.changes, customer)
   spec thefts = stored.thefts(before.reports, customer)
   spec number = before.changes.count_in(:under(customer))
@@ -210,7 +242,8 @@ pub proof fn change_keeps_validity(before: State, after: State, customer: Str, c
   require identical(after.reports, before.reports)
   require after.changes.differs_only_at(before.changes, (customer, number))
   require after.changes.row((customer, number)) == change
-  require is_updated(after.active, before.active, customer, change, number)
+  require are_signed_out(signed_out, change, history, thefts)
+  require is_updated(after.active, before.active, customer, change, number, signed_out)
   require is_backed(change.proofs, change.need, history, thefts)
     and meaning.has_fitting_need(change)
     and confirms_what_worked(change, before, customer)
@@ -232,6 +265,7 @@ pub proof fn change_keeps_validity(before: State, after: State, customer: Str, c
     stored.history(after.changes, customer),
     thefts,
     change,
+    signed_out,
   )
   prove is_valid_for(after.changes, after.reports, after.active, customer)
   prove every other: Text {
