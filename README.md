@@ -59,10 +59,10 @@ addresses. If staff have held more than that for one customer, over several take
 | Route | Who | What it does |
 |-|-|-|
 | `POST /customers/:c/credentials` | any | Adds `{id, kind, detail, proofs}`. A sign-in adds a session |
-| `POST /customers/:c/credentials/:id/revocations` | any | Revokes it, with `{proofs, used_up}`. A session needs no proof, and can be ended once |
+| `POST /customers/:c/credentials/:id/revocations` | any | Revokes it, with `{proofs, used_up}`, and gives `{number, at, ended_sessions}`. A session needs no proof, and can be ended once |
 | `GET /customers/:c/credentials` | any | Lists the credentials and contact details that are `active`, and those that are `held` |
 | `GET /customers/:c/credentials/:id` | any | Says whether one `is_active`, and whether it `is_held` |
-| `GET /customers/:c/history` | staff | Lists each change with its proofs, newest first |
+| `GET /customers/:c/history` | staff | Lists each change with its proofs and `ended_sessions`, newest first |
 | `GET /customers/:c/preview?stolen=&from=&hold_exposed=&out_of_reach=` | staff | Gives an `outcome` and a `sign_in` for each `from`, and saves nothing |
 | `POST /customers/:c/thefts` | staff | Reports `{stolen, from, hold_exposed}`, and unwinds it |
 | `GET /customers/:c/thefts` | staff | Lists the reports, and what each did |
@@ -75,6 +75,11 @@ addresses. If staff have held more than that for one customer, over several take
 
 - **Kinds** are `identity_document`, `password`, `phone`, `email`, `address`, `recovery_codes`,
   `device` and `session`. `detail` is a contact's number or address, or else an optional label.
+- **Revoking a device** also ends each active or held session that had it among its proofs, even if
+  the device is held or no longer active. What those sessions added is kept. `ended_sessions` has
+  their ids in order of addition, and is empty for any other change. If a report undoes the
+  revocation, they stay ended. A revocation that an older build stored ended none, so revoke the
+  device again to end them.
 - **`used_up: true`** ends a sheet of codes for good. It needs no proof, though any that are given
   are checked and recorded, and the history shows a revocation that `needed` `[[]]`. It's accepted
   once for each sheet, active or not, and then gets 409 `already_ended`. Any other kind of
@@ -126,7 +131,8 @@ the history. In this first list, a held credential counts as active, except in t
   added is tainted however often it's confirmed.
 - An earlier theft time removes every credential that a later one does.
 - Nothing that was validly revoked or replaced is restored, and nor is a stolen credential, a
-  session or an identity document.
+  session or an identity document. So a session that ended with its device stays ended, even if
+  that revocation is undone.
 - Once a sheet of codes is recorded as used up, that's never undone and the sheet never works.
 - A stolen contact stops working, whichever of its ids is named, unless it was added again after the
   theft began. That's checked on every call, and a report that would miss an id is refused.
@@ -160,7 +166,10 @@ the history. In this first list, a held credential counts as active, except in t
   and not held.
 - An addition confirms an id just if the same contact worked under that id at the time.
 - What's added is active and isn't on hold, and what's revoked is neither active nor held.
-  Nothing else starts to work, and nothing else stops but what's displaced or is the same contact.
+  Nothing else starts to work, and nothing else stops but what's displaced, is the same contact, or
+  is a session that was opened with the revoked device.
+- After a device is revoked, no session that was opened with it is active or held. The change is
+  stored with just the sessions that it ended, in order of addition, and any other change with none.
 - After a report, what's active and what's held are just what its outcome says. None of the three
   lifts a hold.
 - No other customer's history, reports, holds or active credentials change.
@@ -194,7 +203,8 @@ gap or a new row of the active table would overwrite another.
 - **Against a plain model** (src/model.tests), with two customers, every kind and changing policies:
   which changes and holds are accepted, and the replies about credentials, the history, previews,
   reports, holds and sign-in. That covers what each handler passes on, gathering the credentials at
-  hand so that none is held, and the entry that a report adds to the record.
+  hand so that none is held, the entry that a report adds to the record, and the ids in
+  `ended_sessions`.
 - **With random intruders** (src/recording.tests): a report gives back all of the quota of changes
   that they used, and if they only add her contacts again, it undoes nothing of hers.
 - **By examples:** how contacts are compared, which token has which role, that only staff present an
@@ -204,5 +214,7 @@ gap or a new row of the active table would overwrite another.
   about 0.2 s, and a preview of ten times about 1 s, even after 2,000 earlier thefts.
   test/signed_out.py unwinds the most that one takeover can record, which is 200,000 changes.
   test/confirmed.py unwinds a run of 90,000 confirmations, which is no slower. test/held.py holds
-  all that the quotas allow, and lifts 95,000 holds in about 0.5 s. test/old_data.py opens data from
-  before there were confirmations, and test/before_holds.py from before there were holds.
+  all that the quotas allow, and lifts 95,000 holds in about 0.5 s. test/lost_devices.py revokes
+  devices with nearly 5,000 sessions each, in under 0.1 s, and an inactive one when the history is
+  full. test/old_data.py opens data from before there were confirmations, test/before_holds.py from
+  before there were holds, and test/before_sign_out.py from before devices were signed out.
