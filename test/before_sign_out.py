@@ -15,7 +15,8 @@ def ids(credentials):
 def check_active(expected):
     """The list comes from the table of active credentials, and a preview from the history."""
     assert ids(call(SYSTEM, "credentials", None, 200)["active"]) == f"passport {expected}"
-    reply = call(STAFF, "preview?stolen=passport&from=2027-01-09T13:27:40.086Z", None, 200)
+    last = call(STAFF, "history", None, 200)["changes"][0]["at"]
+    reply = call(STAFF, f"preview?stolen=passport&from={last}", None, 200)
     assert ids(reply["previews"][0]["outcome"]["active"]) == expected
 
 

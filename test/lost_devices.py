@@ -1,5 +1,5 @@
 #!/usr/bin/env python3
-"""Revokes devices that each have as many sessions as the quota allows, until the history is full."""
+"""Revokes devices with as many sessions as the quota allows, until the history is full."""
 import time
 from client import STAFF, SYSTEM, add, add_all, call, start, timed
 
