@@ -119,37 +119,40 @@ addresses. If staff have held more than that for one customer, over several take
 ## What's proved, and what isn't
 
 ### Proved
-**Of each preview and report** (src/promises.stet, in the terms of src/meaning.stet). Both are
-worked out from the customer's whole stored history, all of their earlier reports and nobody else's,
-and just the credentials and the time that were asked for (src/reporting.stet). Times are those in
-the history. In this first list, a held credential counts as active, except in the last line.
-- A credential survives only if its untainted proofs met what it needed when it was added. With
-  none of those, only an identity document does, and that's removed only if it's reported stolen.
-- An active credential that still has enough untainted proofs, and isn't itself stolen, is kept.
+**Of each preview and report** (src/promises.stet, src/meaning.stet, src/reporting.stet). Both use
+the customer's whole history, all of their earlier reports and nobody else's, and just the
+credentials and the time that were asked for. A change was made *validly* if its untainted proofs
+were enough, whoever made it. Times are those in the history. In this first list, a held credential
+counts as active, except in the last line.
+- A credential survives only if it was validly added. One with no untainted proof never survives,
+  except an identity document, which is removed only if it's reported stolen.
+- An active credential that was validly added, and isn't itself stolen, is kept.
 - A contact that was validly added stays an untainted proof through any run of confirmations,
   whoever made them, until the time from which it's reported stolen. One that was never validly
   added is tainted however often it's confirmed.
 - An earlier theft time removes every credential that a later one does.
-- Nothing that was validly revoked or replaced is restored, and nor is a stolen credential, a
-  session or an identity document. So a session that ended with its device stays ended, even if
-  that revocation is undone.
+- Nothing that was validly revoked or replaced is restored. What she revoked with just a stolen
+  session, after the theft began, may be.
+- A stolen id, a session and an identity document are never restored. So a session that ended with
+  its device stays ended, even if that revocation is undone.
 - Once a sheet of codes is recorded as used up, that's never undone and the sheet never works.
 - A stolen contact stops working, whichever of its ids is named, unless it was added again after the
   theft began. That's checked on every call, and a report that would miss an id is refused.
-- A change from before the theft isn't undone, and what it added is kept unless that's what was
-  stolen.
+- A change from before the theft isn't undone, and the report doesn't remove what it added, unless
+  that's what was stolen.
 - It never leaves two phones, emails, addresses, passwords or sheets of codes.
-- `exposed` has just the active credentials that were presented in a change with a tainted proof or
-  to add one that was stolen from the start, under their own id or, for a contact, a later one, and
-  the active contacts that this request reports under another id. So nothing in `stolen` goes on
-  working without a warning.
+- Of what's left active, `exposed` lists just these:
+  - What was presented in a change with a tainted proof, or to add a credential that was stolen from
+    the start. For a contact, that covers the id that was presented and earlier ones.
+  - A contact that this request reports under another id. So if this report leaves something in its
+    `stolen` working, it says so.
 - What's left is in `held` just if it was on hold, or `hold_exposed` was asked for and it's exposed
   and isn't an identity document. The rest is in `active`.
 
 **Of every write, by any route** (`State.rules` in src/state.stet):
 - The table of active credentials has just those that work according to the history and the
-  reports, holds aside (src/validity.stet). The functions that read it for the bank call one of
-  those held just if it's on hold under any id, and active otherwise.
+  reports, holds aside (src/validity.stet). Each of those is read as held if it's on hold under any
+  id, and as active otherwise.
 - A change is stored with what its line of the policy asked at the time. Only an identity
   document, the end of a session and a used-up sheet need no proof, and they never need one. Nothing
   but a sheet is used up.
@@ -186,7 +189,12 @@ those of the policy's that the customer can complete, and `best_reach` is null j
 If it's `anywhere`, some way needs neither an identity document nor a +380 number.
 
 ### Where the proofs stop
-- They take the store's word for what its tables do.
+- A stolen number that was validly added again after the theft began isn't stolen under its new id,
+  until staff report that id too. What was done with it is kept. If it's displaced when the old id
+  is reported, a later report can restore it, and neither report warns of that.
+- Two contacts are the same only if they're spelled alike, as NOTES.md says. A hold, a revocation or
+  a report misses another spelling, such as an email with a dot at its end.
+- The proofs take the store's word for what its tables do.
 - That the table of active credentials is right is proved of a new store, and from each write to the
   next. Nothing checks it of data that was saved before, or edited by other means. The claims about
   which credentials work, and the promises about sessions, documents, confirmations, used-up sheets
