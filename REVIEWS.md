@@ -62,3 +62,63 @@ README.md, NOTES.md or a ticket allows each of these, but each could hurt a cust
 9. **A report doesn't undo an intruder's `used_up`, or give back the sessions that they ended.** 6
    sheet `codes` [t1]; 7 `codes` is used up [s1]. Report `s1` from 7, and nothing is restored.
    Abroad, that sheet may have been her only way in.
+
+## 2027-01-09, of d0fb14f
+One bug, which only affects data that the earliest builds saved. The first of the owner's questions
+is likelier to matter. The cases start from changes 0 to 5 above.
+
+**Tried,** on the built server, where the last review didn't look:
+- One folder, taken through five older builds to this one, with 180 random stories and about 1,750
+  reports. Each upgrade kept every history and report, and what's active agreed with a replay. The
+  older builds then refuse the folder, and do it no harm.
+- 150,000 customers, with a kill and a restart. Eight previews at once with a report, on 200,000 of
+  the largest changes: another customer's sign-in and sign-out took 2.6 s at worst.
+- Full memory, a limit on the files' size, and a folder that's reached through a link or replaced
+  while in use. Writes were refused cleanly, and I found nothing lost after a restart.
+- Pages that are read during writes, 101 large reports, the longest preview query, a policy that
+  changes within a story, and odd paths, policies and lists of tokens.
+- A report that restores 49,900 devices. With labels of 500 bytes, a preview of ten times gets 507
+  and asks for fewer. One time works, and so does the report.
+
+### Bug
+**After an upgrade, some stored contacts aren't the same as themselves.** With the build of 246119b,
+which is from before 550f9d8, record changes 0 to 5 and 6 email `c1`, `οδυσσέας@example.gr` [s1].
+Open that data with this build. In each case below, `c2` has exactly the same bytes as `c1`.
+
+| Then | Right | Seen |
+|-|-|-|
+| 7 `c2` [s1]; 8 device `z` [t1]. Report `c1` from 8, with `hold_exposed` | 422 `old_id`, by NOTES.md | 201. Nothing is removed, exposed or held, so the stolen email goes on working with no warning |
+| Hold `c1`, and add `c2` [s1] | 409 `on_hold`, by rule 15 | 201 |
+| 7 `c2` [s1]; 8 she revokes `c2` [t1]. Report `s1` from 7 | Nothing is restored, by rule 4 | `c1` is restored, and active |
+| 7 `c2` [s1]; 8 password `pw2` [sim, c2]. Report `s1` from 7 | `pw2` is kept, by rule 13 | `pw2` is removed, and `pw` restored |
+
+It's the same for `андрій@пошта.укр` with its й sent as и and U+0306. The first three also happen to
+the address `Київ, вул. Хрещатик, 1` with U+00A0 or U+202F after `вул.`. If this build records `c1`,
+all the answers are right, as they are for an old `Олена@пошта.укр`. The message of 550f9d8 says
+that stored contacts keep their names, but neither README.md nor NOTES.md warns of it.
+
+### For the owner to decide
+These are besides the last review's nine, and worst first.
+
+1. **One customer's flood stops sign-ins and revocations for the others.** README.md says to send
+   an `Idempotency-Key`, and the server library allows each caller 100,000 of those a day. The whole
+   web bank is one caller. After it sent 99,990 addresses for Olena and 10 sign-ins for Taras, each
+   with a key, it got 429 `too_many` for his next sign-in and for revoking his tablet. Ending his
+   session got that too, even after a report and a restart, but got 201 without a key. A busy day
+   would do the same with no intruder, and README.md doesn't give the limit. Should it be raised?
+2. **A stolen passport can leave the intruder a way in, with no warning.** At a branch, they have
+   staff add 6 identity document `id2` [passport]; then 7 session `x` [id2]; 8 device `theirs` [x].
+   Report `passport` from 6, with `hold_exposed`. Only `passport` is removed, nothing is exposed,
+   and `theirs` opens a session. Should a document that was added with a tainted proof be `exposed`?
+3. **`hold_exposed` leaves the intruder's other sessions working.** 6 session `x` [pw, sim]; 7
+   session `y` [pw, sim]; 8 device `theirs` [y]. Report `x` from 6, with `hold_exposed`. `pw` and
+   `sim` are held, but `y` and `theirs` aren't exposed, and `y` then adds a phone.
+4. **An intruder who puts her number back can have her lost tablet restored.** 6 phone `burner`
+   [s1]; 7 `sim2`, her own number [s1]. She sees nothing wrong: 8 session `s2` [pw, sim2]; 9 she
+   revokes `tablet` [s2]. Report `s1` from 6, with `hold_exposed`. The tablet is active again and
+   opens a session, while her `pw` and `sim` are held. A ticket says that `sim2` confirms nothing,
+   but the harm is the one that it set out to mend, and the intruder needs just one more change.
+5. **An email that only folds to hers counts as a confirmation.** 6 email `mail`, `oksana@ukr.net`
+   [t1]; 7 email `m2`, `okſana@ukr.net` with a long s [s1]; 8 password `pw2` [sim, m2]. Report `s1`
+   from 7, with `hold_exposed`. `pw2` is kept, and nothing is exposed. That matters only if a mail
+   provider takes the two for different mailboxes, and the intruder has her number too.
