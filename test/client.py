@@ -1,5 +1,5 @@
 """Starts the built server and calls it, for the scripts in this folder."""
-import http.client, json, os, socket, subprocess, time
+import http.client, json, os, socket, subprocess, time, uuid
 
 SYSTEM, STAFF = "token-of-the-web-bank", "token-of-iryna-on-staff"
 ENV = dict(os.environ, SYSTEM_TOKENS=f"web:{SYSTEM}", STAFF_TOKENS=f"iryna:{STAFF}")
@@ -13,9 +13,11 @@ def start():
     return server
 
 
-def call(token, path, body, status, customer="olena"):
+def call(token, path, body, status, customer="olena", key=None):
     connection = http.client.HTTPConnection(*ADDRESS, timeout=60)
     headers = {"authorization": f"Bearer {token}", "content-type": "application/json"}
+    if key:
+        headers["idempotency-key"] = key
     method, data = ("GET", None) if body is None else ("POST", json.dumps(body))
     connection.request(method, f"/customers/{customer}/{path}", data, headers)
     response = connection.getresponse()
@@ -24,7 +26,7 @@ def call(token, path, body, status, customer="olena"):
     return json.loads(text)
 
 
-def post_all(requests):
+def post_all(requests, with_keys=False):
     """Posts each (path, body), 64 at a time. http.client with threads took over a minute."""
     sockets = [socket.create_connection(ADDRESS, timeout=60) for _ in range(64)]
     replies = [each.makefile("rb") for each in sockets]
@@ -33,6 +35,8 @@ def post_all(requests):
         batch = [(path, json.dumps(body)) for path, body in requests[first : first + len(sockets)]]
         for each, (path, body) in zip(sockets, batch):
             head = f"POST /customers/olena/{path} HTTP/1.1\r\n{common}\r\n"
+            if with_keys:
+                head += f"idempotency-key: {uuid.uuid4()}\r\n"
             each.sendall(f"{head}content-length: {len(body)}\r\n\r\n{body}".encode())
         for reply in replies[: len(batch)]:
             status = reply.readline()
@@ -41,8 +45,8 @@ def post_all(requests):
             json.loads(reply.read(int(headers[b"content-length"])))
 
 
-def add_all(bodies):
-    post_all([("credentials", body) for body in bodies])
+def add_all(bodies, with_keys=False):
+    post_all([("credentials", body) for body in bodies], with_keys)
 
 
 def timed(path, body=None):
