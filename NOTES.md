@@ -29,6 +29,7 @@ None.
 17. The record of holds and releases is never rewritten.
 18. Once I revoke a device, no session that was opened with it works.
 19. Revoking a device costs me nothing but the device and those sessions.
+20. Another customer's activity never gets my sign-in or revocation refused, short of full memory.
 
 ## Other rules
 - Staff set the policy that says what's "enough", and each change keeps a copy of what it needed.

@@ -50,6 +50,11 @@ which the quota doesn't count. From the seventh of those on one customer, or soo
 endings, their history can't be shown, previewed or unwound (507 or 413). A server that's out of
 memory refuses every customer's sign-ins, and may refuse a large report.
 
+A caller may use any number of `Idempotency-Key`s. Each is kept for a day with its reply, in memory
+and on disk, even across a restart. That's about 300 bytes for a sign-in, or 300 MB for a million
+writes a day. A longer key or reply takes more, up to about 1 MB for a report, a hold or a release.
+Allow for them in `STET_MEMORY`, since memory counts as full at three quarters of that.
+
 A release of `all` is one write, of at most 64 MiB. That's room for a whole quota of the longest
 addresses. If staff have held more than that for one customer, over several takeovers, it may get
 413, and they then have to release some by `ids` first.
@@ -226,3 +231,4 @@ gap or a new row of the active table would overwrite another.
   devices with nearly 5,000 sessions each, in under 0.1 s, and an inactive one when the history is
   full. test/old_data.py opens data from before there were confirmations, test/before_holds.py from
   before there were holds, and test/before_sign_out.py from before devices were signed out.
+  test/many_keys.py sends over 100,000 writes with keys, and retries two after a restart.

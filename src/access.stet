@@ -3,8 +3,9 @@ import server/auth
 import server/config
 import server/http
 
-const system_role = 0
-pub const staff_role = 1
+// Neither is 0, since the store refuses that role for its idempotency keys before memory is full.
+pub const system_role = 1
+pub const staff_role = 2
 
 pub type Tokens { systems: config.Tokens, staff: config.Tokens }
 

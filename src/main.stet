@@ -38,9 +38,12 @@ fn main() {
   tokens = access.tokens_from_env()
   http_config = http.Config { max_body: 16_384, staff_role: access.staff_role }
 
+  // One system writes for every customer, so a limit on its keys would let one hold up the rest.
+  store_options = saved_state.Options { max_idempotency_keys_per_caller: system.no_limit }
+
   // Check the settings first, since opening the data may upgrade it, and that can't be undone.
   http_config.validate(host)
-  with saved_state.Store = database.open() {
+  with saved_state.Store = database.open(store_options) {
     cores.each(config.core_count(port), _ => {
       http.serve(
         host,

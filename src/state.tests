@@ -66,7 +66,7 @@ test "only a sheet can be used up with no proof" {
 }
 
 test "only staff add or revoke an identity document" {
-  role = each(0, access.staff_role)
+  role = each(0, access.system_role, access.staff_role)
   credential = Credential {
     id: "passport",
     kind: :identity_document,
@@ -75,17 +75,19 @@ test "only staff add or revoke an identity document" {
   }
 
   change = Change { ..change_at(11, []), action: each(Action.all), credential, need: [[]] }
-  expect is_allowed(state => state.changes.insert(("olena", 1), change), role) == (role != 0)
+  expect is_allowed(state => state.changes.insert(("olena", 1), change), role)
+    == (role == access.staff_role)
 }
 
 test "only staff set the policy" {
-  role = each(0, access.staff_role)
-  expect is_allowed(state => state.policy.revoke = [[:device]], role) == (role != 0)
+  role = each(0, access.system_role, access.staff_role)
+  expect is_allowed(state => state.policy.revoke = [[:device]], role) == (role == access.staff_role)
 }
 
 test "only staff report a theft, and a report is never edited or removed" {
-  role = each(0, access.staff_role)
-  expect is_allowed(state => state.reports.put(("olena", 1), report_by("x")), role) == (role != 0)
+  role = each(0, access.system_role, access.staff_role)
+  expect is_allowed(state => state.reports.put(("olena", 1), report_by("x")), role)
+    == (role == access.staff_role)
   expect not is_allowed(state => state.reports.put(("olena", 0), report_by("x")), role)
   expect not is_allowed(state => state.reports.remove(("olena", 0)), role)
 }
@@ -102,17 +104,19 @@ fn State.hold_or_release(edit self, action: HoldAction) {
 }
 
 test "only staff hold or release, and only with an entry that says so" {
-  (role, action, entered) = (each(0, access.staff_role), each(HoldAction.all), each(HoldAction.all))
+  (role, action, entered) =
+    (each(0, access.system_role, access.staff_role), each(HoldAction.all), each(HoldAction.all))
   expect not is_allowed(state => state.hold_or_release(action), role)
   expect is_allowed(state => {
     state.hold_or_release(action)
     state.holds.insert(("olena", 1), entry_for(entered))
-  }, role) == (role != 0 and entered == action)
+  }, role) == (role == access.staff_role and entered == action)
 }
 
 test "only staff add to the record of holds, and an entry is never edited or removed" {
-  role = each(0, access.staff_role)
-  expect is_allowed(state => state.holds.put(("olena", 1), entry_for(:hold)), role) == (role != 0)
+  role = each(0, access.system_role, access.staff_role)
+  expect is_allowed(state => state.holds.put(("olena", 1), entry_for(:hold)), role)
+    == (role == access.staff_role)
   expect not is_allowed(state => state.holds.put(("olena", 0), entry_for(:release)), role)
   expect not is_allowed(state => state.holds.remove(("olena", 0)), role)
 }
