@@ -1,11 +1,11 @@
 // What comes of a report that holds all that it exposes, through the real server.
-import json
 import tasks
 import time
-import server/scenarios { Reply, TestClient, kill, start }
+import server/scenarios { kill, start }
 import ./model { Summary }
 import ./scenes { add, added, enroll_with_tablet, flags, her_number, listed, lists, previewed }
-import ./scenes { record, refusal, release, release_all, staff, summary, system, with_server }
+import ./scenes { preview_and_hold, record, refusal, release, release_all, report_and_hold }
+import ./scenes { staff, summary, system, with_server }
 
 with scenarios
 
@@ -17,15 +17,6 @@ fn phish() -> (Text, Text) {
   paired = added("theirs", "device", ["s2"])
   _ = added("burner", "phone", ["s2"], "+380501111111")
   (signed_in, paired)
-}
-
-fn report_and_hold(client: TestClient, stolen: Str, from: Str) -> Reply {
-  body = json.object().put("stolen", [stolen]).put("from", from).put("hold_exposed", true)
-  client.post("/customers/olena/thefts", body.finish())
-}
-
-fn preview_and_hold(stolen: Str, from: Str) -> Reply {
-  staff().get("/customers/olena/preview?stolen={stolen}&from={from}&hold_exposed=true")
 }
 
 const phished = "passport s1 tablet / pw sim"

@@ -42,6 +42,15 @@ pub fn report(client: TestClient, stolen: [Str], from: Str) -> Reply {
   client.post("/customers/olena/thefts", body)
 }
 
+pub fn report_and_hold(client: TestClient, stolen: Str, from: Str) -> Reply {
+  body = json.object().put("stolen", [stolen]).put("from", from).put("hold_exposed", true)
+  client.post("/customers/olena/thefts", body.finish())
+}
+
+pub fn preview_and_hold(stolen: Str, from: Str) -> Reply {
+  staff().get("/customers/olena/preview?stolen={stolen}&from={from}&hold_exposed=true")
+}
+
 pub fn hold(held_ids: [Str]) -> Reply {
   staff().post("/customers/olena/holds", json.object().put("ids", held_ids).finish())
 }
@@ -72,6 +81,12 @@ pub fn enroll_with_tablet() {
   expect add(staff(), "sim", "phone", ["passport"], her_number).status() == 201
   _ = added("s1", "session", ["pw", "sim"])
   _ = added("tablet", "device", ["s1"])
+}
+
+// Olena has signed in on her tablet as `t1`. The next change is number 6.
+pub fn sign_in_on_tablet() {
+  enroll_with_tablet()
+  _ = added("t1", "session", ["tablet"])
 }
 
 // The ids in the list at this path, with spaces between them.

@@ -4,15 +4,9 @@ import tasks
 import server/scenarios { Reply, kill, start }
 import ./model { Summary }
 import ./scenes { active, add, added, enroll_with_tablet, flags, hold, listed, previewed, refusal }
-import ./scenes { release_all, reported, revoke, staff, system, with_server }
+import ./scenes { release_all, reported, revoke, sign_in_on_tablet, staff, system, with_server }
 
 with scenarios
-
-// Olena has signed in on her tablet as `t1`. The next change is number 6.
-fn sign_in_on_tablet() {
-  enroll_with_tablet()
-  _ = added("t1", "session", ["tablet"])
-}
 
 // The number of an accepted revocation and the sessions that it ended, as in "7: t1 t2".
 fn ended(reply: Reply) -> Text {
