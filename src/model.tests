@@ -143,6 +143,10 @@ pub fn Account.relived(self) -> Relived {
       suspect.append(proofs.flat_map(proof => @with_earlier_ids(proof)))
     }
 
+    is_on_stolen_device =
+      proofs.any(proof => proof.kind is :device and @stolen.any(((id, _)) => id == proof.id))
+    if is_addition and item.kind is :session and is_on_stolen_device { suspect.push(item) }
+
     // A session that has ended never works again, whoever ended it.
     working.retain(other => not event.ended_sessions.has(other))
     if not meets(event.ways, trusted) {

@@ -248,6 +248,18 @@ pub proof fn what_let_the_intruder_in_is_exposed(case: Case, theft: Theft, p: In
   claim case.outcome.exposed.has(n) == case.leaves(n)
 }
 
+// Whoever has a stolen device has the sessions that are open on it. Staff are told of those,
+// whenever they were opened and whichever report named the device.
+pub proof fn sessions_of_a_stolen_device_are_exposed(case: Case, theft: Theft, n: Int) {
+  spec device = theft.number
+
+  require case.is_real() and case.thefts().has(theft) and 0 <= device < n < case.history.size
+  require case.history[device].credential == theft.credential and theft.credential.kind is :device
+  require case.history[n].credential.kind is :session and case.history[n].proofs.has(device)
+
+  claim case.outcome.exposed.has(n) == case.leaves(n)
+}
+
 // A restored phone never sits beside another, so codes can't go to two numbers.
 pub proof fn one_of_each_single_kind(case: Case, n: Int, m: Int) {
   require case.is_real() and 0 <= n < m < case.history.size
