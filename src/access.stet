@@ -1,7 +1,9 @@
 // Who may call the service: the bank's own systems, and its staff. Customers never call it.
+import error
 import server/auth
 import server/config
 import server/http
+import server/saved_state { Tx }
 
 // Neither is 0, since the store refuses that role for its idempotency keys before memory is full.
 pub const system_role = 1
@@ -24,4 +26,10 @@ pub fn sign_in(tokens: Tokens, request: http.SignInRequest) -> auth.SignIn<Text>
 
   staff = auth.verify_token(request.bearer(), tokens.staff)
   auth.by_proof_lookup(staff, it => :found("staff:{it.id}", staff_role))
+}
+
+// A `Staff` caller always passes this. The proofs of `State.rules` need it, since all they know of
+// that type is that its role is above 0.
+pub fn check_staff(tx: Tx) {
+  if tx.role < staff_role { fail error.forbidden() }
 }

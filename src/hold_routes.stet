@@ -3,6 +3,7 @@ import error
 import json { Json }
 import server/http { Created, Reply, Request, Response, Staff }
 import server/verbs { Verbs }
+import ./access
 import ./credentials { Id }
 import ./holding
 import ./state { database, HoldAction }
@@ -33,6 +34,7 @@ fn Choice.checked_ids(self) -> List<Id>? {
 fn post_hold(caller: Staff<Text>, request: Request, customer: Id, choice: Choice) -> Response {
   ids = choice.checked_ids()
   database.write(request, caller, (state, tx) => {
+    access.check_staff(tx)
     holding.hold(edit state, tx, customer, ids)
     Created(credential_lists(state, customer)).respond()
   })
@@ -41,6 +43,7 @@ fn post_hold(caller: Staff<Text>, request: Request, customer: Id, choice: Choice
 fn post_release(caller: Staff<Text>, request: Request, customer: Id, choice: Choice) -> Response {
   ids = choice.checked_ids()
   database.write(request, caller, (state, tx) => {
+    access.check_staff(tx)
     holding.release(edit state, tx, customer, ids)
     Created(credential_lists(state, customer)).respond()
   })

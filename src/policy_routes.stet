@@ -1,6 +1,7 @@
 // The routes that show and replace the policy.
 import server/http { Request, Response, SignedIn, Staff }
 import server/verbs { Verbs }
+import ./access
 import ./policy { Policy }
 import ./state { database }
 
@@ -17,7 +18,8 @@ fn show(_: SignedIn<Text>, request: Request) -> Policy {
 
 // Changes that are already recorded keep what they needed at the time.
 fn set(caller: Staff<Text>, request: Request, new: Policy) -> Response {
-  database.write(request, caller, (state, _) => {
+  database.write(request, caller, (state, tx) => {
+    access.check_staff(tx)
     state.policy = new
     http.json_of(200, new)
   })

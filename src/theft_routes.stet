@@ -2,6 +2,7 @@
 import json { Json }
 import server/http { Created, Reply, Request, Response, Staff }
 import server/verbs { Verbs }
+import ./access
 import ./credentials { Id }
 import ./reporting { StolenIds }
 import ./state { database, Report, State }
@@ -36,6 +37,7 @@ data NewReport is Json { stolen: StolenIds, from: Moment, hold_exposed: Bool = f
 
 fn report_theft(caller: Staff<Text>, request: Request, customer: Id, new: NewReport) -> Response {
   database.write(request, caller, (state, tx) => {
+    access.check_staff(tx)
     report = reporting.report(edit state, tx, customer, new.stolen, new.from, new.hold_exposed)
     Created(report_view(state, customer, report)).respond()
   })
