@@ -17,8 +17,8 @@ None.
 10. A preview shows what the same report would do at that moment.
 11. Staff are told of each active or held credential that was presented in a change with a tainted
     proof, or to add one that was stolen from the start, of each contact that they report and that's
-    left under a later id, and of just the ways to sign in that the customer has the active
-    credentials for.
+    left under a later id, of each session that's left and was opened with a stolen device, and of
+    just the ways to sign in that the customer has the active credentials for.
 12. A report gives me back all of the quota that the intruder used.
 13. Adding my active number again doesn't cost me what I later do with it, unless it's reported
     stolen.

@@ -103,10 +103,14 @@ addresses. If staff have held more than that for one customer, over several take
   `held_proof`, so leave it out of the proofs when you end a session or use up a sheet. Adding a
   number or an address that's on hold gets 409 `on_hold`.
 - **An outcome** has what's `removed` (sessions too), `restored`, left `active` and left `held`, and
-  the numbers of the `undone_changes`. `exposed` lists what's left and was presented in a change
-  with a tainted proof, or to add a credential that's stolen from the time of its addition or
-  earlier. It also lists any contact that's left with the number or address of one in `stolen`. The
-  intruder may have those as well, so consider holding them, or adding them to `stolen`.
+  the numbers of the `undone_changes`.
+- **`exposed`** lists what's left that the intruder may have as well, so consider holding it, or
+  adding it to `stolen`. That's each of these:
+  - What was presented in a change with a tainted proof, or to add a credential that's stolen from
+    the time of its addition or earlier.
+  - A contact with the number or address of one in `stolen`.
+  - A session that was opened with a device that this report or an earlier one names as stolen,
+    whenever it was opened.
 - **`hold_exposed: true`** has a report also hold all that it lists as `exposed`, except identity
   documents, and add those ids to the record. A number that was validly added again after the
   intruder presented it isn't `exposed`, so hold that by its id if in doubt.
@@ -151,6 +155,7 @@ counts as active, except in the last line.
     the start. For a contact, that covers the id that was presented and earlier ones.
   - A contact that this request reports under another id. So if this report leaves something in its
     `stolen` working, it says so.
+  - A session that was opened with a device that any report names as stolen.
 - What's left is in `held` just if it was on hold, or `hold_exposed` was asked for and it's exposed
   and isn't an identity document. The rest is in `active`.
 

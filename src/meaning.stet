@@ -122,14 +122,28 @@ pub spec fn is_named(thefts: [Theft], change: Change) -> Bool {
   }
 }
 
-// Credential n works. Either the new report names the same thing, or it was presented in a suspect
-// change, under its own id or a later one.
-pub spec fn is_exposed(history: [Change], thefts: [Theft], reported: [Theft], n: Int) -> Bool {
-  works(history, thefts, n)
-    and (is_named(reported, history[n]) or any m in n..history.size {
-      is_same_thing(history[m], history[n])
-        and any c in 0..history.size { is_suspect(history, thefts, c) and history[c].proofs.has(m) }
-    })
+// Credential n was presented in a suspect change, under its own id or a later one.
+pub spec fn was_shown(history: [Change], thefts: [Theft], n: Int) -> Bool {
+  0 <= n and any m in n..history.size {
+    is_same_thing(history[m], history[n])
+      and any c in 0..history.size { is_suspect(history, thefts, c) and history[c].proofs.has(m) }
+  }
+}
+
+// The change is of a session that was opened with a device that's stolen, from whatever time.
+pub spec fn is_on_stolen_device(history: [Change], thefts: [Theft], change: Change) -> Bool {
+  change.credential.kind is :session and any p in change.proofs {
+    was_stolen(history, thefts, p) and history[p].credential.kind is :device
+  }
+}
+
+// The intruder may have credential n, so it's exposed if it's left.
+pub spec fn is_at_risk(history: [Change], known: [Theft], reported: [Theft], n: Int) -> Bool {
+  thefts = known + reported
+  0 <= n < history.size
+    and (is_named(reported, history[n])
+      or was_shown(history, thefts, n)
+      or is_on_stolen_device(history, thefts, history[n]))
 }
 
 pub spec fn is_left(outcome: Outcome, n: Int) -> Bool {
@@ -149,7 +163,8 @@ pub spec fn is_outcome(
       and outcome.removed.has(n) == (works(history, known, n) and not works(history, thefts, n))
       and outcome.restored.has(n) == (works(history, thefts, n) and not works(history, known, n))
       and is_left(outcome, n) == works(history, thefts, n)
-      and outcome.exposed.has(n) == is_exposed(history, thefts, reported, n)
+      and outcome.exposed.has(n)
+        == (is_left(outcome, n) and is_at_risk(history, known, reported, n))
   }
 }
 

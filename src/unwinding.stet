@@ -20,14 +20,13 @@ pub fn unwind(history: [Change], known: [Theft], reported: [Theft]) -> Outcome {
 
   thefts = known + reported
   (before, after) = (replay(history, known), replay(history, thefts))
-  presented = presented_by_intruder(history, thefts, after)
-  is_exposed = find_exposed(history, after.is_active, presented, reported)
+  is_at_risk = find_at_risk(history, known, reported, after)
   Outcome {
     undone: numbers_where(history.size, n => before.stands[n] and not after.stands[n]),
     removed: numbers_where(history.size, n => before.is_active[n] and not after.is_active[n]),
     restored: numbers_where(history.size, n => after.is_active[n] and not before.is_active[n]),
     active: numbers_where(history.size, n => after.is_active[n]),
-    exposed: numbers_where(history.size, n => is_exposed[n]),
+    exposed: numbers_where(history.size, n => after.is_active[n] and is_at_risk[n]),
   }
 }
 
@@ -87,25 +86,16 @@ fn presented_by_intruder(history: [Change], thefts: [Theft], replayed: Replay) -
   found
 }
 
-// Says for each change whether it added an active credential that's reported under another id, or
-// was presented under its own id or a later one. An intruder who has a number has it under any id.
-fn find_exposed(
-  history: [Change],
-  is_active: [Bool],
-  presented: Set<Int>,
-  reported: [Theft],
-) -> List<Bool> {
-  proved require is_active.size == history.size
+// Says for each credential whether the intruder presented it, under its own id or a later one. An
+// intruder who has a number has it under any id.
+fn find_shown(history: [Change], thefts: [Theft], replayed: Replay) -> List<Bool> {
+  proved require meaning.are_taints(replayed.taints, history, thefts)
+  proved require meaning.are_theft_times(replayed.stolen_from, history, thefts)
   claim result.size == history.size
-  claim every n in 0..history.size {
-    result[n]
-      == (is_active[n]
-        and (meaning.is_named(reported, history[n]) or any m in n..history.size {
-          presented.has(m) and meaning.is_same_thing(history[m], history[n])
-        }))
-  }
+  claim every n in 0..history.size { result[n] == meaning.was_shown(history, thefts, n) }
 
-  var is_exposed = List.filled(history.size, false), things = Set<(Kind, Text)>()
+  presented = presented_by_intruder(history, thefts, replayed)
+  var was_shown = List.filled(history.size, false), things = Set<(Kind, Text)>()
   for number, change in reverse history {
     invariant every t: (Kind, Text) {
       things.has(t) == any m in number..history.size {
@@ -113,14 +103,39 @@ fn find_exposed(
       }
     }
 
-    credential = change.credential
-    if presented.has(number) { things.add((credential.kind, copy credential.name)) }
-    is_exposed[number] = is_active[number]
-      and (things.has((credential.kind, copy credential.name))
-        or reported.any(theft => theft.credential.is_same_thing(credential)))
+    thing = (change.credential.kind, copy change.credential.name)
+    if presented.has(number) { things.add(thing) }
+    was_shown[number] = things.has(thing)
   }
 
-  is_exposed
+  was_shown
+}
+
+// Says for each credential whether the intruder may have it, even if it isn't left.
+fn find_at_risk(history: [Change], known: [Theft], reported: [Theft], after: Replay) -> List<Bool> {
+  proved require meaning.are_taints(after.taints, history, known + reported)
+  proved require meaning.are_theft_times(after.stolen_from, history, known + reported)
+  claim result.size == history.size
+  claim every n in 0..history.size { result[n] == meaning.is_at_risk(history, known, reported, n) }
+
+  was_shown = find_shown(history, known + reported, after)
+  var is_at_risk = List<Bool>()
+  for number, change in history {
+    invariant is_at_risk.size == number
+    invariant every n in 0..number {
+      is_at_risk[n] == meaning.is_at_risk(history, known, reported, n)
+    }
+
+    credential = change.credential
+    is_named = reported.any(theft => theft.credential.is_same_thing(credential))
+    is_on_stolen_device = credential.kind is :session and change.proofs.any(proof => {
+      history[proof].credential.kind is :device and after.stolen_from[proof] is not none
+    })
+
+    is_at_risk.push(is_named or was_shown[number] or is_on_stolen_device)
+  }
+
+  is_at_risk
 }
 
 fn numbers_where(size: Size, is_wanted: pure fn(Int) -> Bool) -> List<Int> {
