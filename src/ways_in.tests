@@ -1,8 +1,9 @@
 // The ways in that a report leaves an intruder, and has to expose. These use the real server.
 import server/scenarios
 import ./model { Summary }
-import ./scenes { add, added, previewed, refusal, report_and_hold, reported, sign_in_on_tablet }
-import ./scenes { staff, summary, system, with_server }
+import ./scenes { add, added, her_number, lists, preview_and_hold, previewed, record, refusal }
+import ./scenes { release_all, report_and_hold, reported, revoke, sign_in_on_tablet, staff }
+import ./scenes { summary, system, with_server }
 
 with scenarios
 
@@ -21,5 +22,102 @@ test "a session that was open on a stolen tablet is exposed, by that report and 
     expect previewed("mail", from).exposed == "s1 t1 t2"
     expect reported_and_held("tablet", from).held == "t1 t2"
     expect refusal(add(system(), "burner", "phone", ["t1"], other_number)) == "422 held_proof"
+  })
+}
+
+// A thief pairs a device on her tablet's open session. Returns the time of change 6.
+fn steal_tablet() -> Text {
+  sign_in_on_tablet()
+  from = added("mail", "email", ["s1"], "olena@example.com")
+  _ = added("theirs", "device", ["t1"])
+  from
+}
+
+test "what a thief added with a stolen tablet's session is held with it" {
+  with_server(() => {
+    from = steal_tablet()
+    plain = previewed("tablet", from)
+    expect (plain.exposed, plain.held) == ("t1 theirs", "")
+    expect reported_and_held("tablet", from) == Summary {
+      removed: "tablet",
+      restored: "",
+      active: "passport pw sim s1 mail",
+      held: "t1 theirs",
+      exposed: "t1 theirs",
+      undone: [],
+    }
+
+    expect refusal(add(system(), "burner", "phone", ["t1"], other_number)) == "422 held_proof"
+  })
+}
+
+test "a chain is followed through a session that has ended, from each time by itself" {
+  with_server(() => {
+    from = steal_tablet()
+    ended = revoke(system(), "t1", []).text_at("at")
+    _ = added("x", "session", ["theirs"])
+    shown = staff().get("/customers/olena/preview?stolen=tablet&from={from}&from={ended}")
+    for at, exposed in ["theirs x", ""] {
+      outcome = summary(shown, "previews.{at}.outcome")
+      expect (outcome.removed, outcome.exposed) == ("tablet", exposed) and outcome.undone == []
+    }
+
+    // An earlier report's time doesn't count.
+    _ = reported("tablet", from)
+    expect previewed("tablet", ended).exposed == ""
+  })
+}
+
+test "the other sessions of an intruder who phished her are held, and what they added" {
+  with_server(() => {
+    sign_in_on_tablet()
+    first = added("x", "session", ["pw", "sim"])
+    second = added("y", "session", ["pw", "sim"])
+    _ = added("theirs", "device", ["y"])
+    _ = added("codes", "recovery_codes", ["t1"])
+    _ = added("hers", "session", ["pw", "codes"])
+    _ = added("mail", "email", ["y", "t1"], "olena@example.com")
+    _ = added("laptop", "device", ["hers"])
+    expect previewed("x", second).exposed == ""
+    expect reported_and_held("x", first) == Summary {
+      removed: "x",
+      restored: "",
+      active: "passport s1 tablet t1 codes hers laptop",
+      held: "pw sim y theirs mail",
+      exposed: "pw sim y theirs mail",
+      undone: [],
+    }
+
+    expect record() == [`hold ["pw","sim","y","theirs","mail"]`]
+    expect refusal(add(system(), "burner", "phone", ["y"], other_number)) == "422 held_proof"
+    expect lists(release_all()) == "passport pw sim s1 tablet t1 y theirs codes hers mail laptop /"
+  })
+}
+
+test "an intruder can't hide a session by confirming her exposed number first" {
+  with_server(() => {
+    sign_in_on_tablet()
+    from = added("x", "session", ["pw", "sim"])
+    _ = added("sim2", "phone", ["x"], her_number)
+    _ = added("y", "session", ["pw", "sim2"])
+    outcome = reported_and_held("x", from)
+    expect (outcome.restored, outcome.held) == ("sim", "pw sim y")
+  })
+}
+
+test "what was added at a branch isn't exposed along with the passport" {
+  with_server(() => {
+    sign_in_on_tablet()
+    expect add(staff(), "pw2", "password", ["passport"]).status() == 201
+    expect add(staff(), "mail", "email", ["passport"], "olena@example.com").status() == 201
+    from = system().get("/customers/olena/credentials/pw").text_at("credential.added_at")
+    expect summary(preview_and_hold("pw", from), "previews.0.outcome") == Summary {
+      removed: "s1 tablet t1",
+      restored: "",
+      active: "passport pw2 mail",
+      held: "sim",
+      exposed: "passport sim",
+      undone: [3, 4, 5],
+    }
   })
 }
