@@ -122,11 +122,11 @@ fn Account.with_earlier_ids(self, item: Item) -> List<Item> {
   @items[..=at].filter(other => other.kind == item.kind and other.thing == item.thing)
 }
 
-// `undone` has the numbers of the events that wouldn't have been accepted, and `tainted` has each
-// event's proofs that didn't count.
+// `suspect` has what the intruder showed or found open, `undone` the numbers of the events that
+// wouldn't have been accepted, and `tainted` each event's proofs that didn't count.
 pub data Relived {
   working: List<Item>,
-  exposed: List<Item>,
+  suspect: List<Item>,
   undone: List<Int>,
   tainted: List<List<Item>>,
 }
@@ -161,7 +161,7 @@ pub fn Account.relived(self) -> Relived {
   }
 
   working.retain(item => not @stolen.any(((id, _)) => id == item.id))
-  Relived { exposed: working.filter(item => suspect.has(item)), working, undone, tainted }
+  Relived { working, suspect, undone, tainted }
 }
 
 // An id that the bank would never have added is taken for the one that it confirmed.
@@ -204,16 +204,32 @@ pub fn Account.obey(edit self, order: Order) {
 // What staff ask for in a preview or a report.
 pub data Alarm { stolen: List<Item>, from: Moment, hold_exposed: Bool }
 
-fn Account.exposed(self, stolen: [Item]) -> List<Item> {
-  relived = @relived()
-  relived.working.filter(item => {
-    relived.exposed.has(item) or stolen.any(it => it.kind == item.kind and it.thing == item.thing)
+// What a report would expose, if staff made it now.
+fn Account.exposed(self, alarm: Alarm) -> List<Item> {
+  var reported = copy self
+  reported.steal(alarm.stolen, alarm.from)
+  relived = reported.relived()
+  var theirs = relived.suspect + @items.filter(item => {
+    alarm.stolen.any(it => it.kind == item.kind and it.thing == item.thing)
   })
+
+  for number, event in @events {
+    Attempt { is_addition, item, proofs, .. } = event.attempt
+    if not is_addition or item.kind is :identity_document { continue }
+    usable = proofs.filter(proof => theirs.has(proof) and proof.kind is not :identity_document)
+    if relived.undone.has(number) {
+      if @confirmed.get(item) is some(older) and theirs.has(older) { theirs.push(item) }
+    } else if event.at >= alarm.from and meets(event.ways, usable) {
+      theirs.push(item)
+    }
+  }
+
+  relived.working.filter(item => theirs.has(item))
 }
 
 pub fn Account.report(edit self, alarm: Alarm) {
+  items = @exposed(alarm).filter(item => item.kind is not :identity_document)
   @steal(alarm.stolen, alarm.from)
-  items = @exposed(alarm.stolen).filter(item => item.kind is not :identity_document)
   if alarm.hold_exposed and not items.is_empty() { @obey(Order { is_hold: true, items }) }
 }
 
@@ -236,7 +252,7 @@ pub fn Account.summary(self, alarm: Alarm) -> Summary {
     restored: ids_of(after.working.filter(item => not before.working.has(item))),
     active: ids_of(reported.active()),
     held: ids_of(reported.held()),
-    exposed: ids_of(reported.exposed(alarm.stolen)),
+    exposed: ids_of(@exposed(alarm)),
     undone: after.undone.filter(number => not before.undone.has(number)),
   }
 }

@@ -260,6 +260,23 @@ pub proof fn sessions_of_a_stolen_device_are_exposed(case: Case, theft: Theft, n
   claim case.outcome.exposed.has(n) == case.leaves(n)
 }
 
+// Credential n was added since the theft, and staff are told of all that it took to add it. They're
+// told of it too, so `hold_exposed` stops it along with those.
+pub proof fn what_exposed_proofs_added_is_exposed(case: Case, theft: Theft, n: Int) {
+  require case.is_real() and case.reported.has(theft) and 0 <= n < case.history.size
+  require theft.from <= case.history[n].at
+  require case.history[n].credential.kind is not :identity_document
+  require any way in case.history[n].need {
+    every kind in way {
+      kind is not :identity_document and any p in case.history[n].proofs {
+        0 <= p < n and case.history[p].credential.kind == kind and case.outcome.exposed.has(p)
+      }
+    }
+  }
+
+  claim case.outcome.exposed.has(n) == case.leaves(n)
+}
+
 // A restored phone never sits beside another, so codes can't go to two numbers.
 pub proof fn one_of_each_single_kind(case: Case, n: Int, m: Int) {
   require case.is_real() and 0 <= n < m < case.history.size

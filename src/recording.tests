@@ -107,3 +107,45 @@ test "a contact that an intruder adds again costs her nothing that she does" (se
 
   expect report_theft(edit state) == theirs
 }
+
+// The intruder has her password and her number, or else her tablet and its open session. They add
+// and revoke anything with those and with what they add, and staff only learn of one credential.
+test "whatever an intruder does, a report with holds leaves them nothing that works" (seed: u64) {
+  var state = enrolled(), rng = random.new(seed)
+  at_branch = tx_at(Moment.epoch(), access.staff_role)
+  add_new(edit state, at_branch, "pw", :password, ["passport"])
+  add_new(edit state, at_branch, "sim", :phone, ["passport"])
+  tx = tx_at(theft_time)
+  var theirs: List<Id> = ["tablet", "stolen"], known: Id = "tablet"
+  if each(false, true) {
+    add_new(edit state, tx, "phished", :session, ["pw", "sim"])
+    theirs = ["pw", "sim", "phished"]
+    known = "phished"
+  }
+
+  for step in 0..60 {
+    at_hand = active_among(state, theirs)
+    proof_ids = at_hand.filter(it => it.kind.is_proof and rng.below(2) == 0).map(it => copy it.id)
+    target = rng.choice(at_hand) else break
+    if rng.below(8) == 0 {
+      _ = revoke(edit state, tx, "olena", target.id, proof_ids) catch _ { continue }
+      continue
+    }
+
+    id = Id("c{step}")
+    kind = rng.choice(Kind.all[..] + [:session, :session]) else never
+    new = Credential { id, kind, name: id, detail: none }
+    credential = if target.kind is :phone | :email { Credential { ..target, id } } else { new }
+    _ = add(edit state, tx, "olena", credential, proof_ids) catch _ { continue }
+    theirs.push(id)
+  }
+
+  by_staff = tx_at(theft_time + 1h, access.staff_role)
+  _ = reporting.report(edit state, by_staff, "olena", [known], theft_time, hold_exposed: true)
+  expect active_among(state, theirs) == []
+}
+
+fn active_among(state: State, ids: [Id]) -> List<Credential> {
+  active = state.active_numbers("olena").map(number => state.change("olena", number).credential)
+  active.filter(it => ids.has(it.id))
+}
