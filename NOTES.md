@@ -1,7 +1,9 @@
 # Notes
 
 ## Open questions
-None.
+- Is a proof exposed if it's an undone confirmation of an exposed id? The outcome lists that number
+  only under the id that's restored. We count it, as we do for taint. Otherwise an intruder who
+  phished her could hide a session by confirming her number before they sign in again.
 
 ## Rules that must always hold
 1. A credential survives only if its untainted proofs would have been enough when it was added.
@@ -30,6 +32,8 @@ None.
 18. Once I revoke a device, no session that was opened with it works.
 19. Revoking a device costs me nothing but the device and those sessions.
 20. Another customer's activity never gets my sign-in or revocation refused, short of full memory.
+21. After a report with `hold_exposed`, nothing works that was added since the theft with only
+    exposed proofs, identity documents aside.
 
 ## Other rules
 - Staff set the policy that says what's "enough", and each change keeps a copy of what it needed.
@@ -77,7 +81,8 @@ None.
   report alters which id that was. Additions that were stored before there were confirmations
   confirm nothing.
 - An intruder who really has her number and her password keeps the sessions that they open with
-  those, even after confirming the number, until staff report one of the two.
+  those, even after confirming the number, until staff report one of the two. If both are exposed,
+  so are the sessions since the report's time.
 - A proof has to be active when it's presented. An address is never a proof.
 - A customer's credential id is never used again.
 - A credential that's no longer active can still be revoked, which keeps it from being restored. A

@@ -111,6 +111,12 @@ addresses. If staff have held more than that for one customer, over several take
   - A contact with the number or address of one in `stolen`.
   - A session that was opened with a device that this report or an earlier one names as stolen,
     whenever it was opened.
+  - What was validly added at or after this request's `from`, if its exposed proofs would alone have
+    been enough. A proof counts if it's listed, or would be if it were left, so this follows any
+    chain, even through a session that has ended. One under an undone confirmation also counts if
+    the id that it confirmed does. This rule lists no identity document, and counts none as a proof.
+    **It may list what she added herself,** which staff can then release. **It misses what needed a
+    proof that isn't exposed.**
 - **`hold_exposed: true`** has a report also hold all that it lists as `exposed`, except identity
   documents, and add those ids to the record. A number that was validly added again after the
   intruder presented it isn't `exposed`, so hold that by its id if in doubt.
@@ -156,6 +162,7 @@ counts as active, except in the last line.
   - A contact that this request reports under another id. So if this report leaves something in its
     `stolen` working, it says so.
   - A session that was opened with a device that any report names as stolen.
+  - What was validly added since this request's time with enough exposed proofs, as described above.
 - What's left is in `held` just if it was on hold, or `hold_exposed` was asked for and it's exposed
   and isn't an identity document. The rest is in `active`.
 
@@ -224,7 +231,8 @@ gap or a new row of the active table would overwrite another.
   hand so that none is held, the entry that a report adds to the record, and the ids in
   `ended_sessions`.
 - **With random intruders** (src/recording.tests): a report gives back all of the quota of changes
-  that they used, and if they only add her contacts again, it undoes nothing of hers.
+  that they used, and if they only add her contacts again, it undoes nothing of hers. If they have
+  her tablet, or her password and her number, one with `hold_exposed` leaves them nothing that works.
 - **By examples:** how contacts are compared, which token has which role, that only staff present an
   identity document, the refusal of a future time, the limits, the list of reports, the codes
   of refusals, and crashes and races.

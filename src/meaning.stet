@@ -137,13 +137,42 @@ pub spec fn is_on_stolen_device(history: [Change], thefts: [Theft], change: Chan
   }
 }
 
-// The intruder may have credential n, so it's exposed if it's left.
+// The intruder may have credential n, so it's exposed if it's left. As for taint, a confirmation
+// that's undone is taken for the id that it confirmed.
 pub spec fn is_at_risk(history: [Change], known: [Theft], reported: [Theft], n: Int) -> Bool {
+  decreases (n, 1)
+
   thefts = known + reported
   0 <= n < history.size
     and (is_named(reported, history[n])
       or was_shown(history, thefts, n)
-      or is_on_stolen_device(history, thefts, history[n]))
+      or is_on_stolen_device(history, thefts, history[n])
+      or if stands(history, thefts, n) {
+        could_be_theirs(history, known, reported, n)
+      } else {
+        history[n].confirms is some(older)
+          and older < n
+          and is_at_risk(history, known, reported, older)
+      })
+}
+
+// Change n was made since the new report's time, and those of its proofs that are at risk were
+// enough for it. Neither it nor they can be of an identity document.
+pub spec fn could_be_theirs(history: [Change], known: [Theft], reported: [Theft], n: Int) -> Bool {
+  decreases (n, 0)
+
+  0 <= n < history.size
+    and history[n].credential.kind is not :identity_document
+    and (any theft in reported { theft.from <= history[n].at })
+    and any way in history[n].need {
+      every kind in way {
+        kind is not :identity_document and any p in history[n].proofs {
+          0 <= p < n
+            and history[p].credential.kind == kind
+            and is_at_risk(history, known, reported, p)
+        }
+      }
+    }
 }
 
 pub spec fn is_left(outcome: Outcome, n: Int) -> Bool {

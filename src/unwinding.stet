@@ -2,6 +2,7 @@
 import ./credentials { Kind }
 import ./history { Change, Theft }
 import ./meaning
+import ./policy
 import ./replay { Replay, find_theft_times, replay }
 
 // Each list has numbers, in order. A held credential counts as active in all of them but `active`.
@@ -111,10 +112,16 @@ fn find_shown(history: [Change], thefts: [Theft], replayed: Replay) -> List<Bool
   was_shown
 }
 
-// Says for each credential whether the intruder may have it, even if it isn't left.
+// Says for each credential whether the intruder may have it, even if it isn't left. A change comes
+// after its proofs and the id that it confirms, so one pass follows every chain.
 fn find_at_risk(history: [Change], known: [Theft], reported: [Theft], after: Replay) -> List<Bool> {
   proved require meaning.are_taints(after.taints, history, known + reported)
   proved require meaning.are_theft_times(after.stolen_from, history, known + reported)
+  proved require after.stands.size == history.size
+  proved require every n in 0..history.size {
+    after.stands[n] == meaning.stands(history, known + reported, n)
+  }
+
   claim result.size == history.size
   claim every n in 0..history.size { result[n] == meaning.is_at_risk(history, known, reported, n) }
 
@@ -132,10 +139,53 @@ fn find_at_risk(history: [Change], known: [Theft], reported: [Theft], after: Rep
       history[proof].credential.kind is :device and after.stolen_from[proof] is not none
     })
 
-    is_at_risk.push(is_named or was_shown[number] or is_on_stolen_device)
+    is_passed_on = if after.stands[number] {
+      could_be_theirs(history, known, reported, is_at_risk, number)
+    } else {
+      change.confirms is some(older) and is_at_risk[older]
+    }
+
+    is_at_risk.push(is_named or was_shown[number] or is_on_stolen_device or is_passed_on)
   }
 
   is_at_risk
+}
+
+// Whether the change was made since the theft, and needed no proof but those that are at risk. An
+// identity document is only handled in person, so it's left out. `known` is only for the claims.
+fn could_be_theirs(
+  history: [Change],
+  known: [Theft],
+  reported: [Theft],
+  is_at_risk: [Bool],
+  number: Int,
+) -> Bool {
+  proved require 0 <= number < history.size and is_at_risk.size == number
+  proved require every n in 0..number {
+    is_at_risk[n] == meaning.is_at_risk(history, known, reported, n)
+  }
+
+  claim result == meaning.could_be_theirs(history, known, reported, number)
+
+  change = history[number]
+  if change.credential.kind is :identity_document or reported.all(theft => change.at < theft.from) {
+    return false
+  }
+
+  var kinds = List<Kind>()
+  for done, proof in change.proofs {
+    invariant every k: Kind {
+      kinds.has(k)
+        == (k is not :identity_document and any p in change.proofs[..done] {
+          0 <= p < number and history[p].credential.kind == k and is_at_risk[p]
+        })
+    }
+
+    kind = history[proof].credential.kind
+    if is_at_risk[proof] and kind is not :identity_document { kinds.push(kind) }
+  }
+
+  policy.is_enough(change.need, kinds)
 }
 
 fn numbers_where(size: Size, is_wanted: pure fn(Int) -> Bool) -> List<Int> {

@@ -152,14 +152,18 @@ test "a number that the intruder presented isn't pointed out once the customer h
 
 test "what a session was opened with is pointed out if it was stolen from the start" {
   story = enrolled()
-  (second, exposed) = each((-100, "password phone"), (3, "password phone"), (4, ""))
+  (second, shown, exposed) = each(
+    (-100, "password phone", "password phone app"),
+    (3, "password phone", "password phone app"),
+    (4, "", ""),
+  )
   theft = story.theft("web", second)
   outcome = unwind(story.changes, [], [theft])
   expect story.ids(outcome.exposed) == exposed
   expect story.ids(outcome.removed) == "web" and outcome.undone == []
 
   // Later reports go on pointing it out.
-  expect story.ids(unwind(story.changes, [theft], [story.theft("app", 5)]).exposed) == exposed
+  expect story.ids(unwind(story.changes, [theft], [story.theft("app", 5)]).exposed) == shown
 }
 
 test "a number's theft exposes what added its earlier ids, and not what revoked them" {
