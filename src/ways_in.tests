@@ -121,3 +121,26 @@ test "what was added at a branch isn't exposed along with the passport" {
     }
   })
 }
+
+test "a number that an earlier report named is exposed when it's restored, and only then" {
+  with_server(() => {
+    sign_in_on_tablet()
+    swapped = added("sim2", "phone", ["t1"], her_number)
+    displaced = added("burner", "phone", ["s1"], other_number)
+    first = reported_and_held("sim", swapped)
+    expect (first.removed, first.exposed) == ("", "")
+    expect reported_and_held("s1", swapped) == Summary {
+      removed: "s1 burner",
+      restored: "sim2",
+      active: "passport pw tablet t1",
+      held: "sim2",
+      exposed: "sim2",
+      undone: [7],
+    }
+
+    expect refusal(add(system(), "x", "session", ["pw", "sim2"])) == "422 held_proof"
+    _ = release_all()
+    later = previewed("t1", displaced)
+    expect (later.removed, later.exposed) == ("t1", "")
+  })
+}
