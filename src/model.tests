@@ -209,8 +209,12 @@ fn Account.exposed(self, alarm: Alarm) -> List<Item> {
   var reported = copy self
   reported.steal(alarm.stolen, alarm.from)
   relived = reported.relived()
+  worked = @working()
+  ever_stolen = @items.filter(item => reported.stolen.any(((id, _)) => id == item.id))
   var theirs = relived.suspect + @items.filter(item => {
-    alarm.stolen.any(it => it.kind == item.kind and it.thing == item.thing)
+    is_restored = relived.working.has(item) and not worked.has(item)
+    named = if is_restored { ever_stolen } else { alarm.stolen }
+    named.any(it => it.kind == item.kind and it.thing == item.thing)
   })
 
   for number, event in @events {

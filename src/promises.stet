@@ -189,6 +189,15 @@ pub proof fn stolen_contact_is_gone_or_exposed(case: Case, theft: Theft, n: Int)
   claim case.outcome.exposed.has(n)
 }
 
+// Nor does anything that staff have ever reported come back without their being told.
+pub proof fn stolen_contact_is_exposed_if_restored(case: Case, theft: Theft, n: Int) {
+  require case.is_real() and case.thefts().has(theft) and case.outcome.restored.has(n)
+  require 0 <= n < case.history.size and case.history[n].credential.kind == theft.credential.kind
+  require case.history[n].credential.name == theft.credential.name
+
+  claim case.outcome.exposed.has(n)
+}
+
 // Change m ended session n or revoked its device, with whatever proofs.
 pub proof fn ended_sessions_stay_ended(case: Case, n: Int, m: Int) {
   require case.is_stored() and 0 <= n < m < case.history.size
