@@ -19,8 +19,9 @@
 10. A preview shows what the same report would do at that moment.
 11. Staff are told of each active or held credential that was presented in a change with a tainted
     proof, or to add one that was stolen from the start, of each contact that they report and that's
-    left under a later id, of each session that's left and was opened with a stolen device, and of
-    just the ways to sign in that the customer has the active credentials for.
+    left under a later id, of each that they ever reported and that's restored, of each session
+    that's left and was opened with a stolen device, and of just the ways to sign in that the
+    customer has the active credentials for.
 12. A report gives me back all of the quota that the intruder used.
 13. Adding my active number again doesn't cost me what I later do with it, unless it's reported
     stolen.
@@ -51,6 +52,8 @@
   still counts as untainted, and is `exposed`.
 - A credential is stolen from the start if it counts as stolen from the time of its own addition or
   earlier, by any report. The proofs of that addition are `exposed`, and nothing more is tainted.
+- An earlier report's naming of a contact only makes it an exposed proof if this report does restore
+  that id.
 - A held credential can't be presented or used to sign in. For every other rule, it counts as
   active. So it can be displaced, revoked, ended or used up, it fills the quota, and a report lists
   it as `removed`, `restored` or `exposed`. What displaces it isn't held.

@@ -109,6 +109,7 @@ addresses. If staff have held more than that for one customer, over several take
   - What was presented in a change with a tainted proof, or to add a credential that's stolen from
     the time of its addition or earlier.
   - A contact with the number or address of one in `stolen`.
+  - A contact that's restored, if an earlier report named its number or address under any id.
   - A session that was opened with a device that this report or an earlier one names as stolen,
     whenever it was opened.
   - What was validly added at or after this request's `from`, if its exposed proofs would alone have
@@ -121,8 +122,8 @@ addresses. If staff have held more than that for one customer, over several take
   documents, and add those ids to the record. A number that was validly added again after the
   intruder presented it isn't `exposed`, so hold that by its id if in doubt.
 - **A stolen number that's added again after the theft is kept,** since the history can't tell a SIM
-  that she got back from one that she confirmed unawares. Only a request that has one of its ids in
-  `stolen` exposes it for that reason. Earlier reports don't count, so act on the first warning.
+  that she got back from one that she confirmed unawares. It's exposed for that reason only by a
+  request that has one of its ids in `stolen`, or that restores it. So act on the first warning.
 - **A `sign_in`** lists the `ways` that are left, each with its `reach`: `anywhere`, `with_roaming`
   (it needs a text to a +380 number) or `at_a_branch`. `best_reach` is null if there's no way.
   `out_of_reach` names what the customer doesn't have with them.
@@ -161,6 +162,7 @@ counts as active, except in the last line.
     the start. For a contact, that covers the id that was presented and earlier ones.
   - A contact that this request reports under another id. So if this report leaves something in its
     `stolen` working, it says so.
+  - A contact that it restores, and that any report names under any id.
   - A session that was opened with a device that any report names as stolen.
   - What was validly added since this request's time with enough exposed proofs, as described above.
 - What's left is in `held` just if it was on hold, or `hold_exposed` was asked for and it's exposed
@@ -207,8 +209,7 @@ If it's `anywhere`, some way needs neither an identity document nor a +380 numbe
 
 ### Where the proofs stop
 - A stolen number that was validly added again after the theft began isn't stolen under its new id,
-  until staff report that id too. What was done with it is kept. If it's displaced when the old id
-  is reported, a later report can restore it, and neither report warns of that.
+  until staff report that id too. What was done with it is kept.
 - Two contacts are the same only if they're spelled alike, as NOTES.md says. A hold, a revocation or
   a report misses another spelling, such as an email with a dot at its end.
 - The proofs take the store's word for what its tables do.

@@ -145,6 +145,9 @@ pub spec fn is_at_risk(history: [Change], known: [Theft], reported: [Theft], n: 
   thefts = known + reported
   0 <= n < history.size
     and (is_named(reported, history[n])
+      or (is_named(known, history[n])
+        and works(history, thefts, n)
+        and not works(history, known, n))
       or was_shown(history, thefts, n)
       or is_on_stolen_device(history, thefts, history[n])
       or if stands(history, thefts, n) {

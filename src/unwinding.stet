@@ -21,11 +21,12 @@ pub fn unwind(history: [Change], known: [Theft], reported: [Theft]) -> Outcome {
 
   thefts = known + reported
   (before, after) = (replay(history, known), replay(history, thefts))
-  is_at_risk = find_at_risk(history, known, reported, after)
+  restored = numbers_where(history.size, n => after.is_active[n] and not before.is_active[n])
+  is_at_risk = find_at_risk(history, known, reported, after, Set.of(restored))
   Outcome {
     undone: numbers_where(history.size, n => before.stands[n] and not after.stands[n]),
     removed: numbers_where(history.size, n => before.is_active[n] and not after.is_active[n]),
-    restored: numbers_where(history.size, n => after.is_active[n] and not before.is_active[n]),
+    restored,
     active: numbers_where(history.size, n => after.is_active[n]),
     exposed: numbers_where(history.size, n => after.is_active[n] and is_at_risk[n]),
   }
@@ -114,7 +115,13 @@ fn find_shown(history: [Change], thefts: [Theft], replayed: Replay) -> List<Bool
 
 // Says for each credential whether the intruder may have it, even if it isn't left. A change comes
 // after its proofs and the id that it confirms, so one pass follows every chain.
-fn find_at_risk(history: [Change], known: [Theft], reported: [Theft], after: Replay) -> List<Bool> {
+fn find_at_risk(
+  history: [Change],
+  known: [Theft],
+  reported: [Theft],
+  after: Replay,
+  restored: Set<Int>,
+) -> List<Bool> {
   proved require meaning.are_taints(after.taints, history, known + reported)
   proved require meaning.are_theft_times(after.stolen_from, history, known + reported)
   proved require after.stands.size == history.size
@@ -122,10 +129,16 @@ fn find_at_risk(history: [Change], known: [Theft], reported: [Theft], after: Rep
     after.stands[n] == meaning.stands(history, known + reported, n)
   }
 
+  proved require every n in 0..history.size {
+    restored.has(n)
+      == (meaning.works(history, known + reported, n) and not meaning.works(history, known, n))
+  }
+
   claim result.size == history.size
   claim every n in 0..history.size { result[n] == meaning.is_at_risk(history, known, reported, n) }
 
   was_shown = find_shown(history, known + reported, after)
+  named_before = Set.of(known.map(theft => (theft.credential.kind, copy theft.credential.name)))
   var is_at_risk = List<Bool>()
   for number, change in history {
     invariant is_at_risk.size == number
@@ -135,6 +148,7 @@ fn find_at_risk(history: [Change], known: [Theft], reported: [Theft], after: Rep
 
     credential = change.credential
     is_named = reported.any(theft => theft.credential.is_same_thing(credential))
+      or (restored.has(number) and named_before.has((credential.kind, copy credential.name)))
     is_on_stolen_device = credential.kind is :session and change.proofs.any(proof => {
       history[proof].credential.kind is :device and after.stolen_from[proof] is not none
     })
