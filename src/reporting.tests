@@ -1,7 +1,7 @@
 // Takes random steps for two customers in the stored state, and compares it with a plain model.
 import random
 import ./access
-import ./credentials { Credential }
+import ./credentials { Credential, Detail }
 import ./model { Account, Alarm, Attempt, Item, Order, Summary, ids_of, two_accounts }
 import ./recording
 
@@ -11,9 +11,18 @@ fn State.ids(self, customer: Str, numbers: [Int]) -> Text {
 
 fn as_ids(items: [Item]) -> List<Id> { items.map(item => Id(item.id)) }
 
+// Until then, the stories are recorded by an older build, which gave every contact another name.
+const upgraded_at = Moment.from_seconds(40)
+
+fn as_credential(item: Item, now: Moment) -> Credential {
+  credential = Credential(Id(item.id), item.kind, Detail(item.thing)) else never
+  is_old = now < upgraded_at and item.kind is :phone | :email | :address
+  if is_old { Credential { ..credential, name: "old {item.thing}" } } else { credential }
+}
+
 fn try_change(edit state: State, edit account: Account, tx: Tx, attempt: Attempt) {
   Attempt { is_addition, item, proofs, is_used_up } = attempt
-  credential = Credential { id: item.id, kind: item.kind, name: item.thing, detail: none }
+  credential = as_credential(item, tx.now)
   is_accepted = {
     if is_addition {
       _ = recording.add(edit state, tx, account.customer, credential, as_ids(proofs))
