@@ -36,10 +36,10 @@ try:
     assert last["number"] == 8 and last["is_undone"]
     assert preview("tablet", last["at"]) == ("tablet", "", "passport pw sim", "pw sim", [])
 
-    # A new addition confirms an old one.
+    # A new addition confirms an old one. So s4 is kept, though all that opened it is exposed.
     add(SYSTEM, "s3", "session", ["tablet"])
     since = add(SYSTEM, "sim3", "phone", ["s3"], "+380671234567")["at"]
     add(SYSTEM, "s4", "session", ["pw", "sim3"])
-    assert preview("s3", since) == ("s3 sim3", "sim", f"{active} s4", "pw sim", [10])
+    assert preview("s3", since) == ("s3 sim3", "sim", f"{active} s4", "pw sim s4", [10])
 finally:
     server.kill()
