@@ -35,6 +35,8 @@
 20. Another customer's activity never gets my sign-in or revocation refused, short of full memory.
 21. After a report with `hold_exposed`, nothing works that was added since the theft with only
     exposed proofs, identity documents aside.
+22. A contact is the same as itself, whenever it was saved. README.md has the one exception, for ids
+    that an older build stored as two contacts.
 
 ## Other rules
 - Staff set the policy that says what's "enough", and each change keeps a copy of what it needed.

@@ -124,6 +124,11 @@ addresses. If staff have held more than that for one customer, over several take
 - **A stolen number that's added again after the theft is kept,** since the history can't tell a SIM
   that she got back from one that she confirmed unawares. It's exposed for that reason only by a
   request that has one of its ids in `stolen`, or that restores it. So act on the first warning.
+- **A contact that's added** is matched with the stored ones by today's way of comparing them,
+  whichever build saved them. But if older builds have already stored two ids of one email or
+  address as different contacts, those stay apart, so name both in a hold, a revocation or a report.
+  A hold on either stops it being added again. Otherwise the new id is the same contact as the one
+  that's active, or else as the later one.
 - **A `sign_in`** lists the `ways` that are left, each with its `reach`: `anywhere`, `with_roaming`
   (it needs a text to a +380 number) or `at_a_branch`. `best_reach` is null if there's no way.
   `out_of_reach` names what the customer doesn't have with them.
@@ -212,6 +217,8 @@ If it's `anywhere`, some way needs neither an identity document nor a +380 numbe
   until staff report that id too. What was done with it is kept.
 - Two contacts are the same only if they're spelled alike, as NOTES.md says. A hold, a revocation or
   a report misses another spelling, such as an email with a dot at its end.
+- To the proofs, the same contact means the same stored name. An addition is checked, on every call,
+  to take no name but its own or that of the same contact. Finding that name is only tested.
 - The proofs take the store's word for what its tables do.
 - That the table of active credentials is right is proved of a new store, and from each write to the
   next. Nothing checks it of data that was saved before, or edited by other means. The claims about
@@ -230,7 +237,7 @@ gap or a new row of the active table would overwrite another.
   which changes and holds are accepted, and the replies about credentials, the history, previews,
   reports, holds and sign-in. That covers what each handler passes on, gathering the credentials at
   hand so that none is held, the entry that a report adds to the record, and the ids in
-  `ended_sessions`.
+  `ended_sessions`. The longer stories begin under a build that gave every contact another name.
 - **With random intruders** (src/recording.tests): a report gives back all of the quota of changes
   that they used, and if they only add her contacts again, it undoes nothing of hers. If they have
   her tablet, or her password and her number, one with `hold_exposed` leaves them nothing that works.
@@ -245,4 +252,5 @@ gap or a new row of the active table would overwrite another.
   devices with nearly 5,000 sessions each, in under 0.1 s, and an inactive one when the history is
   full. test/old_data.py opens data from before there were confirmations, test/before_holds.py from
   before there were holds, and test/before_sign_out.py from before devices were signed out.
+  test/old_contacts.py adds contacts again that an early build compared in another way.
   test/many_keys.py sends over 100,000 writes with keys, and retries two after a restart.

@@ -26,6 +26,7 @@ pub type Detail = Text where 1 <= it.size <= 500
 
 // Two credentials with the same kind and name are the same thing in the world. A contact's name is
 // its number or address, since that can be added again under a new id. Any other's is its id.
+// A stored contact keeps the name that it first had, which may not be the one that `new` gives now.
 pub data Credential { id: Id, kind: Kind, name: Text, detail: Detail? }
 
 // Returns none for a contact whose detail is missing or malformed.
@@ -38,6 +39,12 @@ pub fn Credential.new(id: Id, kind: Kind, detail: Detail?) -> Credential? {
   }
 
   Credential { id, kind, name, detail }
+}
+
+// The name that `new` would give a contact now, or none for any other credential.
+pub fn Credential.name_today(self) -> Text? {
+  if @kind is not :phone | :email | :address { return none }
+  Credential(@id, @kind, @detail)?.name
 }
 
 // Only the international form is accepted, so that a number has one spelling.
@@ -63,4 +70,8 @@ fn address_name(address: Str) -> Text? {
 
 pub fn Credential.is_same_thing(self, other: Credential) -> Bool {
   @kind == other.kind and @name == other.name
+}
+
+pub fn Credential.is_same_contact_today(self, other: Credential) -> Bool {
+  @kind == other.kind and @name_today() is some(name) and other.name_today() == name
 }
