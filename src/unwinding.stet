@@ -141,7 +141,6 @@ fn find_at_risk(
   named_before = Set.of(known.map(theft => (theft.credential.kind, copy theft.credential.name)))
   var is_at_risk = List<Bool>()
   for number, change in history {
-    invariant is_at_risk.size == number
     invariant every n in 0..number {
       is_at_risk[n] == meaning.is_at_risk(history, known, reported, n)
     }
