@@ -54,8 +54,8 @@
   still counts as untainted, and is `exposed`.
 - A credential is stolen from the start if it counts as stolen from the time of its own addition or
   earlier, by any report. The proofs of that addition are `exposed`, and nothing more is tainted.
-- An earlier report's naming of a contact only makes it an exposed proof if this report does restore
-  that id.
+- A contact that only an earlier report named, and that this one doesn't restore, isn't an exposed
+  proof for that reason, whether or not it's left.
 - A held credential can't be presented or used to sign in. For every other rule, it counts as
   active. So it can be displaced, revoked, ended or used up, it fills the quota, and a report lists
   it as `removed`, `restored` or `exposed`. What displaces it isn't held.

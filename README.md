@@ -45,7 +45,7 @@ staff $olena/releases --json '{"all":true}'        # until this.
 ### Floods
 **The bank's own systems have to limit the rate of a customer's changes.** This service doesn't, and
 it keeps every change in memory, even one that's undone. A takeover that fills the quota of 100,000
-with the largest changes adds about 170 MB for good, or more with sign-outs and used-up sheets,
+with the largest changes adds about 180 MB for good, or more with sign-outs and used-up sheets,
 which the quota doesn't count. From the seventh of those on one customer, or sooner with such
 endings, their history can't be shown, previewed or unwound (507 or 413). A server that's out of
 memory refuses every customer's sign-ins, and may refuse a large report.
@@ -120,7 +120,7 @@ addresses. If staff have held more than that for one customer, over several take
     proof that isn't exposed.**
 - **`hold_exposed: true`** has a report also hold all that it lists as `exposed`, except identity
   documents, and add those ids to the record. A number that was validly added again after the
-  intruder presented it isn't `exposed`, so hold that by its id if in doubt.
+  intruder presented it isn't `exposed` for that, so hold it by its id if in doubt.
 - **A stolen number that's added again after the theft is kept,** since the history can't tell a SIM
   that she got back from one that she confirmed unawares. It's exposed for that reason only by a
   request that has one of its ids in `stolen`, or that restores it. So act on the first warning.
@@ -240,7 +240,7 @@ gap or a new row of the active table would overwrite another.
   `ended_sessions`. The longer stories begin under a build that gave every contact another name.
 - **With random intruders** (src/recording.tests): a report gives back all of the quota of changes
   that they used, and if they only add her contacts again, it undoes nothing of hers. If they have
-  her tablet, or her password and her number, one with `hold_exposed` leaves them nothing that works.
+  her tablet, or her password and her number, one with `hold_exposed` leaves them nothing active.
 - **By examples:** how contacts are compared, which token has which role, that only staff present an
   identity document, the refusal of a future time, the limits, the list of reports, the codes
   of refusals, and crashes and races.
