@@ -1,10 +1,5 @@
 # Notes
 
-## Open questions
-- Is a proof exposed if it's an undone confirmation of an exposed id? The outcome lists that number
-  only under the id that's restored. We count it, as we do for taint. Otherwise an intruder who
-  phished her could hide a session by confirming her number before they sign in again.
-
 ## Rules that must always hold
 1. A credential survives only if its untainted proofs would have been enough when it was added.
 2. What I set up without the stolen credential's help, I keep.
@@ -54,6 +49,8 @@
   still counts as untainted, and is `exposed`.
 - A credential is stolen from the start if it counts as stolen from the time of its own addition or
   earlier, by any report. The proofs of that addition are `exposed`, and nothing more is tainted.
+- A proof under an undone confirmation is exposed if the id that it confirmed is. Otherwise an
+  intruder who phished her could hide a session by confirming her number before they sign in again.
 - A contact that only an earlier report named, and that this one doesn't restore, isn't an exposed
   proof for that reason, whether or not it's left.
 - A held credential can't be presented or used to sign in. For every other rule, it counts as
