@@ -1,6 +1,8 @@
 import tasks
 import server/scenarios { anonymous, kill, move_clock, start }
-import ./scenes { active, add, added, enroll, revoke, staff, system, with_server }
+import ./scenes {
+  active, add, added, enroll, refusal, revoke, sign_in_on_tablet, staff, system, with_server,
+}
 
 with scenarios
 
@@ -122,5 +124,37 @@ test "a change may have 16 proofs, and a detail 500 bytes" {
     expect add(system(), "d", "device", ["session"], "x".repeat(501)).text_at("field") == "detail"
     at = added("d", "device", proofs[..16].map(id => id[..]), "x".repeat(500))
     expect system().get("/customers/olena/credentials/d").text_at("credential.added_at") == at
+  })
+}
+
+test "a phone number has 7 to 15 digits" {
+  with_server(() => {
+    sign_in_on_tablet()
+    expect add(system(), "shortest", "phone", ["s1"], "+1234567").status() == 201
+    expect add(system(), "longest", "phone", ["s1"], "+123456789012345").status() == 201
+    for number in ["+123456", "+1234567890123456"] {
+      expect add(system(), "other", "phone", ["s1"], number).status() == 400
+    }
+  })
+}
+
+test "an id has 1 to 64 characters that are safe in a path" {
+  with_server(() => {
+    sign_in_on_tablet()
+    expect add(system(), "a".repeat(64), "device", ["s1"]).status() == 201
+    for id in ["a".repeat(65), "a.b", "ї", ""] {
+      expect add(system(), id, "device", ["s1"]).status() == 400
+    }
+  })
+}
+
+test "a caller can't use an idempotency key for another request, but another caller can" {
+  with_server(() => {
+    sign_in_on_tablet()
+    web = system().with_header("idempotency-key", "k")
+    expect add(web, "laptop", "device", ["s1"]).status() == 201
+    expect refusal(add(web, "watch", "device", ["s1"])) == "409 key_reused"
+    expect add(staff().with_header("idempotency-key", "k"), "watch", "device", ["s1"]).status()
+      == 201
   })
 }

@@ -3,6 +3,7 @@ import server/scenarios { power_loss, start }
 import ./model { Summary }
 import ./scenes {
   add, added, enroll_with_tablet, flags, her_number, hold, hold_all, listed, lists, ids,
+  sign_in_on_tablet,
 }
 import ./scenes {
   record, refusal, release, release_all, reported, revoke, staff, system, with_server,
@@ -208,5 +209,32 @@ test "an intruder who races a hold of all is left with nothing that works" {
     }))
 
     expect listed().starts_with("passport / pw sim s1 tablet")
+  })
+}
+
+test "of several bad ids, the first decides the error" {
+  with_server(() => {
+    sign_in_on_tablet()
+    expect refusal(hold(["nobody", "passport"])) == "422 unknown_credential"
+    expect refusal(hold(["passport", "nobody"])) == "422 not_holdable"
+    expect refusal(release(["nobody", "passport"])) == "422 unknown_credential"
+    expect refusal(release(["passport", "nobody"])) == "422 not_holdable"
+    expect record() == []
+  })
+}
+
+test "a hold of all doesn't cover what a report then restores" {
+  with_server(() => {
+    sign_in_on_tablet()
+    from = added("burner", "phone", ["s1"], "+380501111111")
+    expect hold_all().status() == 201
+    expect reported("s1", from) == Summary {
+      removed: "s1 burner",
+      restored: "sim",
+      active: "passport sim",
+      held: "pw tablet t1",
+      exposed: "",
+      undone: [6],
+    }
   })
 }

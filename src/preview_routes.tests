@@ -1,5 +1,7 @@
 import server/scenarios { Reply }
-import ./scenes { active, added, enroll, ids, report, staff, system, with_server }
+import ./scenes {
+  active, added, enroll, her_number, ids, report, sign_in_on_tablet, staff, system, with_server,
+}
 
 with scenarios
 
@@ -73,5 +75,30 @@ test "a preview may have 20 stolen credentials, 10 times and 100 credentials out
     for one_more in [stolen, from, "&out_of_reach=phone"] {
       expect ask(largest + one_more).status() == 400
     }
+  })
+}
+
+test "a number that's out of reach is so under any of its ids" {
+  with_server(() => {
+    sign_in_on_tablet()
+    _ = added("sim2", "phone", ["t1"], her_number)
+    at_a_branch = sign_in.Way {
+      steps: [sign_in.Step { kind: :identity_document, any_of: ["passport"] }],
+      reach: :at_a_branch,
+    }
+
+    with_roaming = sign_in.Way {
+      steps: [
+        sign_in.Step { kind: :password, any_of: ["pw"] },
+        sign_in.Step { kind: :phone, any_of: ["sim2"] },
+      ],
+      reach: :with_roaming,
+    }
+
+    path = "/customers/olena/sign-in?out_of_reach=tablet"
+    expect staff().get(path).body
+      == json.encode(Prospects { ways: [with_roaming, at_a_branch], best_reach: :with_roaming })
+    expect staff().get("{path}&out_of_reach=sim").body
+      == json.encode(Prospects { ways: [at_a_branch], best_reach: :at_a_branch })
   })
 }

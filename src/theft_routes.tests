@@ -1,6 +1,8 @@
 import tasks
 import server/scenarios { power_loss, start }
-import ./scenes { active, add, added, enroll, ids, report, revoke, staff, system, with_server }
+import ./scenes {
+  active, add, added, enroll, ids, report, revoke, sign_in_on_tablet, staff, system, with_server,
+}
 
 with scenarios
 
@@ -113,5 +115,20 @@ test "whatever fails, a theft is unwound completely or not at all" {
     expect ids(report(client, ["session"], from), "outcome.restored") == "phone"
     expect active() == hers_alone
     expect staff().get("/customers/olena/thefts").int_at("reports.size") == 1
+  })
+}
+
+test "staff read the reports in pages, oldest first, with each stolen id once" {
+  with_server(() => {
+    sign_in_on_tablet()
+    from = added("mail", "email", ["s1"], "olena@example.com")
+    expect report(staff(), ["t1", "tablet", "t1"], from).status() == 201
+    expect report(staff(), ["mail"], from).status() == 201
+
+    first = staff().get("/customers/olena/thefts?limit=1")
+    expect first.int_at("reports.size") == 1 and ids(first, "reports.0.stolen") == "t1 tablet"
+    second = staff().get("/customers/olena/thefts?limit=1&cursor={first.text_at("next")}")
+    expect second.int_at("reports.size") == 1 and ids(second, "reports.0.stolen") == "mail"
+    expect second.json_at("next") == "null"
   })
 }

@@ -144,3 +144,39 @@ test "a number that an earlier report named is exposed when it's restored, and o
     expect (later.removed, later.exposed) == ("t1", "")
   })
 }
+
+test "a document that was added with a stolen passport is kept, and nothing is exposed" {
+  with_server(() => {
+    sign_in_on_tablet()
+    from = add(staff(), "id2", "identity_document", ["passport"]).text_at("at")
+    expect add(staff(), "x", "session", ["id2"]).status() == 201
+    expect add(staff(), "y", "session", ["passport"]).status() == 201
+    expect reported_and_held("passport", from) == Summary {
+      removed: "passport y",
+      restored: "",
+      active: "pw sim s1 tablet t1 id2 x",
+      exposed: "",
+      undone: [8],
+    }
+
+    expect record() == []
+  })
+}
+
+test "a number that only an earlier report named isn't an exposed proof" {
+  with_server(() => {
+    sign_in_on_tablet()
+    from = added("sim2", "phone", ["t1"], her_number)
+    _ = added("x", "session", ["pw", "sim2"])
+    first = reported("sim", from)
+    expect (first.removed, first.exposed) == ("", "sim2")
+
+    _ = added("y", "session", ["pw", "sim2"])
+    _ = added("z", "device", ["s1", "pw"])
+    alone = previewed("s1", from)
+    expect (alone.removed, alone.exposed) == ("s1 z", "pw") and alone.undone == [9]
+    shown = staff().get("/customers/olena/preview?stolen=s1&stolen=sim&from={from}")
+    both = summary(shown, "previews.0.outcome")
+    expect (both.removed, both.exposed) == ("s1 z", "pw sim2 x y") and both.undone == [9]
+  })
+}
