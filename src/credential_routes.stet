@@ -1,4 +1,4 @@
-// The routes that record changes to a customer's credentials, and say which ones work.
+// The routes that record changes to a customer's credentials, and say which ones are active.
 import error
 import json { Json }
 import server/http { Created, Reply, Request, Response, SignedIn }
@@ -11,7 +11,7 @@ import ./views { CredentialLists, CredentialView, credential_lists, credential_v
 pub fn add_routes(edit router: http.Router<Text>) {
   router.write("POST /customers/:customer/credentials", add_credential)
   router.write("POST /customers/:customer/credentials/:id/revocations", revoke_credential)
-  router.read("GET /customers/:customer/credentials", list_active)
+  router.read("GET /customers/:customer/credentials", list_credentials)
   router.read("GET /customers/:customer/credentials/:id", show)
 }
 
@@ -61,21 +61,21 @@ fn revoke_credential(
   })
 }
 
-fn list_active(_: SignedIn<Text>, request: Request, customer: Id) -> CredentialLists {
+fn list_credentials(_: SignedIn<Text>, request: Request, customer: Id) -> CredentialLists {
   database.read(request, state => {
     state.check_customer(customer)
     credential_lists(state, customer)
   })
 }
 
-data Status is Json { credential: CredentialView, is_active: Bool, is_held: Bool }
+data StatusView is Json { credential: CredentialView, is_active: Bool, is_held: Bool }
 
 // The bank asks this before it honors a session, which is how ending one takes effect.
-fn show(_: SignedIn<Text>, request: Request, customer: Id, id: Id) -> Status {
+fn show(_: SignedIn<Text>, request: Request, customer: Id, id: Id) -> StatusView {
   database.read(request, state => {
     (number, credential) = error.found(state.find_credential(customer, id))
     status = state.status(customer, number, credential)
-    Status {
+    StatusView {
       credential: credential_view(state.change(customer, number)),
       is_active: status is :active,
       is_held: status is :held,

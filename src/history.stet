@@ -15,8 +15,8 @@ pub data Change {
   need: Need,         // what the policy asked for at the time
   recorded_by: Text,
 
-  // The id under which an added contact was active at the time. This is stored, since working it
-  // out again would give another answer after a report.
+  // The id under which an added contact worked at the time. This is stored, since finding it
+  // again would give another answer after a report.
   confirms: Int? = none,
 
   // The sessions that a device's revocation ended, in order. They stay ended even if it's undone.

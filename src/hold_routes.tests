@@ -199,7 +199,7 @@ test "whatever fails, a retry holds or releases once" {
   })
 }
 
-test "an intruder who races a hold of all is left with nothing that works" {
+test "an intruder who races a hold of all is left with nothing active" {
   with_server(() => {
     enroll_with_tablet()
     _ = simulate(only: [], () => tasks.map_index(3, i => match i {

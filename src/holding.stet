@@ -2,7 +2,7 @@
 import error
 import server/saved_state { Tx }
 import ./credentials { Credential, Id }
-import ./state { HoldAction, HoldEntry, State, active_key }
+import ./state { HoldAction, HoldEntry, State, thing_key }
 import ./stored
 import ./validity { is_valid }
 
@@ -41,7 +41,7 @@ pub fn put_on_hold(
         or any credential in credentials { stored.is_key(key, customer, credential) })
   }
 
-  for credential in credentials { state.on_hold.put(active_key(customer, credential), ()) }
+  for credential in credentials { state.on_hold.put(thing_key(customer, credential), ()) }
   enter(edit state, tx, customer, :hold, ids)
 }
 
@@ -64,15 +64,15 @@ pub fn release(edit state: State, tx: Tx, customer: Str, ids: List<Id>?) {
   // A release brings back nothing but what was held, and a release of all brings back all of that.
   claim if succeeds {
     every n: Int {
-      was_left = stored.is_active(old state, customer, n) or stored.is_held(old state, customer, n)
-      if stored.is_active(state, customer, n) { was_left } else { not was_left or ids is not none }
+      worked = stored.works(old state, customer, n)
+      if stored.is_active(state, customer, n) { worked } else { not worked or ids is not none }
     }
   }
 
   state.check_customer(customer)
   if ids is some(named) {
     for credential in checked_credentials(state, customer, named) {
-      state.on_hold.remove(active_key(customer, credential))
+      state.on_hold.remove(thing_key(customer, credential))
     }
   } else {
     _ = state.on_hold.remove_range(:under(customer))
@@ -153,7 +153,7 @@ fn holdable_credentials(state: State, customer: Str) -> List<Credential> {
   }
 
   prove if is_valid(state) {
-    validity.is_valid_for(state.changes, state.reports, state.active, customer)
+    validity.is_valid_for(state.changes, state.reports, state.working, customer)
   }
 
   credentials

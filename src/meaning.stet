@@ -137,7 +137,7 @@ pub spec fn is_on_stolen_device(history: [Change], thefts: [Theft], change: Chan
   }
 }
 
-// The intruder may have credential n, so it's exposed if it's left. As for taint, a confirmation
+// The intruder may have credential n, so it's exposed if it works. As for taint, a confirmation
 // that's undone is taken for the id that it confirmed.
 pub spec fn is_at_risk(history: [Change], known: [Theft], reported: [Theft], n: Int) -> Bool {
   decreases (n, 1)
@@ -178,7 +178,7 @@ pub spec fn could_be_theirs(history: [Change], known: [Theft], reported: [Theft]
     }
 }
 
-pub spec fn is_left(outcome: Outcome, n: Int) -> Bool {
+pub spec fn lists_as_working(outcome: Outcome, n: Int) -> Bool {
   outcome.active.has(n) or outcome.held.has(n)
 }
 
@@ -194,9 +194,9 @@ pub spec fn is_outcome(
     outcome.undone.has(n) == (stands(history, known, n) and not stands(history, thefts, n))
       and outcome.removed.has(n) == (works(history, known, n) and not works(history, thefts, n))
       and outcome.restored.has(n) == (works(history, thefts, n) and not works(history, known, n))
-      and is_left(outcome, n) == works(history, thefts, n)
+      and lists_as_working(outcome, n) == works(history, thefts, n)
       and outcome.exposed.has(n)
-        == (is_left(outcome, n) and is_at_risk(history, known, reported, n))
+        == (lists_as_working(outcome, n) and is_at_risk(history, known, reported, n))
   }
 }
 

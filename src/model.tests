@@ -170,7 +170,7 @@ fn Account.is_trusted(self, proof: Item, at: Moment, working: [Item]) -> Bool {
   working.has(proof) or (@confirmed.get(proof) is some(older) and @is_trusted(older, at, working))
 }
 
-// All that's active or held.
+// All that works, which is what's active or held.
 pub fn Account.working(self) -> List<Item> { @relived().working }
 
 pub fn Account.active(self) -> List<Item> { @working().filter(item => not @is_on_hold(item)) }

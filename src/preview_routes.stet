@@ -28,8 +28,8 @@ fn prospects_with(state: State, customer: Str, active: [Int], out_of_reach: [Id]
     missing.push(credential)
   }
 
-  usable = active.map(number => state.change(customer, number).credential)
-  sign_in.prospects(state.policy.sign_in, sign_in.within_reach(usable, missing))
+  credentials = active.map(number => state.change(customer, number).credential)
+  sign_in.prospects(state.policy.sign_in, sign_in.within_reach(credentials, missing))
 }
 
 type StartingTimes = List<Moment> where 1 <= it.size <= 10

@@ -28,8 +28,8 @@ spec fn Case.is_stored(self) -> Bool {
 
 spec fn Case.thefts(self) -> [Theft] { @known + @reported }
 
-// A credential that's only held counts as left, since a release would make it active.
-spec fn Case.leaves(self, n: Int) -> Bool { meaning.is_left(@outcome, n) }
+// The outcome says that credential n works, so it's active or a release would make it so.
+spec fn Case.works_after(self, n: Int) -> Bool { meaning.lists_as_working(@outcome, n) }
 
 // `preview` and `report` claim `stored.is_outcome`, so every promise here is about both of them.
 pub proof fn previews_and_reports_are_cases(
@@ -49,7 +49,7 @@ pub proof fn survivors_had_enough(case: Case) {
   require case.is_real()
 
   claim every n: Int {
-    if case.leaves(n) { stands(case.history, case.thefts(), n) }
+    if case.works_after(n) { stands(case.history, case.thefts(), n) }
   }
 }
 
@@ -61,7 +61,7 @@ pub proof fn intruder_keeps_nothing(case: Case, n: Int) {
     is_tainted(case.history, case.thefts(), p, case.history[n].at)
   }
 
-  claim not case.leaves(n)
+  claim not case.works_after(n)
 }
 
 // However often an intruder confirms a contact, it's no proof unless it was once validly added,
@@ -119,7 +119,7 @@ pub proof fn independent_credentials_are_kept(case: Case, n: Int) {
   require case.is_real() and works(case.history, case.known, n)
   require stands(case.history, case.thefts(), n) and not was_stolen(case.history, case.reported, n)
 
-  claim case.leaves(n) and not case.outcome.removed.has(n)
+  claim case.works_after(n) and not case.outcome.removed.has(n)
 
   worse_thefts_undo_more(case.history, case.known, case.thefts(), case.history.size)
 }
@@ -140,7 +140,7 @@ pub proof fn valid_revocations_are_final(case: Case, n: Int, m: Int) {
   require case.is_real() and 0 <= n < m < case.history.size
   require ends(case.history[m], case.history[n]) and stands(case.history, case.thefts(), m)
 
-  claim not case.outcome.restored.has(n) and not case.leaves(n)
+  claim not case.outcome.restored.has(n) and not case.works_after(n)
 }
 
 // Change n was made before the theft. It isn't undone, what it added is kept unless that's the
@@ -165,13 +165,13 @@ pub proof fn stolen_never_works(case: Case, n: Int) {
   require case.is_real()
   require was_stolen(case.history, case.known, n) or was_stolen(case.history, case.reported, n)
 
-  claim not case.leaves(n)
+  claim not case.works_after(n)
 }
 
 // Whichever of its ids staff name, a stolen number still works only if it was added again after the
 // theft began.
 pub proof fn stolen_contact_stops_working(case: Case, theft: Theft, n: Int) {
-  require case.is_stored() and case.reported.has(theft) and case.leaves(n)
+  require case.is_stored() and case.reported.has(theft) and case.works_after(n)
   require 0 <= n < case.history.size and case.history[n].credential.kind == theft.credential.kind
   require case.history[n].credential.name == theft.credential.name
 
@@ -182,7 +182,7 @@ pub proof fn stolen_contact_stops_working(case: Case, theft: Theft, n: Int) {
 
 // Nothing that staff report goes on working, under any id, without their being told.
 pub proof fn stolen_contact_is_gone_or_exposed(case: Case, theft: Theft, n: Int) {
-  require case.is_real() and case.reported.has(theft) and case.leaves(n)
+  require case.is_real() and case.reported.has(theft) and case.works_after(n)
   require 0 <= n < case.history.size and case.history[n].credential.kind == theft.credential.kind
   require case.history[n].credential.name == theft.credential.name
 
@@ -204,7 +204,7 @@ pub proof fn ended_sessions_stay_ended(case: Case, n: Int, m: Int) {
   require case.history[n].credential.kind is :session
   require ends(case.history[m], case.history[n]) or case.history[m].ended_sessions.has(n)
 
-  claim not case.leaves(n)
+  claim not case.works_after(n)
 }
 
 // Change m used up sheet n. Whatever has been recorded or reported since, and whatever proofs it
@@ -241,7 +241,7 @@ pub proof fn what_the_intruder_showed_is_exposed(case: Case, m: Int, p: Int, n: 
   require case.is_real() and case.outcome.undone.has(m) and 0 <= n <= p < m < case.history.size
   require case.history[m].proofs.has(p) and is_same_thing(case.history[p], case.history[n])
 
-  claim case.outcome.exposed.has(n) == case.leaves(n)
+  claim case.outcome.exposed.has(n) == case.works_after(n)
 }
 
 // Staff say that credential m was never the customer's alone, and credential p was presented to add
@@ -254,7 +254,7 @@ pub proof fn what_let_the_intruder_in_is_exposed(case: Case, theft: Theft, p: In
   require theft.from <= case.history[m].at
   require case.history[m].proofs.has(p) and is_same_thing(case.history[p], case.history[n])
 
-  claim case.outcome.exposed.has(n) == case.leaves(n)
+  claim case.outcome.exposed.has(n) == case.works_after(n)
 }
 
 // Whoever has a stolen device has the sessions that are open on it. Staff are told of those,
@@ -266,7 +266,7 @@ pub proof fn sessions_of_a_stolen_device_are_exposed(case: Case, theft: Theft, n
   require case.history[device].credential == theft.credential and theft.credential.kind is :device
   require case.history[n].credential.kind is :session and case.history[n].proofs.has(device)
 
-  claim case.outcome.exposed.has(n) == case.leaves(n)
+  claim case.outcome.exposed.has(n) == case.works_after(n)
 }
 
 // Credential n was added since the theft, and staff are told of all that it took to add it. They're
@@ -283,7 +283,7 @@ pub proof fn what_exposed_proofs_added_is_exposed(case: Case, theft: Theft, n: I
     }
   }
 
-  claim case.outcome.exposed.has(n) == case.leaves(n)
+  claim case.outcome.exposed.has(n) == case.works_after(n)
 }
 
 // A restored phone never sits beside another, so codes can't go to two numbers.
@@ -292,7 +292,7 @@ pub proof fn one_of_each_single_kind(case: Case, n: Int, m: Int) {
   require case.history[n].credential.kind == case.history[m].credential.kind
   require case.history[n].credential.kind.is_single
 
-  claim not (case.leaves(n) and case.leaves(m))
+  claim not (case.works_after(n) and case.works_after(m))
 }
 
 // The code and the claims both read this column, so it's pinned here.

@@ -6,13 +6,13 @@ import ./credentials { Credential, Id, Kind }
 import ./history { Action, Change }
 import ./meaning
 import ./policy { Need }
-import ./state { State, active_key }
+import ./state { State, thing_key }
 import ./stored
 import ./validity { is_valid }
 
 // Each customer's quotas. They keep one takeover from making a history too large to unwind.
 const max_changes = 100_000
-const max_active = 5_000
+const max_working = 5_000
 
 // Returns the change's number.
 pub fn add(
@@ -40,7 +40,8 @@ pub fn add(
   }
 
   check_history_room(state, customer)
-  if not credential.kind.is_single and state.active.count_under(customer) >= max_active {
+  if not credential.kind.is_single and state.working.count_under(customer) >= max_working {
+    // Callers know this code from before there were holds. Held credentials count too.
     fail error.conflict("End some of the customer's sessions first.", code: "too_many_active")
   }
 
@@ -65,19 +66,19 @@ spec fn may_be_named(state: State, customer: Str, credential: Credential, name: 
 
 // A contact that's added again takes the name that it's stored under, whichever build gave it that,
 // so the history and the holds need no rewriting. Older builds may have stored it under several.
-// One that's on hold then comes first, then one that's active, and then the latest.
+// One that's on hold then comes first, then one that works, and then the latest.
 fn name_to_store(state: State, customer: Str, credential: Credential) -> Text {
   claim may_be_named(state, customer, credential, result)
 
   same = state.same_contacts(customer, credential)
   (_, chosen) = same.max_by(((number, it)) => {
-    (state.is_on_hold(customer, it), state.active.has(active_key(customer, it)), number)
+    (state.is_on_hold(customer, it), state.working.has(thing_key(customer, it)), number)
   }) else return credential.name
 
   chosen.name
 }
 
-// Returns the change's number. A credential that's no longer active can be revoked too, so that a
+// Returns the change's number. A credential that no longer works can be revoked too, so that a
 // customer can disown a phone that an intruder has displaced, and it won't be restored. Revoking a
 // device also ends the sessions that were opened with it.
 pub fn revoke(edit state: State, tx: Tx, customer: Str, id: Id, proof_ids: [Id]) -> Int {
@@ -114,8 +115,8 @@ pub fn revoke(edit state: State, tx: Tx, customer: Str, id: Id, proof_ids: [Id])
   check_handler(tx, credential.kind)
   sessions = if credential.kind is :device { sessions_with(state, customer, number) } else { [] }
 
-  // A quota never keeps a credential working, even a session of an inactive device.
-  if state.status(customer, number, credential) is :inactive and sessions.is_empty() {
+  // A quota never keeps a credential working, even a session of a device that doesn't work.
+  if state.status(customer, number, credential) is :not_working and sessions.is_empty() {
     // No report restores a session, and no quota counts its end. So each is ended just once.
     if credential.kind is :session {
       fail error.conflict("The session has already ended.", code: "already_ended")
@@ -129,7 +130,7 @@ pub fn revoke(edit state: State, tx: Tx, customer: Str, id: Id, proof_ids: [Id])
   append(edit state, tx, customer, :revoke, credential, proofs, need, sessions)
 }
 
-// Returns the active and held sessions that had this credential among their proofs, in order.
+// Returns the working sessions that had this credential among their proofs, in order.
 fn sessions_with(state: State, customer: Str, proof: Int) -> List<Int> {
   claim result.is_sorted()
   claim if is_valid(state) {
@@ -142,7 +143,7 @@ fn sessions_with(state: State, customer: Str, proof: Int) -> List<Int> {
     }
   }
 
-  rows = state.active.all().under((customer, Kind.session.name)).to_list()
+  rows = state.working.all().under((customer, Kind.session.name)).to_list()
   var numbers = List<Int>()
   for done, (_, number) in rows {
     invariant every n: Int {
@@ -163,11 +164,11 @@ fn sessions_with(state: State, customer: Str, proof: Int) -> List<Int> {
           and added.credential.kind is :session)
     }
   } by {
-    prove validity.is_valid_for(state.changes, state.reports, state.active, customer)
+    prove validity.is_valid_for(state.changes, state.reports, state.working, customer)
     prove every i in 0..rows.size {
       rows[i].0.0 == customer
         and rows[i].0.1 == Kind.session.name
-        and state.active.row(rows[i].0) == rows[i].1
+        and state.working.row(rows[i].0) == rows[i].1
     }
 
     prove every i in 0..rows.size { stored.works(state, customer, rows[i].1) }
@@ -277,13 +278,13 @@ fn append(
 
   number = state.changes.count_under(customer)
   at = state.next_time(customer, tx.now)
-  confirms = if action is :add { state.active.get(active_key(customer, credential)) } else { none }
+  confirms = if action is :add { state.working.get(thing_key(customer, credential)) } else { none }
   recorded_by = tx.user_id
   change = Change { at, action, credential, proofs, need, recorded_by, confirms, ended_sessions }
   spec before = state
   spec recorded = change
   signed_out = change.ended_sessions.map(session => state.change(customer, session).credential)
-  update_active(edit state.active, customer, change, number, signed_out)
+  apply_change(edit state.working, customer, change, number, signed_out)
   state.changes.insert((customer, number), change)
   prove if is_valid(before) {
     is_valid(state)
@@ -291,31 +292,31 @@ fn append(
       and validity.is_applied(state, before, customer, recorded)
       and stored.works(state, customer, number) == (action is :add)
   } by {
-    prove validity.is_valid_for(before.changes, before.reports, before.active, customer)
+    prove validity.is_valid_for(before.changes, before.reports, before.working, customer)
     validity.change_keeps_validity(before, state, customer, recorded, signed_out)
   }
 
   number
 }
 
-fn update_active(
-  edit active: validity.Active,
+fn apply_change(
+  edit working: validity.Working,
   customer: Str,
   change: Change,
   number: Int,
   signed_out: [Credential],
 ) {
-  claim validity.is_updated(active, old active, customer, change, number, signed_out)
+  claim validity.is_updated(working, old working, customer, change, number, signed_out)
 
-  (key, kind) = (active_key(customer, change.credential), change.credential.kind)
+  (key, kind) = (thing_key(customer, change.credential), change.credential.kind)
   match change.action {
     :add => {
-      if kind.is_single { _ = active.remove_range(:under((customer, kind.name))) }
-      active.insert(key, number)
+      if kind.is_single { _ = working.remove_range(:under((customer, kind.name))) }
+      working.insert(key, number)
     }
     :revoke | :use_up => {
-      active.remove(key)
-      for session in signed_out { active.remove(active_key(customer, session)) }
+      working.remove(key)
+      for session in signed_out { working.remove(thing_key(customer, session)) }
     }
   }
 }
@@ -370,7 +371,7 @@ fn checked_proofs(state: State, tx: Tx, customer: Str, ids: [Id], need: Need) ->
       fail error.new(422, "proofs[{at}] can't be used as a proof.", code: "not_a_proof")
     }
 
-    if status is :inactive {
+    if status is :not_working {
       fail error.new(422, "proofs[{at}] is no longer active.", code: "inactive_proof")
     }
 

@@ -79,9 +79,9 @@ test "whatever an intruder does, the quota limits the size of the history" (seed
   expect history.size <= quota_used(state, "olena") + sessions + used_up.size
 }
 
-// She adds and revokes anything, with whatever works but the stolen session. All that the intruder
-// does is to add her active contacts again. That session isn't the tablet's, since she may revoke
-// it.
+// She adds and revokes anything, with whatever is active but the stolen session. All that the
+// intruder does is to add her active contacts again. That session isn't the tablet's, since she may
+// revoke it.
 test "a contact that an intruder adds again costs her nothing that she does" (seed: u64) {
   var state = enrolled(signed_in_with: "passport"), rng = random.new(seed), theirs = List<Int>()
   state.policy.sign_in = [[:device], [:phone], [:email]]
@@ -110,7 +110,7 @@ test "a contact that an intruder adds again costs her nothing that she does" (se
 
 // The intruder has her password and her number, or else her tablet and its open session. They add
 // and revoke anything with those and with what they add, and staff only learn of one credential.
-test "whatever an intruder does, a report with holds leaves them nothing that works" (seed: u64) {
+test "whatever an intruder does, a report with holds leaves them nothing active" (seed: u64) {
   var state = enrolled(), rng = random.new(seed)
   at_branch = tx_at(Moment.epoch(), access.staff_role)
   add_new(edit state, at_branch, "pw", :password, ["passport"])

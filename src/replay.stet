@@ -19,22 +19,22 @@ fn Taint.with_theft(self, stolen_from: Moment?) -> Taint {
 // that's a tainted proof, and from when it was stolen.
 pub data Replay {
   stands: List<Bool>,
-  is_active: List<Bool>,
+  works: List<Bool>,
   taints: List<Taint>,
   stolen_from: List<Moment?>,
 }
 
 pub fn replay(history: [Change], thefts: [Theft]) -> Replay {
-  claim result.stands.size == history.size and result.is_active.size == history.size
+  claim result.stands.size == history.size and result.works.size == history.size
   claim every n in 0..history.size { result.stands[n] == meaning.stands(history, thefts, n) }
-  claim every n in 0..history.size { result.is_active[n] == meaning.works(history, thefts, n) }
+  claim every n in 0..history.size { result.works[n] == meaning.works(history, thefts, n) }
   claim meaning.are_taints(result.taints, history, thefts)
   claim meaning.are_theft_times(result.stolen_from, history, thefts)
 
   stolen_from = find_theft_times(history, thefts)
   (stands, taints) = find_standing(history, thefts, stolen_from)
-  is_active = find_active(history, thefts, stolen_from, stands)
-  Replay { stands, is_active, taints, stolen_from }
+  works = find_working(history, thefts, stolen_from, stands)
+  Replay { stands, works, taints, stolen_from }
 }
 
 // The thefts are grouped first, or each report would slow down all the later ones.
@@ -73,7 +73,7 @@ fn earliest_covering(of_thing: [Theft], number: Int) -> Moment? {
 }
 
 // A change comes after its proofs and the id that it confirms, so one pass follows every chain.
-// Here and in `find_active`, `thefts` is only for the claims.
+// Here and in `find_working`, `thefts` is only for the claims.
 fn find_standing(
   history: [Change],
   thefts: [Theft],
@@ -120,7 +120,7 @@ fn find_standing(
 }
 
 // Goes from the newest change back, so that it has seen whatever ended a credential.
-fn find_active(
+fn find_working(
   history: [Change],
   thefts: [Theft],
   stolen_from: [Moment?],
@@ -132,10 +132,10 @@ fn find_active(
   claim result.size == history.size
   claim every n in 0..history.size { result[n] == meaning.works(history, thefts, n) }
 
-  var is_active = List.filled(history.size, false)
+  var works = List.filled(history.size, false)
   var displaced = Set<Kind>(), revoked = Set<(Kind, Text)>(), signed_out = Set<Int>()
   for number, change in reverse history {
-    invariant every n in number..history.size { is_active[n] == meaning.works(history, thefts, n) }
+    invariant every n in number..history.size { works[n] == meaning.works(history, thefts, n) }
     invariant every k: Kind {
       displaced.has(k)
         == (k.is_single and any m in number..history.size {
@@ -165,12 +165,12 @@ fn find_active(
     match change.action {
       :add => {
         has_ended = displaced.has(kind) or revoked.has(thing) or is_signed_out
-        is_active[number] = not has_ended and stolen_from[number] is none
+        works[number] = not has_ended and stolen_from[number] is none
         if kind.is_single { displaced.add(kind) }
       }
       :revoke | :use_up => revoked.add(thing)
     }
   }
 
-  is_active
+  works
 }

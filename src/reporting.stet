@@ -5,10 +5,10 @@ import ./credentials { Id }
 import ./history { Change, Theft }
 import ./holding
 import ./meaning
-import ./state { Report, State, active_key }
+import ./state { Report, State, thing_key }
 import ./stored
 import ./unwinding { Outcome }
-import ./validity { Active, is_unwound, is_valid }
+import ./validity { Working, is_unwound, is_valid }
 
 pub type StolenIds = List<Id> where 1 <= it.size <= 20
 
@@ -174,12 +174,12 @@ pub fn report(
   unwound = checked_outcome(history, state.thefts(customer), thefts)
   outcome = with_holds(unwound, state, customer, history, thefts, hold_exposed)
   spec before = state
-  update_active(edit state.active, customer, history, outcome)
+  apply_outcome(edit state.working, customer, history, outcome)
   filed = Report { at: tx.now, reported_by: tx.user_id, thefts, outcome }
   state.reports.insert((customer, state.reports.count_under(customer)), filed)
   prove if is_valid(before) {
     is_valid(state) and every n: Int {
-      stored.works(state, customer, n) == meaning.is_left(filed.outcome, n)
+      stored.works(state, customer, n) == meaning.lists_as_working(filed.outcome, n)
     }
   } by {
     validity.report_keeps_validity(before, state, customer, filed)
@@ -198,7 +198,7 @@ pub fn report(
         }
       }
     } by {
-      prove validity.is_valid_for(unheld.changes, unheld.reports, unheld.active, customer)
+      prove validity.is_valid_for(unheld.changes, unheld.reports, unheld.working, customer)
       prove every n in to_hold { stored.works(unheld, customer, n) }
     }
   }
@@ -206,17 +206,17 @@ pub fn report(
   filed
 }
 
-fn update_active(edit active: Active, customer: Str, history: [Change], outcome: Outcome) {
-  claim is_unwound(active, old active, customer, history, outcome.removed, outcome.restored)
+fn apply_outcome(edit working: Working, customer: Str, history: [Change], outcome: Outcome) {
+  claim is_unwound(working, old working, customer, history, outcome.removed, outcome.restored)
 
   // Removals go first, since a restored contact may have the same key as a removed one.
   for done, number in outcome.removed {
-    invariant is_unwound(active, old active, customer, history, outcome.removed[..done], [])
+    invariant is_unwound(working, old working, customer, history, outcome.removed[..done], [])
 
-    active.remove(active_key(customer, history[number].credential))
+    working.remove(thing_key(customer, history[number].credential))
   }
 
   for number in outcome.restored {
-    active.insert(active_key(customer, history[number].credential), number)
+    working.insert(thing_key(customer, history[number].credential), number)
   }
 }

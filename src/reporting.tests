@@ -106,7 +106,7 @@ test "the active and held credentials are always those that the model is left wi
       // Whatever the model makes of it, a sheet that's used up never works again.
       for sheet in each.used_up() {
         (number, credential) = state.find_credential(each.customer, sheet.id) else never
-        expect state.status(each.customer, number, credential) is :inactive
+        expect state.status(each.customer, number, credential) is :not_working
       }
     }
   }

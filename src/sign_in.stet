@@ -18,13 +18,14 @@ pub Prospects is Json { writes_null = true }
 
 // A phone that's out of reach is so under any of its ids.
 pub fn within_reach(take active: List<Credential>, missing: [Credential]) -> List<Credential> {
-  claim every held: Credential {
-    result.has(held)
-      == ((old active).has(held)
-        and every other in missing { other.kind != held.kind or other.name != held.name })
+  claim every credential: Credential {
+    result.has(credential)
+      == ((old active).has(credential) and every other in missing {
+        other.kind != credential.kind or other.name != credential.name
+      })
   }
 
-  active.retain(held => not missing.any(other => other.is_same_thing(held)))
+  active.retain(credential => not missing.any(other => other.is_same_thing(credential)))
   active
 }
 

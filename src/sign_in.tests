@@ -1,7 +1,7 @@
 import ./policy { first_policy }
 
-fn with_only(held: [(Kind, Str)]) -> Prospects {
-  prospects(first_policy.sign_in, held.map(((kind, name)) => Credential {
+fn with_only(at_hand: [(Kind, Str)]) -> Prospects {
+  prospects(first_policy.sign_in, at_hand.map(((kind, name)) => Credential {
     id: name.trim_prefix("+"),
     kind,
     name,

@@ -4,20 +4,23 @@ part of sign_in
 
 spec fn is_open(kinds: [Kind], at_hand: [Credential]) -> Bool {
   every kind in kinds {
-    any held in at_hand { held.kind == kind }
+    any credential in at_hand { credential.kind == kind }
   }
 }
 
 // The step lists each credential of its kind that's at hand, and no other.
 spec fn is_step(step: Step, kind: Kind, at_hand: [Credential]) -> Bool {
   step.kind == kind and every id: Text {
-    step.any_of.has(id) == any held in at_hand { held.kind == kind and held.id == id }
+    step.any_of.has(id)
+      == any credential in at_hand { credential.kind == kind and credential.id == id }
   }
 }
 
 spec fn reach(kinds: [Kind], at_hand: [Credential]) -> Reach {
-  needs_roaming = kinds.has(:phone)
-    and any held in at_hand { held.kind is :phone and held.name.starts_with("+380") }
+  needs_roaming = kinds.has(:phone) and any credential in at_hand {
+    credential.kind is :phone and credential.name.starts_with("+380")
+  }
+
   if kinds.has(:identity_document) {
     :at_a_branch
   } else if needs_roaming {
@@ -54,7 +57,7 @@ pub spec fn are_prospects(found: Prospects, need: [List<Kind>], at_hand: [Creden
 // Staff are told that the customer is locked out just if all that they have wouldn't be enough.
 pub proof fn locked_out_means_refused(need: Need, at_hand: [Credential]) {
   claim (prospects(need, at_hand).best_reach is none)
-    == not policy.is_enough(need, at_hand.map(held => held.kind))
+    == not policy.is_enough(need, at_hand.map(credential => credential.kind))
 }
 
 // A customer who's told that they can sign in from anywhere has a way that needs neither a branch
@@ -64,8 +67,8 @@ pub proof fn anywhere_works_abroad(need: Need, at_hand: [Credential]) {
 
   claim any kinds in need {
     every kind in kinds {
-      kind is not :identity_document and any held in at_hand {
-        held.kind == kind and not (kind is :phone and held.name.starts_with("+380"))
+      kind is not :identity_document and any credential in at_hand {
+        credential.kind == kind and not (kind is :phone and credential.name.starts_with("+380"))
       }
     }
   }

@@ -26,11 +26,11 @@ pub type State {
   // Each customer's reports, in order.
   pub reports: store.Table<(Text, Int), Report> = store.Table(),
 
-  // The numbers of the credentials that are active or held, by `active_key`. It follows from the
-  // tables above, and is kept so that a sign-in doesn't have to replay them.
-  pub active: store.Table<(Text, Text, Text), Int> = store.Table(),
+  // The numbers of the credentials that work, by `thing_key`. It follows from the tables above, and
+  // is kept so that a sign-in doesn't have to replay them.
+  pub working: store.Table<(Text, Text, Text), Int> = store.Table(),
 
-  // What's on hold, whether or not it would be active. It's by `active_key` too, which is the same
+  // What's on hold, whether or not it works. It's by `thing_key` too, which is the same
   // for all of a contact's ids.
   pub on_hold: store.Table<(Text, Text, Text), ()> = store.Table(),
 
@@ -40,7 +40,8 @@ pub type State {
   pub policy: Policy = first_policy,
 }
 
-pub State is store.Tables
+// `working` keeps the name that it was first saved under, before there were holds.
+pub State is store.Tables { working as "active" }
 
 pub const database = saved_state.Database<State>.new()
 
@@ -72,7 +73,7 @@ pub ChangeIndexes is store.Indexes<(Text, Int), Change> {
   }
 }
 
-pub fn active_key(customer: Str, credential: Credential) -> (Text, Text, Text) {
+pub fn thing_key(customer: Str, credential: Credential) -> (Text, Text, Text) {
   (customer, credential.kind.name, credential.name)
 }
 
@@ -158,11 +159,12 @@ pub fn State.same_contacts(self, customer: Str, contact: Credential) -> List<(In
 pub fn State.is_on_hold(self, customer: Str, credential: Credential) -> Bool {
   claim result == stored.is_on_hold(@on_hold, customer, credential)
 
-  @on_hold.has(active_key(customer, credential))
+  @on_hold.has(thing_key(customer, credential))
 }
 
-// A credential is held if it's on hold, and would otherwise be active.
-pub type Status = active | held | inactive
+// A credential works if the history and the reports say so, whatever is on hold. One that works is
+// held if it's on hold, and otherwise it's active. Only an active one can be used.
+pub type Status = active | held | not_working
 
 pub fn State.status(self, customer: Str, number: Int, credential: Credential) -> Status {
   claim if validity.is_valid(self) and stored.is_added(@changes, customer, number, credential) {
@@ -170,8 +172,8 @@ pub fn State.status(self, customer: Str, number: Int, credential: Credential) ->
       and (result is :held) == stored.is_held(self, customer, number)
   }
 
-  key = active_key(customer, credential)
-  if @active.get(key) != number { return :inactive }
+  key = thing_key(customer, credential)
+  if @working.get(key) != number { return :not_working }
   if @on_hold.has(key) { :held } else { :active }
 }
 
@@ -199,7 +201,7 @@ fn State.working_numbers(self, customer: Str, is_held: Bool) -> List<Int> {
     }
   }
 
-  rows = @active.all().under(customer).to_list()
+  rows = @working.all().under(customer).to_list()
   var numbers = List<Int>()
   for done, (key, number) in rows {
     invariant every n: Int {
@@ -217,7 +219,7 @@ fn State.working_numbers(self, customer: Str, is_held: Bool) -> List<Int> {
         == (stored.works(self, customer, n) and stored.is_held(self, customer, n) == is_held)
     }
   } by {
-    prove validity.is_valid_for(@changes, @reports, @active, customer)
+    prove validity.is_valid_for(@changes, @reports, @working, customer)
     prove every i in 0..rows.size {
       stored.works(self, customer, rows[i].1)
         and stored.is_held(self, customer, rows[i].1) == (@on_hold.row(rows[i].0) is not none)
@@ -243,7 +245,7 @@ pub fn State.next_time(self, customer: Str, now: Moment) -> Moment {
 pub State is saved_state.Stored {
   fn rules(before: State, after: State, edit tx: Tx) {
     // A new table won't compile until it's listed here.
-    State { changes, reports, active: _, on_hold, holds, policy: _ } = after
+    State { changes, reports, working: _, on_hold, holds, policy: _ } = after
 
     only_added = changes.all_old_rows(before.changes, _ => false)
     kept_only_added = tx.keeps_rule("a recorded change is never edited or removed", only_added)

@@ -72,7 +72,7 @@ pub spec fn is_outcome(outcome: Outcome, state: State, customer: Str, reported: 
     and meaning.covers_every_id(changes, known, reported)
 }
 
-// What the outcome leaves is held just if it was on hold, or the report holds it as exposed.
+// What works after the report is held just if it was on hold, or the report holds it as exposed.
 pub spec fn shows_holds(outcome: Outcome, state: State, customer: Str, hold_exposed: Bool) -> Bool {
   every n, change in history(state.changes, customer) {
     is_stopped = is_on_hold(state.on_hold, customer, change.credential)
@@ -128,7 +128,7 @@ pub spec fn are_numbers_of(numbers: [Int], ids: [Id], changes: Changes, customer
     }
 }
 
-// No other customer's history, reports, active credentials or holds have changed.
+// No other customer's history, reports, working credentials or holds have changed.
 pub spec fn leaves_others_alone(after: State, before: State, customer: Str) -> Bool {
   (every key: (Text, Int) {
     key.0 == customer
@@ -138,7 +138,7 @@ pub spec fn leaves_others_alone(after: State, before: State, customer: Str) -> B
   })
     and every key: (Text, Text, Text) {
       key.0 == customer
-        or (after.active.row(key) == before.active.row(key)
+        or (after.working.row(key) == before.working.row(key)
           and after.on_hold.row(key) == before.on_hold.row(key))
     }
 }

@@ -5,13 +5,13 @@ import ./meaning
 import ./policy
 import ./replay { Replay, find_theft_times, replay }
 
-// Each list has numbers, in order. A held credential counts as active in all of them but `active`.
+// Each list has numbers, in order. What works afterwards is either `active` or `held`.
 pub data Outcome {
   undone: List<Int>,     // changes that stood, and no longer do
-  removed: List<Int>,    // credentials that were active, and no longer are
-  restored: List<Int>,   // credentials that are active again
-  active: List<Int>,     // all that the customer is left with, and can use
-  held: List<Int> = [],  // all that they're left with, and is on hold
+  removed: List<Int>,    // credentials that worked, and no longer do
+  restored: List<Int>,   // credentials that work again
+  active: List<Int>,     // credentials that work, and aren't on hold
+  held: List<Int> = [],  // credentials that work, and are on hold
   exposed: List<Int>,    // those of either that the intruder may have too
 }
 
@@ -21,14 +21,14 @@ pub fn unwind(history: [Change], known: [Theft], reported: [Theft]) -> Outcome {
 
   thefts = known + reported
   (before, after) = (replay(history, known), replay(history, thefts))
-  restored = numbers_where(history.size, n => after.is_active[n] and not before.is_active[n])
+  restored = numbers_where(history.size, n => after.works[n] and not before.works[n])
   is_at_risk = find_at_risk(history, known, reported, after, Set.of(restored))
   Outcome {
     undone: numbers_where(history.size, n => before.stands[n] and not after.stands[n]),
-    removed: numbers_where(history.size, n => before.is_active[n] and not after.is_active[n]),
+    removed: numbers_where(history.size, n => before.works[n] and not after.works[n]),
     restored,
-    active: numbers_where(history.size, n => after.is_active[n]),
-    exposed: numbers_where(history.size, n => after.is_active[n] and is_at_risk[n]),
+    active: numbers_where(history.size, n => after.works[n]),
+    exposed: numbers_where(history.size, n => after.works[n] and is_at_risk[n]),
   }
 }
 
@@ -113,8 +113,8 @@ fn find_shown(history: [Change], thefts: [Theft], replayed: Replay) -> List<Bool
   was_shown
 }
 
-// Says for each credential whether the intruder may have it, even if it isn't left. A change comes
-// after its proofs and the id that it confirms, so one pass follows every chain.
+// Says for each credential whether the intruder may have it, even if it doesn't work. A change
+// comes after its proofs and the id that it confirms, so one pass follows every chain.
 fn find_at_risk(
   history: [Change],
   known: [Theft],

@@ -8,21 +8,23 @@ import ./state { Report, State }
 import ./stored { Changes, Reports }
 import ./unwinding { Outcome }
 
-pub type Active = store.Table<(Text, Text, Text), Int>
+pub type Working = store.Table<(Text, Text, Text), Int>
 
 // `State.rules` has every write prove that it keeps this true.
-pub spec fn is_valid(state: State) -> Bool { are_valid(state.changes, state.reports, state.active) }
+pub spec fn is_valid(state: State) -> Bool {
+  are_valid(state.changes, state.reports, state.working)
+}
 
 // This takes just the tables, so that setting the policy plainly keeps it true.
-spec fn are_valid(changes: Changes, reports: Reports, active: Active) -> Bool {
+spec fn are_valid(changes: Changes, reports: Reports, working: Working) -> Bool {
   opaque
-  every customer: Text { is_valid_for(changes, reports, active, customer) }
+  every customer: Text { is_valid_for(changes, reports, working, customer) }
 }
 
 pub spec fn is_valid_for(
   changes: Changes,
   reports: Reports,
-  active: Active,
+  working: Working,
   customer: Str,
 ) -> Bool {
   (history, thefts) = (stored.history(changes, customer), stored.thefts(reports, customer))
@@ -30,7 +32,7 @@ pub spec fn is_valid_for(
     and has_every_report(reports, customer)
     and meaning.is_well_kept(history)
     and (every theft in thefts { theft.number < history.size })
-    and agrees(active, customer, history, thefts)
+    and agrees(working, customer, history, thefts)
 }
 
 spec fn has_no_gaps(changes: Changes, customer: Str) -> Bool {
@@ -46,13 +48,13 @@ spec fn has_every_report(reports: Reports, customer: Str) -> Bool {
 }
 
 // The table has a row for each of the customer's credentials that works, and for nothing else.
-spec fn agrees(active: Active, customer: Str, history: [Change], thefts: [Theft]) -> Bool {
+spec fn agrees(working: Working, customer: Str, history: [Change], thefts: [Theft]) -> Bool {
   (every n in 0..history.size {
     not works(history, thefts, n)
-      or active.row((customer, history[n].credential.kind.name, history[n].credential.name)) == n
+      or working.row((customer, history[n].credential.kind.name, history[n].credential.name)) == n
   })
     and every key: (Text, Text, Text) {
-      if key.0 == customer and active.row(key) is some(n) {
+      if key.0 == customer and working.row(key) is some(n) {
         works(history, thefts, n)
           and key.1 == history[n].credential.kind.name
           and key.2 == history[n].credential.name
@@ -159,8 +161,8 @@ spec fn are_signed_out(
 
 // `after` is `before` without what the change ends, and with what it adds.
 pub spec fn is_updated(
-  after: Active,
-  before: Active,
+  after: Working,
+  before: Working,
   customer: Str,
   change: Change,
   number: Int,
@@ -184,8 +186,8 @@ pub spec fn is_updated(
 }
 
 proof fn change_keeps_agreement(
-  after: Active,
-  before: Active,
+  after: Working,
+  before: Working,
   customer: Str,
   history: [Change],
   longer: [Change],
@@ -243,7 +245,7 @@ pub proof fn change_keeps_validity(
   require after.changes.differs_only_at(before.changes, (customer, number))
   require after.changes.row((customer, number)) == change
   require are_signed_out(signed_out, change, history, thefts)
-  require is_updated(after.active, before.active, customer, change, number, signed_out)
+  require is_updated(after.working, before.working, customer, change, number, signed_out)
   require is_backed(change.proofs, change.need, history, thefts)
     and meaning.has_fitting_need(change)
     and confirms_what_worked(change, before, customer)
@@ -252,14 +254,14 @@ pub proof fn change_keeps_validity(
   claim is_valid(after) and is_applied(after, before, customer, change)
   claim stored.works(after, customer, number) == (change.action is :add)
 
-  prove is_valid_for(before.changes, before.reports, before.active, customer)
+  prove is_valid_for(before.changes, before.reports, before.working, customer)
   prove has_no_gaps(after.changes, customer)
   prove if change.confirms is some(older) { stored.works(before, customer, older) }
   stays_well_kept(history, stored.history(after.changes, customer), change)
   what_works_after(history, stored.history(after.changes, customer), thefts, change)
   change_keeps_agreement(
-    after.active,
-    before.active,
+    after.working,
+    before.working,
     customer,
     history,
     stored.history(after.changes, customer),
@@ -267,13 +269,13 @@ pub proof fn change_keeps_validity(
     change,
     signed_out,
   )
-  prove is_valid_for(after.changes, after.reports, after.active, customer)
+  prove is_valid_for(after.changes, after.reports, after.working, customer)
   prove every other: Text {
     if other != customer {
-      is_valid_for(after.changes, after.reports, after.active, other)
+      is_valid_for(after.changes, after.reports, after.working, other)
     }
   } by {
-    prove is_valid_for(before.changes, before.reports, before.active, other)
+    prove is_valid_for(before.changes, before.reports, before.working, other)
     same_history(before.changes, after.changes, other)
   }
 }
@@ -289,8 +291,8 @@ spec fn has_key(history: [Change], n: Int, customer: Str, key: (Text, Text, Text
 
 // `after` is `before` without the rows of the removed credentials, and with those of the restored.
 pub spec fn is_unwound(
-  after: Active,
-  before: Active,
+  after: Working,
+  before: Working,
   customer: Str,
   history: [Change],
   removed: [Int],
@@ -324,8 +326,8 @@ proof fn same_thefts(a: Reports, b: Reports, customer: Str, size: Int) {
 }
 
 proof fn report_keeps_agreement(
-  after: Active,
-  before: Active,
+  after: Working,
+  before: Working,
   customer: Str,
   history: [Change],
   known: [Theft],
@@ -355,28 +357,29 @@ pub proof fn report_keeps_validity(before: State, after: State, customer: Str, r
 
   require stored.is_outcome(report.outcome, before, customer, report.thefts)
   require is_unwound(
-    after.active, before.active, customer, history, report.outcome.removed, report.outcome.restored,
+    after.working, before.working, customer, history, report.outcome.removed,
+    report.outcome.restored,
   )
 
   claim is_valid(after)
   claim every n: Int {
-    stored.works(after, customer, n) == meaning.is_left(report.outcome, n)
+    stored.works(after, customer, n) == meaning.lists_as_working(report.outcome, n)
   }
 
-  prove is_valid_for(before.changes, before.reports, before.active, customer)
+  prove is_valid_for(before.changes, before.reports, before.working, customer)
   same_thefts(before.reports, after.reports, customer, number)
   prove has_every_report(after.reports, customer)
   prove identical(stored.thefts(after.reports, customer), known + report.thefts)
   report_keeps_agreement(
-    after.active, before.active, customer, history, known, report.thefts, report.outcome,
+    after.working, before.working, customer, history, known, report.thefts, report.outcome,
   )
-  prove is_valid_for(after.changes, after.reports, after.active, customer)
+  prove is_valid_for(after.changes, after.reports, after.working, customer)
   prove every other: Text {
     if other != customer {
-      is_valid_for(after.changes, after.reports, after.active, other)
+      is_valid_for(after.changes, after.reports, after.working, other)
     }
   } by {
-    prove is_valid_for(before.changes, before.reports, before.active, other)
+    prove is_valid_for(before.changes, before.reports, before.working, other)
     same_thefts(before.reports, after.reports, other, before.reports.count_in(:under(other)))
   }
 }
