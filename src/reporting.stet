@@ -7,7 +7,7 @@ import ./holding
 import ./meaning
 import ./state { Report, State, thing_key }
 import ./stored
-import ./unwinding { Outcome }
+import ./unwinding { Effects, Outcome }
 import ./validity { Working, is_unwound, is_valid }
 
 pub type StolenIds = List<Id> where 1 <= it.size <= 20
@@ -45,10 +45,20 @@ fn checked_thefts(
 
 // A report that names a contact only by an id that it had lost would leave the intruder with it.
 // Covering the later id unasked would let an earlier theft time remove fewer credentials.
-fn checked_outcome(history: [Change], known: [Theft], reported: [Theft]) -> Outcome {
+fn checked_outcome(
+  state: State,
+  customer: Str,
+  history: [Change],
+  known: [Theft],
+  reported: [Theft],
+  hold_exposed: Bool,
+) -> Outcome {
+  proved require history == stored.history(state.changes, customer)
+  proved require known == stored.thefts(state.reports, customer)
   claim succeeds == meaning.covers_every_id(history, known, reported)
   claim if succeeds {
-    meaning.is_outcome(result, history, known, reported) and result.held.is_empty()
+    stored.is_outcome(result, state, customer, reported)
+      and stored.shows_holds(result, state, customer, hold_exposed)
   }
 
   if unwinding.find_missed_id(history, known, reported) is some(number) {
@@ -59,7 +69,7 @@ fn checked_outcome(history: [Change], known: [Theft], reported: [Theft]) -> Outc
     )
   }
 
-  unwinding.unwind(history, known, reported)
+  with_holds(unwinding.unwind(history, known, reported), state, customer, history, hold_exposed)
 }
 
 // Returns the credentials that the report itself holds.
@@ -74,27 +84,29 @@ fn numbers_to_hold(history: [Change], exposed: [Int], hold_exposed: Bool) -> Lis
   exposed.filter(number => history[number].credential.kind is not :identity_document)
 }
 
-// Moves from `active` to `held` whatever is on hold, or will be after the report. `reported` is
-// only for the claims.
+// What works is held if it's on hold, or will be after the report. The rest is active.
 fn with_holds(
-  outcome: Outcome,
+  effects: Effects,
   state: State,
   customer: Str,
   history: [Change],
-  reported: [Theft],
   hold_exposed: Bool,
 ) -> Outcome {
   proved require history == stored.history(state.changes, customer)
-  proved require stored.is_outcome(outcome, state, customer, reported) and outcome.held.is_empty()
-  claim stored.is_outcome(result, state, customer, reported)
+  proved require every n in effects.exposed { 0 <= n < history.size }
+  claim identical(result.undone, effects.undone) and identical(result.removed, effects.removed)
+  claim identical(result.restored, effects.restored) and identical(result.exposed, effects.exposed)
+  claim every n: Int {
+    meaning.lists_as_working(result, n) == effects.working.has(n)
+  }
+
   claim stored.shows_holds(result, state, customer, hold_exposed)
 
-  to_hold = Set.of(numbers_to_hold(history, outcome.exposed, hold_exposed))
+  Effects { undone, removed, restored, working, exposed } = effects
+  to_hold = Set.of(numbers_to_hold(history, exposed, hold_exposed))
   var active = List<Int>(), held = List<Int>()
-  for done, number in outcome.active {
-    invariant every n: Int {
-      (active.has(n) or held.has(n)) == outcome.active[..done].has(n)
-    }
+  for done, number in working {
+    invariant every n: Int { (active.has(n) or held.has(n)) == working[..done].has(n) }
 
     if to_hold.has(number) or state.is_on_hold(customer, history[number].credential) {
       held.push(number)
@@ -103,7 +115,7 @@ fn with_holds(
     }
   }
 
-  Outcome { ..outcome, active, held }
+  Outcome { undone, removed, restored, active, held, exposed }
 }
 
 pub data Preview { from: Moment, thefts: List<Theft>, outcome: Outcome }
@@ -130,8 +142,7 @@ pub fn preview(
   var previews = List<Preview>()
   for from in times {
     thefts = checked_thefts(state, customer, ids, from, now)
-    unwound = checked_outcome(history, known, thefts)
-    outcome = with_holds(unwound, state, customer, history, thefts, hold_exposed)
+    outcome = checked_outcome(state, customer, history, known, thefts, hold_exposed)
     previews.push(Preview { from, outcome, thefts })
   }
 
@@ -171,8 +182,7 @@ pub fn report(
 
   thefts = checked_thefts(state, customer, ids, from, tx.now)
   history = state.history(customer)
-  unwound = checked_outcome(history, state.thefts(customer), thefts)
-  outcome = with_holds(unwound, state, customer, history, thefts, hold_exposed)
+  outcome = checked_outcome(state, customer, history, state.thefts(customer), thefts, hold_exposed)
   spec before = state
   apply_outcome(edit state.working, customer, history, outcome)
   filed = Report { at: tx.now, reported_by: tx.user_id, thefts, outcome }

@@ -5,29 +5,36 @@ import ./meaning
 import ./policy
 import ./replay { Replay, find_theft_times, replay }
 
-// Each list has numbers, in order. What works afterwards is either `active` or `held`.
-pub data Outcome {
-  undone: List<Int>,     // changes that stood, and no longer do
-  removed: List<Int>,    // credentials that worked, and no longer do
-  restored: List<Int>,   // credentials that work again
-  active: List<Int>,     // credentials that work, and aren't on hold
-  held: List<Int> = [],  // credentials that work, and are on hold
-  exposed: List<Int>,    // those of either that the intruder may have too
+// What a report does, whatever is on hold. Each list has numbers, in order.
+pub data Effects {
+  undone: List<Int>,    // changes that stood, and no longer do
+  removed: List<Int>,   // credentials that worked, and no longer do
+  restored: List<Int>,  // credentials that work again
+  working: List<Int>,   // all that work afterwards
+  exposed: List<Int>,   // those of them that the intruder may have too
 }
 
-// This knows nothing of holds, so all that's left is `active`.
-pub fn unwind(history: [Change], known: [Theft], reported: [Theft]) -> Outcome {
-  claim meaning.is_outcome(result, history, known, reported) and result.held.is_empty()
+// The same as it's saved and sent, with `working` split into `active` and `held`.
+pub data Outcome {
+  undone: List<Int>,
+  removed: List<Int>,
+  restored: List<Int>,
+  active: List<Int>,
+  held: List<Int> = [],
+  exposed: List<Int>,
+}
 
+// `reporting.checked_outcome` claims what each list has.
+pub fn unwind(history: [Change], known: [Theft], reported: [Theft]) -> Effects {
   thefts = known + reported
   (before, after) = (replay(history, known), replay(history, thefts))
   restored = numbers_where(history.size, n => after.works[n] and not before.works[n])
   is_at_risk = find_at_risk(history, known, reported, after, Set.of(restored))
-  Outcome {
+  Effects {
     undone: numbers_where(history.size, n => before.stands[n] and not after.stands[n]),
     removed: numbers_where(history.size, n => before.works[n] and not after.works[n]),
     restored,
-    active: numbers_where(history.size, n => after.works[n]),
+    working: numbers_where(history.size, n => after.works[n]),
     exposed: numbers_where(history.size, n => after.works[n] and is_at_risk[n]),
   }
 }

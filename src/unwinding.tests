@@ -44,8 +44,8 @@ fn Story.ids(self, numbers: [Int]) -> Text {
 
 // Says what's removed and then what's restored, as in "a b / c".
 fn Story.unwound(self, id: Str, second: Int, known: [Theft] = []) -> Text {
-  outcome = unwind(@changes, known, [@theft(id, second)])
-  "{@ids(outcome.removed)} / {@ids(outcome.restored)}".trim()
+  effects = unwind(@changes, known, [@theft(id, second)])
+  "{@ids(effects.removed)} / {@ids(effects.restored)}".trim()
 }
 
 // The next change is at second 5.
@@ -131,16 +131,16 @@ test "a password that the intruder presented is restored, and pointed out" {
   var story = enrolled()
   story.add("theirs", :password, ["web", "password"])
   expect story.unwound("web", 5) == "web theirs / password"
-  outcome = unwind(story.changes, [], [story.theft("web", 5)])
-  expect story.ids(outcome.exposed) == "password" and outcome.undone == [5]
+  effects = unwind(story.changes, [], [story.theft("web", 5)])
+  expect story.ids(effects.exposed) == "password" and effects.undone == [5]
 }
 
 test "a restored number is pointed out if the intruder presented it under a later id" {
   var story = enrolled()
   story.add("again", :phone, ["web"], name: "phone")
   story.add("theirs", :session, ["password", "again"])
-  outcome = unwind(story.changes, [], [story.theft("web", 5)])
-  expect story.ids(outcome.restored) == "phone" and story.ids(outcome.exposed) == "password phone"
+  effects = unwind(story.changes, [], [story.theft("web", 5)])
+  expect story.ids(effects.restored) == "phone" and story.ids(effects.exposed) == "password phone"
 }
 
 test "a number that the intruder presented isn't pointed out once the customer has added it again" {
@@ -158,9 +158,9 @@ test "what a session was opened with is pointed out if it was stolen from the st
     (4, "", ""),
   )
   theft = story.theft("web", second)
-  outcome = unwind(story.changes, [], [theft])
-  expect story.ids(outcome.exposed) == exposed
-  expect story.ids(outcome.removed) == "web" and outcome.undone == []
+  effects = unwind(story.changes, [], [theft])
+  expect story.ids(effects.exposed) == exposed
+  expect story.ids(effects.removed) == "web" and effects.undone == []
 
   // Later reports go on pointing it out.
   expect story.ids(unwind(story.changes, [theft], [story.theft("app", 5)]).exposed) == shown
@@ -174,7 +174,7 @@ test "a number's theft exposes what added its earlier ids, and not what revoked 
   expect story.ids(unwind(story.changes, [], [story.theft("again", second)]).exposed) == exposed
 }
 
-test "an empty history comes to nothing" { expect unwind([], [], []).active == [] }
+test "an empty history comes to nothing" { expect unwind([], [], []).working == [] }
 
 // This takes about a second. Comparing each proof with each theft would run past the time limit.
 test "thousands of earlier thefts don't hold up the next report" {
@@ -186,6 +186,6 @@ test "thousands of earlier thefts don't hold up the next report" {
     known.push(Theft { number, credential, from: Moment.epoch() })
   }
 
-  outcome = unwind(story.changes, known, [story.theft("app", 5)])
-  expect story.ids(outcome.active) == "passport password phone web tablet"
+  effects = unwind(story.changes, known, [story.theft("app", 5)])
+  expect story.ids(effects.working) == "passport password phone web tablet"
 }
