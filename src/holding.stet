@@ -51,7 +51,7 @@ pub fn release(edit state: State, tx: Tx, customer: Str, ids: List<Id>?) {
   claim if succeeds {
     every key: (Text, Text, Text) {
       is_lifted = if ids is some(named) {
-        is_named(old state, customer, named, key)
+        is_key_of_ids(old state, customer, named, key)
       } else {
         key.0 == customer
       }
@@ -82,7 +82,7 @@ pub fn release(edit state: State, tx: Tx, customer: Str, ids: List<Id>?) {
 }
 
 // The key is that of one of the customer's credentials with these ids.
-spec fn is_named(state: State, customer: Str, ids: [Id], key: (Text, Text, Text)) -> Bool {
+spec fn is_key_of_ids(state: State, customer: Str, ids: [Id], key: (Text, Text, Text)) -> Bool {
   any n: Int {
     state.changes.row((customer, n)) is some(added)
       and added.action is :add
@@ -102,7 +102,7 @@ spec fn is_holdable(state: State, customer: Str, key: (Text, Text, Text)) -> Boo
 
 spec fn is_chosen(state: State, customer: Str, ids: List<Id>?, key: (Text, Text, Text)) -> Bool {
   if ids is some(named) {
-    is_named(state, customer, named, key)
+    is_key_of_ids(state, customer, named, key)
   } else {
     is_holdable(state, customer, key)
   }
@@ -162,7 +162,7 @@ fn holdable_credentials(state: State, customer: Str) -> List<Credential> {
 fn checked_credentials(state: State, customer: Str, ids: [Id]) -> List<Credential> {
   claim if succeeds {
     every key: (Text, Text, Text) {
-      is_named(state, customer, ids, key)
+      is_key_of_ids(state, customer, ids, key)
         == any credential in result { stored.is_key(key, customer, credential) }
     }
   }

@@ -106,62 +106,80 @@ pub spec fn works(history: [Change], thefts: [Theft], n: Int) -> Bool {
     and not was_signed_out(history, n)
 }
 
+// ## What's exposed
+
+// The intruder may have credential n too, so an outcome lists it as exposed if it works.
+pub spec fn is_exposed(history: [Change], known: [Theft], reported: [Theft], n: Int) -> Bool {
+  decreases (n, 1)
+
+  thefts = known + reported
+  0 <= n < history.size
+    and (was_presented_by_intruder(history, thefts, n)
+      or is_named_in_report(reported, history[n])
+      or is_restored_after_report(history, known, reported, n)
+      or was_opened_with_stolen_device(history, thefts, history[n])
+      or if stands(history, thefts, n) {
+        was_added_with_exposed_proofs(history, known, reported, n)
+      } else {
+        // As for taint, a confirmation that's undone is taken for the id that it confirmed.
+        history[n].confirms is some(older)
+          and older < n
+          and is_exposed(history, known, reported, older)
+      })
+}
+
+// Credential n was presented in one of the intruder's changes, under its own id or a later one.
+pub spec fn was_presented_by_intruder(history: [Change], thefts: [Theft], n: Int) -> Bool {
+  0 <= n and any m in n..history.size {
+    is_same_thing(history[m], history[n]) and any c in 0..history.size {
+      was_made_by_intruder(history, thefts, c) and history[c].proofs.has(m)
+    }
+  }
+}
+
 // The intruder probably made change c. Either one of its proofs was tainted, or it added a
 // credential that was stolen from the start.
-pub spec fn is_suspect(history: [Change], thefts: [Theft], c: Int) -> Bool {
+pub spec fn was_made_by_intruder(history: [Change], thefts: [Theft], c: Int) -> Bool {
   0 <= c < history.size
     and ((any p in history[c].proofs { is_tainted(history, thefts, p, history[c].at) })
       or (history[c].action is :add and was_stolen_by(history, thefts, c, history[c].at)))
 }
 
 // One of these thefts is of the same thing as the change, under whichever id.
-pub spec fn is_named(thefts: [Theft], change: Change) -> Bool {
+spec fn is_named_in_report(thefts: [Theft], change: Change) -> Bool {
   any theft in thefts {
     change.credential.kind == theft.credential.kind
       and change.credential.name == theft.credential.name
   }
 }
 
-// Credential n was presented in a suspect change, under its own id or a later one.
-pub spec fn was_shown(history: [Change], thefts: [Theft], n: Int) -> Bool {
-  0 <= n and any m in n..history.size {
-    is_same_thing(history[m], history[n])
-      and any c in 0..history.size { is_suspect(history, thefts, c) and history[c].proofs.has(m) }
-  }
+// The new report restores credential n, and an earlier one named it.
+spec fn is_restored_after_report(
+  history: [Change],
+  known: [Theft],
+  reported: [Theft],
+  n: Int,
+) -> Bool {
+  works(history, known + reported, n)
+    and not works(history, known, n)
+    and is_named_in_report(known, history[n])
 }
 
 // The change is of a session that was opened with a device that's stolen, from whatever time.
-pub spec fn is_on_stolen_device(history: [Change], thefts: [Theft], change: Change) -> Bool {
+spec fn was_opened_with_stolen_device(history: [Change], thefts: [Theft], change: Change) -> Bool {
   change.credential.kind is :session and any p in change.proofs {
     was_stolen(history, thefts, p) and history[p].credential.kind is :device
   }
 }
 
-// The intruder may have credential n, so it's exposed if it works. As for taint, a confirmation
-// that's undone is taken for the id that it confirmed.
-pub spec fn is_at_risk(history: [Change], known: [Theft], reported: [Theft], n: Int) -> Bool {
-  decreases (n, 1)
-
-  thefts = known + reported
-  0 <= n < history.size
-    and (is_named(reported, history[n])
-      or (is_named(known, history[n])
-        and works(history, thefts, n)
-        and not works(history, known, n))
-      or was_shown(history, thefts, n)
-      or is_on_stolen_device(history, thefts, history[n])
-      or if stands(history, thefts, n) {
-        could_be_theirs(history, known, reported, n)
-      } else {
-        history[n].confirms is some(older)
-          and older < n
-          and is_at_risk(history, known, reported, older)
-      })
-}
-
-// Change n was made since the new report's time, and those of its proofs that are at risk were
+// Change n was made since the new report's time, and those of its proofs that are exposed were
 // enough for it. Neither it nor they can be of an identity document.
-pub spec fn could_be_theirs(history: [Change], known: [Theft], reported: [Theft], n: Int) -> Bool {
+pub spec fn was_added_with_exposed_proofs(
+  history: [Change],
+  known: [Theft],
+  reported: [Theft],
+  n: Int,
+) -> Bool {
   decreases (n, 0)
 
   0 <= n < history.size
@@ -172,11 +190,13 @@ pub spec fn could_be_theirs(history: [Change], known: [Theft], reported: [Theft]
         kind is not :identity_document and any p in history[n].proofs {
           0 <= p < n
             and history[p].credential.kind == kind
-            and is_at_risk(history, known, reported, p)
+            and is_exposed(history, known, reported, p)
         }
       }
     }
 }
+
+// ## What a report comes to
 
 pub spec fn lists_as_working(outcome: Outcome, n: Int) -> Bool {
   outcome.active.has(n) or outcome.held.has(n)
@@ -196,7 +216,7 @@ pub spec fn is_outcome(
       and outcome.restored.has(n) == (works(history, thefts, n) and not works(history, known, n))
       and lists_as_working(outcome, n) == works(history, thefts, n)
       and outcome.exposed.has(n)
-        == (lists_as_working(outcome, n) and is_at_risk(history, known, reported, n))
+        == (lists_as_working(outcome, n) and is_exposed(history, known, reported, n))
   }
 }
 
@@ -217,6 +237,8 @@ pub spec fn is_id_before_theft(change: Change, thefts: [Theft]) -> Bool {
       and change.credential.name == theft.credential.name
   }
 }
+
+// ## What's stored
 
 // Only an identity document, the end of a session and a used-up sheet need no proof, and they never
 // need one. Nothing but a sheet is used up.

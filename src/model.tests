@@ -122,30 +122,32 @@ fn Account.with_earlier_ids(self, item: Item) -> List<Item> {
   @items[..=at].filter(other => other.kind == item.kind and other.thing == item.thing)
 }
 
-// `suspect` has what the intruder showed or found open, `undone` the numbers of the events that
-// wouldn't have been accepted, and `tainted` each event's proofs that didn't count.
+// `exposed` has just what the intruder presented and what was opened with a stolen device. `undone`
+// has the numbers of the events that wouldn't have been accepted, and `tainted` each event's proofs
+// that didn't count.
 pub data Relived {
   working: List<Item>,
-  suspect: List<Item>,
+  exposed: List<Item>,
   undone: List<Int>,
   tainted: List<List<Item>>,
 }
 
 pub fn Account.relived(self) -> Relived {
-  var working = List<Item>(), suspect = List<Item>(), undone = List<Int>()
+  var working = List<Item>(), exposed = List<Item>(), undone = List<Int>()
   var tainted = List<List<Item>>()
   for number, event in @events {
     Attempt { is_addition, item, proofs, .. } = event.attempt
     trusted = proofs.filter(proof => @is_trusted(proof, event.at, working))
     tainted.push(proofs.filter(proof => not trusted.has(proof)))
-    is_theirs = is_addition and @stolen.any(((id, from)) => id == item.id and from <= event.at)
-    if trusted != proofs or is_theirs {
-      suspect.append(proofs.flat_map(proof => @with_earlier_ids(proof)))
+    is_stolen_from_start =
+      is_addition and @stolen.any(((id, from)) => id == item.id and from <= event.at)
+    if trusted != proofs or is_stolen_from_start {
+      exposed.append(proofs.flat_map(proof => @with_earlier_ids(proof)))
     }
 
-    is_on_stolen_device =
+    has_stolen_device =
       proofs.any(proof => proof.kind is :device and @stolen.any(((id, _)) => id == proof.id))
-    if is_addition and item.kind is :session and is_on_stolen_device { suspect.push(item) }
+    if is_addition and item.kind is :session and has_stolen_device { exposed.push(item) }
 
     // A session that has ended never works again, whoever ended it.
     working.retain(other => not event.ended_sessions.has(other))
@@ -161,7 +163,7 @@ pub fn Account.relived(self) -> Relived {
   }
 
   working.retain(item => not @stolen.any(((id, _)) => id == item.id))
-  Relived { working, suspect, undone, tainted }
+  Relived { working, exposed, undone, tainted }
 }
 
 // An id that the bank would never have added is taken for the one that it confirmed.
@@ -211,7 +213,7 @@ fn Account.exposed(self, alarm: Alarm) -> List<Item> {
   relived = reported.relived()
   worked = @working()
   ever_stolen = @items.filter(item => reported.stolen.any(((id, _)) => id == item.id))
-  var theirs = relived.suspect + @items.filter(item => {
+  var exposed = relived.exposed + @items.filter(item => {
     is_restored = relived.working.has(item) and not worked.has(item)
     named = if is_restored { ever_stolen } else { alarm.stolen }
     named.any(it => it.kind == item.kind and it.thing == item.thing)
@@ -220,15 +222,15 @@ fn Account.exposed(self, alarm: Alarm) -> List<Item> {
   for number, event in @events {
     Attempt { is_addition, item, proofs, .. } = event.attempt
     if not is_addition or item.kind is :identity_document { continue }
-    usable = proofs.filter(proof => theirs.has(proof) and proof.kind is not :identity_document)
+    usable = proofs.filter(proof => exposed.has(proof) and proof.kind is not :identity_document)
     if relived.undone.has(number) {
-      if @confirmed.get(item) is some(older) and theirs.has(older) { theirs.push(item) }
+      if @confirmed.get(item) is some(older) and exposed.has(older) { exposed.push(item) }
     } else if event.at >= alarm.from and meets(event.ways, usable) {
-      theirs.push(item)
+      exposed.push(item)
     }
   }
 
-  relived.working.filter(item => theirs.has(item))
+  relived.working.filter(item => exposed.has(item))
 }
 
 pub fn Account.report(edit self, alarm: Alarm) {

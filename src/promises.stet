@@ -237,7 +237,7 @@ pub proof fn identity_documents_are_kept(case: Case, n: Int) {
 
 // The intruder made change m, and presented credential p for it. If that still works, even as the
 // same contact under its earlier id n, staff are told.
-pub proof fn what_the_intruder_showed_is_exposed(case: Case, m: Int, p: Int, n: Int) {
+pub proof fn what_the_intruder_presented_is_exposed(case: Case, m: Int, p: Int, n: Int) {
   require case.is_real() and case.outcome.undone.has(m) and 0 <= n <= p < m < case.history.size
   require case.history[m].proofs.has(p) and is_same_thing(case.history[p], case.history[n])
 
