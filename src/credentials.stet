@@ -24,9 +24,8 @@ pub table Kind      | is_single: Bool | is_proof: Bool {
 // A contact's number or address, or a label for any other credential, such as "Olena's tablet".
 pub type Detail = Text where 1 <= it.size <= 500
 
-// Two credentials with the same kind and name are the same thing in the world. A contact's name is
-// its number or address, since that can be added again under a new id. Any other's is its id.
-// A stored contact keeps the name that it first had, which may not be the one that `new` gives now.
+// A contact's name is its number or address, since that can be added again under a new id. Any
+// other's is its id.
 pub data Credential { id: Id, kind: Kind, name: Text, detail: Detail? }
 
 // Returns none for a contact whose detail is missing or malformed.
@@ -68,9 +67,10 @@ fn address_name(address: Str) -> Text? {
   if name.is_empty() { none } else { name }
 }
 
-pub fn Credential.is_same_thing(self, other: Credential) -> Bool {
-  @kind == other.kind and @name == other.name
-}
+// What a credential is in the world, under whichever id. Revocations, thefts and holds are of that.
+pub data Thing { kind: Kind, name: Str }
+
+pub fn Credential.thing(self) -> Thing { Thing { kind: @kind, name: @name } }
 
 pub fn Credential.is_same_contact_today(self, other: Credential) -> Bool {
   @kind == other.kind and @name_today() is some(name) and other.name_today() == name

@@ -1,6 +1,6 @@
 // The rules for what's exposed, which means that the intruder may have it too. They have the same
 // names and order here as in README.md and in meaning.stet.
-import ./credentials { Kind }
+import ./credentials { Kind, Thing }
 import ./history { Change, Theft }
 import ./meaning
 import ./policy
@@ -32,7 +32,7 @@ pub fn find_exposed(
   claim every n in 0..history.size { result[n] == meaning.is_exposed(history, known, reported, n) }
 
   was_presented_by_intruder = find_presented_by_intruder(history, known + reported, after)
-  reported_before = Set.of(known.map(theft => (theft.credential.kind, copy theft.credential.name)))
+  reported_before = Set.of(known.map(theft => theft.credential.thing()))
   var is_exposed = List<Bool>()
   for number, change in history {
     invariant every n in 0..number {
@@ -65,15 +65,14 @@ fn find_presented_by_intruder(history: [Change], thefts: [Theft], after: Replay)
   }
 
   proofs = proofs_of_intruder(history, thefts, after)
-  var was_presented = List.filled(history.size, false), things = Set<(Kind, Text)>()
+  var was_presented = List.filled(history.size, false), things = Set<Thing>()
   for number, change in reverse history {
-    invariant every t: (Kind, Text) {
-      things.has(t) == any m in number..history.size {
-        proofs.has(m) and history[m].credential.kind == t.0 and history[m].credential.name == t.1
-      }
+    invariant every t: Thing {
+      things.has(t)
+        == any m in number..history.size { proofs.has(m) and history[m].credential.thing() == t }
     }
 
-    thing = (change.credential.kind, copy change.credential.name)
+    thing = change.credential.thing()
     if proofs.has(number) { things.add(thing) }
     was_presented[number] = things.has(thing)
   }
@@ -113,19 +112,18 @@ fn proofs_of_intruder(history: [Change], thefts: [Theft], after: Replay) -> Set<
 
 // What's named stops working, so an outcome lists only a contact that has been given a later id.
 fn is_named_in_report(reported: [Theft], change: Change) -> Bool {
-  reported.any(theft => theft.credential.is_same_thing(change.credential))
+  reported.any(theft => theft.credential.thing() == change.credential.thing())
 }
 
 // ## 3. Restored after a report
 
 fn is_restored_after_report(
   restored: Set<Int>,
-  reported_before: Set<(Kind, Text)>,
+  reported_before: Set<Thing>,
   number: Int,
   change: Change,
 ) -> Bool {
-  restored.has(number)
-    and reported_before.has((change.credential.kind, copy change.credential.name))
+  restored.has(number) and reported_before.has(change.credential.thing())
 }
 
 // ## 4. Opened with a stolen device

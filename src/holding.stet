@@ -2,7 +2,7 @@
 import error
 import server/saved_state { Tx }
 import ./credentials { Credential, Id }
-import ./state { HoldAction, HoldEntry, State, thing_key }
+import ./state { HoldAction, HoldEntry, State, ThingKey, thing_key }
 import ./stored
 import ./validity { is_valid }
 
@@ -10,7 +10,7 @@ import ./validity { is_valid }
 pub fn hold(edit state: State, tx: Tx, customer: Str, ids: List<Id>?) {
   claim if succeeds { is_entered(state, old state, tx, customer, :hold, ids) }
   claim if succeeds and is_valid(old state) {
-    every key: (Text, Text, Text) {
+    every key: ThingKey {
       (state.on_hold.row(key) is not none)
         == ((old state).on_hold.row(key) is not none or is_chosen(old state, customer, ids, key))
     }
@@ -35,7 +35,7 @@ pub fn put_on_hold(
   ids: List<Id>?,
 ) {
   claim is_entered(state, old state, tx, customer, :hold, ids)
-  claim every key: (Text, Text, Text) {
+  claim every key: ThingKey {
     (state.on_hold.row(key) is not none)
       == ((old state).on_hold.row(key) is not none
         or any credential in credentials { stored.is_key(key, customer, credential) })
@@ -49,7 +49,7 @@ pub fn put_on_hold(
 pub fn release(edit state: State, tx: Tx, customer: Str, ids: List<Id>?) {
   claim if succeeds { is_entered(state, old state, tx, customer, :release, ids) }
   claim if succeeds {
-    every key: (Text, Text, Text) {
+    every key: ThingKey {
       is_lifted = if ids is some(named) {
         is_key_of_ids(old state, customer, named, key)
       } else {
@@ -82,7 +82,7 @@ pub fn release(edit state: State, tx: Tx, customer: Str, ids: List<Id>?) {
 }
 
 // The key is that of one of the customer's credentials with these ids.
-spec fn is_key_of_ids(state: State, customer: Str, ids: [Id], key: (Text, Text, Text)) -> Bool {
+spec fn is_key_of_ids(state: State, customer: Str, ids: [Id], key: ThingKey) -> Bool {
   any n: Int {
     state.changes.row((customer, n)) is some(added)
       and added.action is :add
@@ -92,7 +92,7 @@ spec fn is_key_of_ids(state: State, customer: Str, ids: [Id], key: (Text, Text, 
 }
 
 // The key is that of an active credential, other than an identity document.
-spec fn is_holdable(state: State, customer: Str, key: (Text, Text, Text)) -> Bool {
+spec fn is_holdable(state: State, customer: Str, key: ThingKey) -> Bool {
   any n, added in stored.history(state.changes, customer) {
     stored.is_active(state, customer, n)
       and added.credential.kind is not :identity_document
@@ -100,7 +100,7 @@ spec fn is_holdable(state: State, customer: Str, key: (Text, Text, Text)) -> Boo
   }
 }
 
-spec fn is_chosen(state: State, customer: Str, ids: List<Id>?, key: (Text, Text, Text)) -> Bool {
+spec fn is_chosen(state: State, customer: Str, ids: List<Id>?, key: ThingKey) -> Bool {
   if ids is some(named) {
     is_key_of_ids(state, customer, named, key)
   } else {
@@ -132,7 +132,7 @@ fn enter(edit state: State, tx: Tx, customer: Str, action: HoldAction, ids: List
 
 fn holdable_credentials(state: State, customer: Str) -> List<Credential> {
   claim if is_valid(state) {
-    every key: (Text, Text, Text) {
+    every key: ThingKey {
       is_holdable(state, customer, key)
         == any credential in result { stored.is_key(key, customer, credential) }
     }
@@ -161,7 +161,7 @@ fn holdable_credentials(state: State, customer: Str) -> List<Credential> {
 
 fn checked_credentials(state: State, customer: Str, ids: [Id]) -> List<Credential> {
   claim if succeeds {
-    every key: (Text, Text, Text) {
+    every key: ThingKey {
       is_key_of_ids(state, customer, ids, key)
         == any credential in result { stored.is_key(key, customer, credential) }
     }

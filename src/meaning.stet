@@ -1,21 +1,23 @@
 // What a history means, in the spec's terms. Only claims use these, and they call none of the code
 // that they judge.
-import ./credentials { Kind }
+import ./credentials { Credential, Kind, Thing }
 import ./history { Action, Change, Theft }
 import ./policy { Need }
 import ./replay { Taint }
 import ./unwinding { Outcome }
 
-pub spec fn is_same_thing(a: Change, b: Change) -> Bool {
-  a.credential.kind == b.credential.kind and a.credential.name == b.credential.name
+// What a credential is in the world, under whichever id.
+pub spec fn thing(credential: Credential) -> Thing {
+  Thing { kind: credential.kind, name: credential.name }
 }
+
+pub spec fn is_same_thing(a: Credential, b: Credential) -> Bool { thing(a) == thing(b) }
 
 // The theft names credential n, or the same contact under a later id.
 pub spec fn is_about(theft: Theft, history: [Change], n: Int) -> Bool {
   0 <= n < history.size
     and n <= theft.number
-    and history[n].credential.kind == theft.credential.kind
-    and history[n].credential.name == theft.credential.name
+    and is_same_thing(history[n].credential, theft.credential)
 }
 
 pub spec fn was_stolen(history: [Change], thefts: [Theft], n: Int) -> Bool {
@@ -80,7 +82,7 @@ pub spec fn are_taints(taints: [Taint], history: [Change], thefts: [Theft]) -> B
 // The later change revokes or displaces what the earlier one added.
 pub spec fn ends(later: Change, added: Change) -> Bool {
   match later.action {
-    :revoke | :use_up => is_same_thing(later, added)
+    :revoke | :use_up => is_same_thing(later.credential, added.credential)
     :add => later.credential.kind == added.credential.kind and added.credential.kind.is_single
   }
 }
@@ -131,7 +133,7 @@ pub spec fn is_exposed(history: [Change], known: [Theft], reported: [Theft], n: 
 // Credential n was presented in one of the intruder's changes, under its own id or a later one.
 pub spec fn was_presented_by_intruder(history: [Change], thefts: [Theft], n: Int) -> Bool {
   0 <= n and any m in n..history.size {
-    is_same_thing(history[m], history[n]) and any c in 0..history.size {
+    is_same_thing(history[m].credential, history[n].credential) and any c in 0..history.size {
       was_made_by_intruder(history, thefts, c) and history[c].proofs.has(m)
     }
   }
@@ -147,10 +149,7 @@ pub spec fn was_made_by_intruder(history: [Change], thefts: [Theft], c: Int) -> 
 
 // One of these thefts is of the same thing as the change, under whichever id.
 spec fn is_named_in_report(thefts: [Theft], change: Change) -> Bool {
-  any theft in thefts {
-    change.credential.kind == theft.credential.kind
-      and change.credential.name == theft.credential.name
-  }
+  any theft in thefts { is_same_thing(change.credential, theft.credential) }
 }
 
 // The new report restores credential n, and an earlier one named it.
@@ -232,9 +231,7 @@ pub spec fn covers_every_id(history: [Change], known: [Theft], reported: [Theft]
 
 pub spec fn is_id_before_theft(change: Change, thefts: [Theft]) -> Bool {
   change.action is :add and any theft in thefts {
-    change.at < theft.from
-      and change.credential.kind == theft.credential.kind
-      and change.credential.name == theft.credential.name
+    change.at < theft.from and is_same_thing(change.credential, theft.credential)
   }
 }
 
@@ -257,7 +254,9 @@ pub spec fn has_fitting_need(change: Change) -> Bool {
 pub spec fn confirms_same_thing(history: [Change], n: Int) -> Bool {
   0 <= n < history.size
     and if history[n].confirms is some(older) {
-      0 <= older < n and history[older].action is :add and is_same_thing(history[older], history[n])
+      0 <= older < n
+        and history[older].action is :add
+        and is_same_thing(history[older].credential, history[n].credential)
     }
 }
 

@@ -7,8 +7,10 @@ import ./credentials { Kind }
 import ./policy { Policy, Ways }
 import ./sign_in { Prospects, Reach, Way }
 
-// `thing` is a contact's number or address, or any other credential's id.
-pub data Item { id: Text, kind: Kind, thing: Text }
+// `name` is a contact's number or address, or any other credential's id.
+pub data Item { id: Text, kind: Kind, name: Text }
+
+fn Item.is_same_thing(self, other: Item) -> Bool { @kind == other.kind and @name == other.name }
 
 const ukrainian_number = "+380671234567"
 
@@ -82,7 +84,7 @@ pub fn Account.record(edit self, policy: Policy, attempt: Attempt, at: Moment) {
   item = attempt.item
   if attempt.is_addition {
     for other in @working() {
-      if other.kind == item.kind and other.thing == item.thing { @confirmed[item] = other }
+      if other.is_same_thing(item) { @confirmed[item] = other }
     }
 
     @items.push(item)
@@ -111,7 +113,7 @@ pub fn Account.has_old_id(self, stolen: [Item], from: Moment) -> Bool {
   for number, event in @events {
     Attempt { is_addition, item, .. } = event.attempt
     if not is_addition or event.at >= from or undone.has(number) or covered.has(item) { continue }
-    if stolen.any(other => other.kind == item.kind and other.thing == item.thing) { return true }
+    if stolen.any(other => other.is_same_thing(item)) { return true }
   }
 
   false
@@ -119,7 +121,7 @@ pub fn Account.has_old_id(self, stolen: [Item], from: Moment) -> Bool {
 
 fn Account.with_earlier_ids(self, item: Item) -> List<Item> {
   at = @items.find(item) else panic("it isn't one of the customer's")
-  @items[..=at].filter(other => other.kind == item.kind and other.thing == item.thing)
+  @items[..=at].filter(other => other.is_same_thing(item))
 }
 
 // `exposed` has just what the intruder presented and what was opened with a stolen device. `undone`
@@ -158,7 +160,7 @@ pub fn Account.relived(self) -> Relived {
       working.retain(other => has_many or other.kind != item.kind)
       working.push(item)
     } else {
-      working.retain(other => other.kind != item.kind or other.thing != item.thing)
+      working.retain(other => not other.is_same_thing(item))
     }
   }
 
@@ -178,9 +180,7 @@ pub fn Account.working(self) -> List<Item> { @relived().working }
 pub fn Account.active(self) -> List<Item> { @working().filter(item => not @is_on_hold(item)) }
 pub fn Account.held(self) -> List<Item> { @working().filter(item => @is_on_hold(item)) }
 
-fn Account.is_on_hold(self, item: Item) -> Bool {
-  @on_hold.any(other => other.kind == item.kind and other.thing == item.thing)
-}
+fn Account.is_on_hold(self, item: Item) -> Bool { @on_hold.any(other => other.is_same_thing(item)) }
 
 // A hold or a release that staff ask for. It has no items if it's of all.
 pub data Order { is_hold: Bool, items: List<Item>? }
@@ -195,7 +195,7 @@ pub fn Account.obey(edit self, order: Order) {
     @on_hold.append(items.filter(item => item.kind is not :identity_document))
   } else {
     for item in order.items else copy @on_hold {
-      @on_hold.retain(other => other.kind != item.kind or other.thing != item.thing)
+      @on_hold.retain(other => not other.is_same_thing(item))
     }
   }
 
@@ -216,7 +216,7 @@ fn Account.exposed(self, alarm: Alarm) -> List<Item> {
   var exposed = relived.exposed + @items.filter(item => {
     is_restored = relived.working.has(item) and not worked.has(item)
     named = if is_restored { ever_stolen } else { alarm.stolen }
-    named.any(it => it.kind == item.kind and it.thing == item.thing)
+    named.any(it => it.is_same_thing(item))
   })
 
   for number, event in @events {
@@ -264,9 +264,7 @@ pub fn Account.summary(self, alarm: Alarm) -> Summary {
 }
 
 pub fn Account.prospects(self, policy: Policy, out_of_reach: [Item]) -> Prospects {
-  at_hand = @active().filter(item => {
-    out_of_reach.all(other => other.kind != item.kind or other.thing != item.thing)
-  })
+  at_hand = @active().filter(item => { out_of_reach.all(other => not other.is_same_thing(item)) })
 
   var ways = List<Way>()
   for kinds in policy.sign_in {
@@ -274,7 +272,7 @@ pub fn Account.prospects(self, policy: Policy, out_of_reach: [Item]) -> Prospect
     if not meets([kinds], shown) { continue }
 
     var reach = Reach.anywhere
-    if shown.any(item => item.thing == ukrainian_number) { reach = :with_roaming }
+    if shown.any(item => item.name == ukrainian_number) { reach = :with_roaming }
     if shown.any(item => item.kind is :identity_document) { reach = :at_a_branch }
     steps = kinds.map(kind => sign_in.Step {
       kind,
@@ -379,11 +377,11 @@ fn Account.draw_new_item(self, edit rng: random.Rng) -> Item {
   kinds: List<Kind> = copy Kind.all + [:phone, :phone, :session]
   kind = if @items.is_empty() { :identity_document } else { pick(edit rng, kinds) }
   id = "c{@items.size}"
-  thing: Text = match kind {
+  name: Text = match kind {
     :phone => pick(edit rng, [ukrainian_number, "+48512345678"])
     :email | :address => "home{rng.below(2)}@example.com"
     else => copy id
   }
 
-  Item { id, kind, thing }
+  Item { id, kind, name }
 }

@@ -73,7 +73,7 @@ pub proof fn confirming_gains_nothing(history: [Change], thefts: [Theft], p: Int
 
   claim any n in 0..=p {
     history[n].action is :add
-      and is_same_thing(history[n], history[p])
+      and is_same_thing(history[n].credential, history[p].credential)
       and stands(history, thefts, n)
       and not was_stolen_by(history, thefts, n, at)
   }
@@ -108,7 +108,7 @@ pub proof fn confirming_costs_nothing(
   require not was_stolen_by(history, thefts, n, at)
 
   claim not is_tainted(history, thefts, p, at)
-  claim n <= p and is_same_thing(history[n], history[p])
+  claim n <= p and is_same_thing(history[n].credential, history[p].credential)
 
   if p != n and history[p].confirms is some(older) {
     confirming_costs_nothing(history, thefts, older, n, at)
@@ -172,8 +172,7 @@ pub proof fn stolen_never_works(case: Case, n: Int) {
 // theft began.
 pub proof fn stolen_contact_stops_working(case: Case, theft: Theft, n: Int) {
   require case.is_stored() and case.reported.has(theft) and case.works_after(n)
-  require 0 <= n < case.history.size and case.history[n].credential.kind == theft.credential.kind
-  require case.history[n].credential.name == theft.credential.name
+  require 0 <= n < case.history.size and is_same_thing(case.history[n].credential, theft.credential)
 
   claim case.history[n].at >= theft.from
 
@@ -183,8 +182,7 @@ pub proof fn stolen_contact_stops_working(case: Case, theft: Theft, n: Int) {
 // Nothing that staff report goes on working, under any id, without their being told.
 pub proof fn stolen_contact_is_gone_or_exposed(case: Case, theft: Theft, n: Int) {
   require case.is_real() and case.reported.has(theft) and case.works_after(n)
-  require 0 <= n < case.history.size and case.history[n].credential.kind == theft.credential.kind
-  require case.history[n].credential.name == theft.credential.name
+  require 0 <= n < case.history.size and is_same_thing(case.history[n].credential, theft.credential)
 
   claim case.outcome.exposed.has(n)
 }
@@ -192,8 +190,7 @@ pub proof fn stolen_contact_is_gone_or_exposed(case: Case, theft: Theft, n: Int)
 // Nor does anything that staff have ever reported come back without their being told.
 pub proof fn stolen_contact_is_exposed_if_restored(case: Case, theft: Theft, n: Int) {
   require case.is_real() and case.thefts().has(theft) and case.outcome.restored.has(n)
-  require 0 <= n < case.history.size and case.history[n].credential.kind == theft.credential.kind
-  require case.history[n].credential.name == theft.credential.name
+  require 0 <= n < case.history.size and is_same_thing(case.history[n].credential, theft.credential)
 
   claim case.outcome.exposed.has(n)
 }
@@ -211,7 +208,8 @@ pub proof fn ended_sessions_stay_ended(case: Case, n: Int, m: Int) {
 // had, it isn't undone and the sheet doesn't work.
 pub proof fn used_up_sheets_never_work(history: [Change], thefts: [Theft], n: Int, m: Int) {
   require meaning.is_well_kept(history) and 0 <= n < m < history.size
-  require history[m].action is :use_up and is_same_thing(history[m], history[n])
+  require history[m].action is :use_up
+    and is_same_thing(history[m].credential, history[n].credential)
 
   claim stands(history, thefts, m) and not works(history, thefts, n)
 }
@@ -239,7 +237,8 @@ pub proof fn identity_documents_are_kept(case: Case, n: Int) {
 // same contact under its earlier id n, staff are told.
 pub proof fn what_the_intruder_presented_is_exposed(case: Case, m: Int, p: Int, n: Int) {
   require case.is_real() and case.outcome.undone.has(m) and 0 <= n <= p < m < case.history.size
-  require case.history[m].proofs.has(p) and is_same_thing(case.history[p], case.history[n])
+  require case.history[m].proofs.has(p)
+    and is_same_thing(case.history[p].credential, case.history[n].credential)
 
   claim case.outcome.exposed.has(n) == case.works_after(n)
 }
@@ -252,7 +251,8 @@ pub proof fn what_let_the_intruder_in_is_exposed(case: Case, theft: Theft, p: In
   require case.is_real() and case.thefts().has(theft) and 0 <= n <= p < m < case.history.size
   require case.history[m].action is :add and case.history[m].credential == theft.credential
   require theft.from <= case.history[m].at
-  require case.history[m].proofs.has(p) and is_same_thing(case.history[p], case.history[n])
+  require case.history[m].proofs.has(p)
+    and is_same_thing(case.history[p].credential, case.history[n].credential)
 
   claim case.outcome.exposed.has(n) == case.works_after(n)
 }

@@ -105,7 +105,7 @@ pub fn revoke(edit state: State, tx: Tx, customer: Str, id: Id, proof_ids: [Id])
     every n, earlier in history {
       if stored.works(old state, customer, n) and not stored.works(state, customer, n) {
         stored.was_opened_with((old state).changes, customer, n, id) or any named in history {
-          named.credential.id == id and meaning.is_same_thing(named, earlier)
+          named.credential.id == id and meaning.is_same_thing(named.credential, earlier.credential)
         }
       }
     }
@@ -180,6 +180,10 @@ fn sessions_with(state: State, customer: Str, proof: Int) -> List<Int> {
       if stored.works(state, customer, n) and added.credential.kind is :session {
         any i in 0..rows.size { rows[i].1 == n }
       }
+    } by {
+      spec key = thing_key(customer, added.credential)
+      prove state.working.row(key) == n
+      prove any i in 0..rows.size { rows[i].0 == key }
     }
   }
 

@@ -1,5 +1,5 @@
 // Works out what a history comes to, given the thefts that have been reported.
-import ./credentials { Kind }
+import ./credentials { Kind, Thing }
 import ./history { Change, Theft }
 import ./meaning
 import ./policy
@@ -41,14 +41,13 @@ pub fn replay(history: [Change], thefts: [Theft]) -> Replay {
 pub fn find_theft_times(history: [Change], thefts: [Theft]) -> List<Moment?> {
   claim meaning.are_theft_times(result, history, thefts)
 
-  by_thing = thefts.group_by(theft => (theft.credential.kind, copy theft.credential.name))
+  by_thing = thefts.group_by(theft => theft.credential.thing())
   var times = List<Moment?>()
   for number, change in history {
     invariant times.size == number
     invariant every n in 0..number { meaning.is_theft_time(times[n], history, thefts, n) }
 
-    credential = change.credential
-    if by_thing.get((credential.kind, copy credential.name)) is some(of_thing) {
+    if by_thing.get(change.credential.thing()) is some(of_thing) {
       times.push(earliest_covering(of_thing, number))
     } else {
       times.push(none)
@@ -133,7 +132,7 @@ fn find_working(
   claim every n in 0..history.size { result[n] == meaning.works(history, thefts, n) }
 
   var works = List.filled(history.size, false)
-  var displaced = Set<Kind>(), revoked = Set<(Kind, Text)>(), signed_out = Set<Int>()
+  var displaced = Set<Kind>(), revoked = Set<Thing>(), signed_out = Set<Int>()
   for number, change in reverse history {
     invariant every n in number..history.size { works[n] == meaning.works(history, thefts, n) }
     invariant every k: Kind {
@@ -143,12 +142,9 @@ fn find_working(
         })
     }
 
-    invariant every t: (Kind, Text) {
+    invariant every t: Thing {
       revoked.has(t) == any m in number..history.size {
-        stands[m]
-          and history[m].action is not :add
-          and history[m].credential.kind == t.0
-          and history[m].credential.name == t.1
+        stands[m] and history[m].action is not :add and history[m].credential.thing() == t
       }
     }
 
@@ -160,8 +156,7 @@ fn find_working(
     is_signed_out = signed_out.has(number)
     signed_out.extend(change.ended_sessions)
     if not stands[number] { continue }
-    kind = change.credential.kind
-    thing = (kind, copy change.credential.name)
+    (kind, thing) = (change.credential.kind, change.credential.thing())
     match change.action {
       :add => {
         has_ended = displaced.has(kind) or revoked.has(thing) or is_signed_out

@@ -5,7 +5,7 @@ import ./credentials { Id }
 import ./history { Change, Theft }
 import ./holding
 import ./meaning
-import ./state { Report, State, thing_key }
+import ./state { Report, State, ThingKey, thing_key }
 import ./stored
 import ./unwinding { Effects, Outcome }
 import ./validity { Working, is_unwound, is_valid }
@@ -168,7 +168,7 @@ pub fn report(
   claim if succeeds { stored.leaves_others_alone(state, old state, customer) }
 
   // A report lifts no hold.
-  claim every key: (Text, Text, Text) {
+  claim every key: ThingKey {
     (old state).on_hold.row(key) is none or state.on_hold.row(key) is not none
   }
 

@@ -15,9 +15,9 @@ fn as_ids(items: [Item]) -> List<Id> { items.map(item => Id(item.id)) }
 const upgraded_at = Moment.from_seconds(40)
 
 fn as_credential(item: Item, now: Moment) -> Credential {
-  credential = Credential(Id(item.id), item.kind, Detail(item.thing)) else never
+  credential = Credential(Id(item.id), item.kind, Detail(item.name)) else never
   is_old = now < upgraded_at and item.kind is :phone | :email | :address
-  if is_old { Credential { ..credential, name: "old {item.thing}" } } else { credential }
+  if is_old { Credential { ..credential, name: "old {item.name}" } } else { credential }
 }
 
 fn try_change(edit state: State, edit account: Account, tx: Tx, attempt: Attempt) {

@@ -3,6 +3,7 @@ part sign_in_promises
 
 import json { Json }
 import ./credentials { Credential, Kind }
+import ./meaning
 import ./policy { Need }
 
 // Where a way to sign in can be used, from best to worst.
@@ -20,12 +21,11 @@ pub Prospects is Json { writes_null = true }
 pub fn within_reach(take active: List<Credential>, missing: [Credential]) -> List<Credential> {
   claim every credential: Credential {
     result.has(credential)
-      == ((old active).has(credential) and every other in missing {
-        other.kind != credential.kind or other.name != credential.name
-      })
+      == ((old active).has(credential)
+        and every other in missing { not meaning.is_same_thing(other, credential) })
   }
 
-  active.retain(credential => not missing.any(other => other.is_same_thing(credential)))
+  active.retain(credential => not missing.any(other => other.thing() == credential.thing()))
   active
 }
 

@@ -26,13 +26,12 @@ pub type State {
   // Each customer's reports, in order.
   pub reports: store.Table<(Text, Int), Report> = store.Table(),
 
-  // The numbers of the credentials that work, by `thing_key`. It follows from the tables above, and
-  // is kept so that a sign-in doesn't have to replay them.
-  pub working: store.Table<(Text, Text, Text), Int> = store.Table(),
+  // The numbers of the credentials that work. It follows from the tables above, and is kept
+  // so that a sign-in doesn't have to replay them.
+  pub working: store.Table<ThingKey, Int> = store.Table(),
 
-  // What's on hold, whether or not it works. It's by `thing_key` too, which is the same
-  // for all of a contact's ids.
-  pub on_hold: store.Table<(Text, Text, Text), ()> = store.Table(),
+  // What's on hold, whether or not it works. All of a contact's ids have the same key.
+  pub on_hold: store.Table<ThingKey, ()> = store.Table(),
 
   // Each customer's record of holds and releases, in order.
   pub holds: store.Table<(Text, Int), HoldEntry> = store.Table(),
@@ -73,8 +72,12 @@ pub ChangeIndexes is store.Indexes<(Text, Int), Change> {
   }
 }
 
-pub fn thing_key(customer: Str, credential: Credential) -> (Text, Text, Text) {
-  (customer, credential.kind.name, credential.name)
+// A customer, and the kind and the name of a thing of theirs.
+pub type ThingKey = (Text, Text, Text)
+
+pub fn thing_key(customer: Str, credential: Credential) -> ThingKey {
+  thing = credential.thing()
+  (customer, thing.kind.name, thing.name)
 }
 
 pub fn State.check_customer(self, customer: Str) {
@@ -170,6 +173,10 @@ pub fn State.status(self, customer: Str, number: Int, credential: Credential) ->
   claim if validity.is_valid(self) and stored.is_added(@changes, customer, number, credential) {
     (result is :active) == stored.is_active(self, customer, number)
       and (result is :held) == stored.is_held(self, customer, number)
+  }
+
+  prove if validity.is_valid(self) {
+    validity.is_valid_for(@changes, @reports, @working, customer)
   }
 
   key = thing_key(customer, credential)

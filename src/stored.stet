@@ -3,12 +3,12 @@ import server/store
 import ./credentials { Credential, Id }
 import ./history { Change, Theft }
 import ./meaning
-import ./state { ChangeIndexes, Report, State }
+import ./state { ChangeIndexes, Report, State, ThingKey }
 import ./unwinding { Outcome }
 
 pub type Changes = store.Table<(Text, Int), Change, store.InMemory, ChangeIndexes>
 pub type Reports = store.Table<(Text, Int), Report>
-pub type OnHold = store.Table<(Text, Text, Text), ()>
+pub type OnHold = store.Table<ThingKey, ()>
 
 // The customer's changes, by number.
 pub spec fn history(changes: Changes, customer: Str) -> [Change] {
@@ -87,13 +87,25 @@ pub spec fn works(state: State, customer: Str, n: Int) -> Bool {
   meaning.works(history(state.changes, customer), thefts(state.reports, customer), n)
 }
 
-pub spec fn is_key(key: (Text, Text, Text), customer: Str, credential: Credential) -> Bool {
-  key.0 == customer and key.1 == credential.kind.name and key.2 == credential.name
+// The tables keep the customer's credential under this key, whichever of its ids it has.
+pub spec fn is_key(key: ThingKey, customer: Str, credential: Credential) -> Bool {
+  thing = meaning.thing(credential)
+  key == (customer, thing.kind.name, thing.name)
+}
+
+// The row under that key.
+pub spec fn row_of<V: Copy + Owned>(
+  table: store.Table<ThingKey, V>,
+  customer: Str,
+  credential: Credential,
+) -> V? {
+  thing = meaning.thing(credential)
+  table.row((customer, thing.kind.name, thing.name))
 }
 
 // The credential is on hold, under this id or another.
 pub spec fn is_on_hold(on_hold: OnHold, customer: Str, credential: Credential) -> Bool {
-  on_hold.row((customer, credential.kind.name, credential.name)) is not none
+  row_of(on_hold, customer, credential) is not none
 }
 
 pub spec fn is_held(state: State, customer: Str, n: Int) -> Bool {
@@ -136,7 +148,7 @@ pub spec fn leaves_others_alone(after: State, before: State, customer: Str) -> B
         and after.reports.row(key) == before.reports.row(key)
         and after.holds.row(key) == before.holds.row(key))
   })
-    and every key: (Text, Text, Text) {
+    and every key: ThingKey {
       key.0 == customer
         or (after.working.row(key) == before.working.row(key)
           and after.on_hold.row(key) == before.on_hold.row(key))

@@ -17,7 +17,7 @@ fn try_change(edit account: Account, policy: Policy, attempt: Attempt) {
   Attempt { is_addition, item, proofs, is_used_up } = attempt
   body = json.object().put("proofs", id_list(proofs))
   reply = if is_addition {
-    added = body.put("id", item.id).put("kind", item.kind.name).put("detail", item.thing)
+    added = body.put("id", item.id).put("kind", item.kind.name).put("detail", item.name)
     staff().post(path(account, "credentials"), added.finish())
   } else {
     revoked = if is_used_up { body.put("used_up", true) } else { body }
@@ -117,7 +117,7 @@ fn check_history(account: Account) {
     line = shown.item(account.events.size - 1 - number)
     expect line.at("number").int() == number and time.parse(line.at("at").text()) == event.at
     expect line.at("action").text() == if is_addition { "add" } else { "revoke" }
-    expect line.at("id").text() == item.id and line.at("detail").text() == item.thing
+    expect line.at("id").text() == item.id and line.at("detail").text() == item.name
     expect line.at("needed").decode<List<List<Text>>>()
       == event.ways.map(way => way.map(kind => copy kind.name))
     expect line.at("is_undone").bool() == relived.undone.has(number)

@@ -62,7 +62,7 @@ pub fn find_missed_id(history: [Change], known: [Theft], reported: [Theft]) -> I
 
 fn is_id_before_theft(change: Change, thefts: [Theft]) -> Bool {
   change.action is :add
-    and thefts.any(it => change.at < it.from and it.credential.is_same_thing(change.credential))
+    and thefts.any(it => change.at < it.from and it.credential.thing() == change.credential.thing())
 }
 
 fn numbers_where(size: Size, is_wanted: pure fn(Int) -> Bool) -> List<Int> {

@@ -4,11 +4,11 @@ import ./credentials { Credential }
 import ./history { Change, Theft }
 import ./meaning { ends, is_same_thing, is_tainted, stands, works }
 import ./policy { Need, Policy }
-import ./state { Report, State }
-import ./stored { Changes, Reports }
+import ./state { Report, State, ThingKey }
+import ./stored { Changes, Reports, is_key, row_of }
 import ./unwinding { Outcome }
 
-pub type Working = store.Table<(Text, Text, Text), Int>
+pub type Working = store.Table<ThingKey, Int>
 
 // `State.rules` has every write prove that it keeps this true.
 pub spec fn is_valid(state: State) -> Bool {
@@ -50,14 +50,11 @@ spec fn has_every_report(reports: Reports, customer: Str) -> Bool {
 // The table has a row for each of the customer's credentials that works, and for nothing else.
 spec fn agrees(working: Working, customer: Str, history: [Change], thefts: [Theft]) -> Bool {
   (every n in 0..history.size {
-    not works(history, thefts, n)
-      or working.row((customer, history[n].credential.kind.name, history[n].credential.name)) == n
+    not works(history, thefts, n) or row_of(working, customer, history[n].credential) == n
   })
-    and every key: (Text, Text, Text) {
+    and every key: ThingKey {
       if key.0 == customer and working.row(key) is some(n) {
-        works(history, thefts, n)
-          and key.1 == history[n].credential.kind.name
-          and key.2 == history[n].credential.name
+        works(history, thefts, n) and is_key(key, customer, history[n].credential)
       }
     }
 }
@@ -91,7 +88,7 @@ pub spec fn confirms_what_worked(change: Change, before: State, customer: Str) -
     (change.confirms is some(older) and older == n)
       == (change.action is :add
         and stored.works(before, customer, n)
-        and is_same_thing(history[n], change))
+        and is_same_thing(history[n].credential, change.credential))
   }
 }
 
@@ -168,16 +165,15 @@ pub spec fn is_updated(
   number: Int,
   signed_out: [Credential],
 ) -> Bool {
-  own = (customer, change.credential.kind.name, change.credential.name)
   displaces = change.action is :add and change.credential.kind.is_single
-  (change.action is not :add or displaces or before.row(own) is none)
-    and every key: (Text, Text, Text) {
-      if key == own {
+  (change.action is not :add or displaces or row_of(before, customer, change.credential) is none)
+    and every key: ThingKey {
+      if is_key(key, customer, change.credential) {
         if change.action is :add { after.row(key) == number } else { after.row(key) is none }
-      } else if displaces and key.0 == own.0 and key.1 == own.1 {
+      } else if displaces and key.0 == customer and key.1 == change.credential.kind.name {
         after.row(key) is none
       } else if change.action is not :add
-          and any session in signed_out { stored.is_key(key, customer, session) } {
+          and any session in signed_out { is_key(key, customer, session) } {
         after.row(key) is none
       } else {
         after.row(key) == before.row(key)
@@ -216,7 +212,7 @@ proof fn stays_well_kept(history: [Change], longer: [Change], change: Change) {
   require if change.confirms is some(older) {
     0 <= older < history.size
       and history[older].action is :add
-      and is_same_thing(history[older], change)
+      and is_same_thing(history[older].credential, change.credential)
   }
 
   claim meaning.is_well_kept(longer)
@@ -282,11 +278,8 @@ pub proof fn change_keeps_validity(
 
 // ## Reporting a theft
 
-spec fn has_key(history: [Change], n: Int, customer: Str, key: (Text, Text, Text)) -> Bool {
-  0 <= n < history.size
-    and key.0 == customer
-    and key.1 == history[n].credential.kind.name
-    and key.2 == history[n].credential.name
+spec fn has_key(history: [Change], n: Int, customer: Str, key: ThingKey) -> Bool {
+  0 <= n < history.size and is_key(key, customer, history[n].credential)
 }
 
 // `after` is `before` without the rows of the removed credentials, and with those of the restored.
@@ -299,10 +292,9 @@ pub spec fn is_unwound(
   restored: [Int],
 ) -> Bool {
   (every n in restored {
-    0 <= n < history.size
-      and after.row((customer, history[n].credential.kind.name, history[n].credential.name)) == n
+    0 <= n < history.size and row_of(after, customer, history[n].credential) == n
   })
-    and every key: (Text, Text, Text) {
+    and every key: ThingKey {
       left = if any n in removed { has_key(history, n, customer, key) } {
         none
       } else {
