@@ -6,13 +6,10 @@ import ./credentials { Credential, Id, Kind }
 import ./history { Action, Change }
 import ./meaning
 import ./policy { Need }
+import ./quotas
 import ./state { State, thing_key }
 import ./stored
 import ./validity { is_valid }
-
-// Each customer's quotas. They keep one takeover from making a history too large to unwind.
-const max_changes = 100_000
-const max_working = 5_000
 
 // Returns the change's number.
 pub fn add(
@@ -39,12 +36,8 @@ pub fn add(
     fail error.conflict("The customer has had a credential with this id.", code: "id_taken")
   }
 
-  check_history_room(state, customer)
-  if not credential.kind.is_single and state.working.count_under(customer) >= max_working {
-    // Callers know this code from before there were holds. Held credentials count too.
-    fail error.conflict("End some of the customer's sessions first.", code: "too_many_active")
-  }
-
+  quotas.check_history_room(state, customer)
+  quotas.check_working_room(state, customer, credential.kind)
   need = state.policy.need_to_add(credential.kind)
   proofs = checked_proofs(state, tx, customer, proof_ids, need)
   added = Credential { ..credential, name: name_to_store(state, customer, credential) }
@@ -122,7 +115,7 @@ pub fn revoke(edit state: State, tx: Tx, customer: Str, id: Id, proof_ids: [Id])
       fail error.conflict("The session has already ended.", code: "already_ended")
     }
 
-    check_history_room(state, customer)
+    quotas.check_history_room(state, customer)
   }
 
   need = state.policy.need_to_revoke(credential.kind)
@@ -323,22 +316,6 @@ fn apply_change(
       for session in signed_out { working.remove(thing_key(customer, session)) }
     }
   }
-}
-
-fn check_history_room(state: State, customer: Str) {
-  // A short history can't be full, and this saves reading its reports.
-  if state.changes.count_under(customer) < max_changes { return }
-  if quota_used(state, customer) >= max_changes {
-    fail error.conflict("The customer's history is full.", code: "history_full")
-  }
-}
-
-// Undone changes don't count, so a report gives back the room that they took. Nor does the end of a
-// session or a used-up sheet, which an intruder can bring about and no report undoes.
-fn quota_used(state: State, customer: Str) -> Int {
-  undone = state.reports.all().under(customer).values().sum(report => report.outcome.undone.size)
-  uncounted = state.changes.count_by(it => it.uncounted, customer)
-  state.changes.count_under(customer) - undone - uncounted
 }
 
 fn check_handler(tx: Tx, kind: Kind) {

@@ -1,17 +1,23 @@
-// Tests what an intruder can cost a customer, in the stored state and without HTTP.
+// Tests what an intruder can cost a customer, in the stored state and without HTTP. quotas.tests
+// has those about the quotas.
 import random
+import server/saved_state { Tx }
+import ./access
+import ./credentials { Credential, Id, Kind }
+import ./recording { add, revoke }
 import ./reporting
+import ./state { State }
 
-const theft_time = Moment.from_seconds(1_000)
+pub const theft_time = Moment.from_seconds(1_000)
 
-fn tx_at(now: Moment, role: Int = 0) -> Tx { saved_state.fake_tx("someone", now, role) }
+pub fn tx_at(now: Moment, role: Int = 0) -> Tx { saved_state.fake_tx("someone", now, role) }
 
-fn add_new(edit state: State, tx: Tx, id: Id, kind: Kind, proof_ids: [Id]) {
+pub fn add_new(edit state: State, tx: Tx, id: Id, kind: Kind, proof_ids: [Id]) {
   _ = add(edit state, tx, "olena", Credential { id, kind, name: id, detail: none }, proof_ids)
 }
 
 // Olena has a tablet, and a session that will be stolen.
-fn enrolled(signed_in_with: Id = "tablet") -> State {
+pub fn enrolled(signed_in_with: Id = "tablet") -> State {
   var state = State {}
   tx = tx_at(Moment.epoch(), access.staff_role)
   add_new(edit state, tx, "passport", :identity_document, [])
@@ -21,62 +27,9 @@ fn enrolled(signed_in_with: Id = "tablet") -> State {
 }
 
 // Returns the numbers of the changes that it undoes.
-fn report_theft(edit state: State) -> List<Int> {
+pub fn report_theft(edit state: State) -> List<Int> {
   tx = tx_at(theft_time + 1h, access.staff_role)
   reporting.report(edit state, tx, "olena", ["stolen"], theft_time).outcome.undone
-}
-
-test "an intruder who signs out over and over doesn't lock the customer out" {
-  set_time_limit(120s)
-  var state = enrolled()
-  tx = tx_at(theft_time)
-  for _ in 0..max_changes {
-    _ = revoke(edit state, tx, "olena", "stolen", []) catch _ { continue }
-  }
-
-  _ = report_theft(edit state)
-  expect add_new(edit state, tx_at(theft_time + 2h), "hers", :session, ["tablet"]) succeeds
-}
-
-// The intruder tries to add, revoke and use up anything, often twice. Their proofs are the
-// stolen session and what they've added, and sometimes they have none.
-fn intrude(edit state: State, edit rng: random.Rng) {
-  tx = tx_at(theft_time)
-  var theirs: List<Id> = ["stolen"]
-  for step in 0..60 {
-    proof_ids = theirs.filter(_ => rng.below(2) == 0)
-    if rng.below(2) == 0 {
-      id = Id("c{step}")
-      kind = rng.choice(Kind.all[..] + [:session, :session]) else never
-      add_new(edit state, tx, id, kind, proof_ids) catch _ { continue }
-      theirs.push(id)
-    } else {
-      target = rng.choice(state.history("olena")) else never
-      if rng.below(3) == 0 {
-        _ = use_up(edit state, tx, "olena", target.credential.id, proof_ids) catch _ { continue }
-      }
-
-      _ = revoke(edit state, tx, "olena", target.credential.id, proof_ids) catch _ { continue }
-    }
-  }
-}
-
-test "whatever an intruder does, a report gives back all the room that they took" (seed: u64) {
-  var state = enrolled(), rng = random.new(seed)
-  before = quota_used(state, "olena")
-  intrude(edit state, edit rng)
-  _ = report_theft(edit state)
-  expect quota_used(state, "olena") == before
-}
-
-// Each session or sheet that counts may bring one ending that doesn't.
-test "whatever an intruder does, the quota limits the size of the history" (seed: u64) {
-  var state = enrolled(), rng = random.new(seed)
-  intrude(edit state, edit rng)
-  history = state.history("olena")
-  sessions = history.count(it => it.action is :add and it.credential.kind is :session)
-  used_up = Set.of(history.filter(it => it.action is :use_up).map(it => copy it.credential.id))
-  expect history.size <= quota_used(state, "olena") + sessions + used_up.size
 }
 
 // She adds and revokes anything, with whatever is active but the stolen session. All that the
