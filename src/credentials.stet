@@ -25,7 +25,7 @@ pub table Kind      | is_single: Bool | is_proof: Bool {
 pub type Detail = Text where 1 <= it.size <= 500
 
 // A contact's name is its number or address, since that can be added again under a new id. Any
-// other's is its id.
+// other's is its id. An older build may have named a contact in another way (contact_names.stet).
 pub data Credential { id: Id, kind: Kind, name: Text, detail: Detail? }
 
 // Returns none for a contact whose detail is missing or malformed.
@@ -38,12 +38,6 @@ pub fn Credential.new(id: Id, kind: Kind, detail: Detail?) -> Credential? {
   }
 
   Credential { id, kind, name, detail }
-}
-
-// The name that `new` would give a contact now, or none for any other credential.
-pub fn Credential.name_today(self) -> Text? {
-  if @kind is not :phone | :email | :address { return none }
-  Credential(@id, @kind, @detail)?.name
 }
 
 // Only the international form is accepted, so that a number has one spelling.
@@ -71,7 +65,3 @@ fn address_name(address: Str) -> Text? {
 pub data Thing { kind: Kind, name: Str }
 
 pub fn Credential.thing(self) -> Thing { Thing { kind: @kind, name: @name } }
-
-pub fn Credential.is_same_contact_today(self, other: Credential) -> Bool {
-  @kind == other.kind and @name_today() is some(name) and other.name_today() == name
-}

@@ -2,6 +2,7 @@
 import error
 import server/saved_state { Tx }
 import ./access
+import ./contact_names
 import ./credentials { Credential, Id, Kind }
 import ./history { Action, Change }
 import ./meaning
@@ -25,7 +26,7 @@ pub fn add(
       and stored.is_active(state, customer, result)
       and state.changes.row((customer, result)) is some(change)
       and change.credential == Credential { ..credential, name: change.credential.name }
-      and may_be_named(old state, customer, credential, change.credential.name)
+      and contact_names.may_be_named(old state, customer, credential, change.credential.name)
   }
 
   check_handler(tx, credential.kind)
@@ -40,35 +41,16 @@ pub fn add(
   quotas.check_working_room(state, customer, credential.kind)
   need = state.policy.need_to_add(credential.kind)
   proofs = checked_proofs(state, tx, customer, proof_ids, need)
-  added = Credential { ..credential, name: name_to_store(state, customer, credential) }
+  added = Credential {
+    ..credential,
+    name: contact_names.name_to_store(state, customer, credential),
+  }
+
   if state.is_on_hold(customer, added) {
     fail error.conflict("This number or address is on hold.", code: "on_hold")
   }
 
   append(edit state, tx, customer, :add, added, proofs, need)
-}
-
-// The name is the credential's own, or one that the customer has the same contact stored under.
-spec fn may_be_named(state: State, customer: Str, credential: Credential, name: Str) -> Bool {
-  name == credential.name or any n: Int {
-    state.changes.row((customer, n)) is some(earlier)
-      and earlier.credential.name == name
-      and earlier.credential.is_same_contact_today(credential)
-  }
-}
-
-// A contact that's added again takes the name that it's stored under, whichever build gave it that,
-// so the history and the holds need no rewriting. Older builds may have stored it under several.
-// One that's on hold then comes first, then one that works, and then the latest.
-fn name_to_store(state: State, customer: Str, credential: Credential) -> Text {
-  claim may_be_named(state, customer, credential, result)
-
-  same = state.same_contacts(customer, credential)
-  (_, chosen) = same.max_by(((number, it)) => {
-    (state.is_on_hold(customer, it), state.working.has(thing_key(customer, it)), number)
-  }) else return credential.name
-
-  chosen.name
 }
 
 // Returns the change's number. A credential that no longer works can be revoked too, so that a

@@ -1,9 +1,9 @@
 // The stored data, and the rules that every change to it has to pass.
 import error
-import sha256 { sha256 }
 import server/saved_state { Tx }
 import server/store
 import ./access
+import ./contact_names
 import ./credentials { Credential, Id, Kind }
 import ./history { Action, Change, Theft }
 import ./policy { Need, Policy, first_policy }
@@ -49,13 +49,9 @@ pub data ChangeIndexes {
   used_up: store.Index<(Text, Text)>,  // the change that used up a sheet, by customer and id
   uncounted: store.Index<Text>,        // the ends of sessions and used-up sheets, by customer
 
-  // The additions of contacts, by customer, kind, today's name and stored name. The store builds
-  // this at each start, so it follows any change in how contacts are compared.
-  contacts: store.Index<(Text, Text, Digest, Digest)>,
+  // The additions of contacts, for finding the name that one is stored under.
+  contacts: store.Index<contact_names.IndexKey>,
 }
-
-// A name's hash, which stands for it in an index so that a long address isn't kept three times.
-type Digest = [u8; 32]
 
 pub ChangeIndexes is store.Indexes<(Text, Int), Change> {
   fn add_keys(edit self, key: (Text, Int), change: Change) {
@@ -65,9 +61,9 @@ pub ChangeIndexes is store.Indexes<(Text, Int), Change> {
       @uncounted.add(key.0)
     }
 
-    credential = change.credential
-    if change.action is :add and credential.name_today() is some(name) {
-      @contacts.add((key.0, credential.kind.name, sha256(name), sha256(credential.name)))
+    if change.action is :add
+        and contact_names.index_key(key.0, change.credential) is some(contact) {
+      @contacts.add(contact)
     }
   }
 }
@@ -136,27 +132,6 @@ pub fn State.find_credential(self, customer: Str, id: Str) -> (Int, Credential)?
 
   ((_, number), change) = try @changes.find(it => it.added, (customer, id))
   (number, change.credential)
-}
-
-// Finds the stored contacts that are the same as this one by today's way of comparing them. Returns
-// just the last addition under each name, with its number, since there may be a flood of them.
-pub fn State.same_contacts(self, customer: Str, contact: Credential) -> List<(Int, Credential)> {
-  claim every (number, other) in result {
-    @changes.row((customer, number)) is some(change)
-      and change.credential == other
-      and other.is_same_contact_today(contact)
-  }
-
-  today = sha256(contact.name_today() else return [])
-  var found = List<(Int, Credential)>(), seen: (Text, Text, Digest, Digest)? = none
-  loop {
-    rows = @changes.all_by(it => it.contacts).under((customer, contact.kind.name, today))
-    [(_, number)] = rows.before(seen).reversed().limit(1).keys() else return found
-    other = @change(customer, number).credential
-    if not other.is_same_contact_today(contact) { panic("the index gave another contact") }
-    seen = (customer, contact.kind.name, today, sha256(other.name))
-    found.push((number, other))
-  }
 }
 
 pub fn State.is_on_hold(self, customer: Str, credential: Credential) -> Bool {
