@@ -169,8 +169,7 @@ fn checked_credentials(state: State, customer: Str, ids: [Id]) -> List<Credentia
 
   var credentials = List<Credential>()
   for at, id in ids {
-    (_, credential) = state.find_credential(customer, id)
-      else fail error.new(422, "ids[{at}] isn't one of the customer's.", code: "unknown_credential")
+    (_, credential) = state.known_credential(customer, id, "ids", at)
     if credential.kind is :identity_document {
       fail error.new(422, "ids[{at}] is an identity document.", code: "not_holdable")
     }

@@ -1,5 +1,4 @@
 // The routes that show staff what a report would do, and how the customer could then sign in.
-import error
 import json { Json }
 import server/http { Request, Staff }
 import server/verbs { Verbs }
@@ -20,11 +19,7 @@ pub fn add_routes(edit router: http.Router<Text>) {
 fn prospects_with(state: State, customer: Str, active: [Int], out_of_reach: [Id]) -> Prospects {
   var missing = List<Credential>()
   for at, id in out_of_reach {
-    (_, credential) = state.find_credential(customer, id) else fail error.new(
-      422,
-      "out_of_reach[{at}] isn't one of the customer's.",
-      code: "unknown_credential",
-    )
+    (_, credential) = state.known_credential(customer, id, "out_of_reach", at)
     missing.push(credential)
   }
 

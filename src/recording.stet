@@ -41,11 +41,8 @@ pub fn add(
   quotas.check_working_room(state, customer, credential.kind)
   need = state.policy.need_to_add(credential.kind)
   proofs = checked_proofs(state, tx, customer, proof_ids, need)
-  added = Credential {
-    ..credential,
-    name: contact_names.name_to_store(state, customer, credential),
-  }
-
+  name = contact_names.name_to_store(state, customer, credential)
+  added = Credential { ..credential, name }
   if state.is_on_hold(customer, added) {
     fail error.conflict("This number or address is on hold.", code: "on_hold")
   }

@@ -32,11 +32,7 @@ fn checked_thefts(
 
   var thefts = List<Theft>()
   for at, id in ids {
-    (number, credential) = state.find_credential(customer, id) else fail error.new(
-      422,
-      "stolen[{at}] isn't one of the customer's.",
-      code: "unknown_credential",
-    )
+    (number, credential) = state.known_credential(customer, id, "stolen", at)
     thefts.push_unique(Theft { number, credential, from })
   }
 

@@ -134,6 +134,22 @@ pub fn State.find_credential(self, customer: Str, id: Str) -> (Int, Credential)?
   (number, change.credential)
 }
 
+// The same for the id at this place in one of a request's lists, which is refused if it's unknown.
+// It takes one id, so that a caller can refuse that for its own reasons before it goes to the next.
+pub fn State.known_credential(
+  self,
+  customer: Str,
+  id: Str,
+  list: Literal,
+  at: Int,
+) -> (Int, Credential) {
+  @find_credential(customer, id) else fail error.new(
+    422,
+    "{list}[{at}] isn't one of the customer's.",
+    code: "unknown_credential",
+  )
+}
+
 pub fn State.is_on_hold(self, customer: Str, credential: Credential) -> Bool {
   claim result == stored.is_on_hold(@on_hold, customer, credential)
 
