@@ -1,7 +1,7 @@
 // What comes of a number that's added again, through the real server.
 import server/scenarios { kill, start }
 import ./model { Summary }
-import ./scenes { added, enroll_with_tablet, her_number, previewed, reported, revoke }
+import ./scenes { added, enroll_with_tablet, her_number, other_number, previewed, reported, revoke }
 import ./scenes { staff, system, with_server }
 
 with scenarios
@@ -79,7 +79,7 @@ test "a run of confirmations is followed to its start" {
 test "a number that wasn't active when it was added again confirms nothing" {
   with_server(() => {
     enroll_with_tablet()
-    displaced = added("burner", "phone", ["s1"], "+380501111111")
+    displaced = added("burner", "phone", ["s1"], other_number)
     brought_back = added("sim2", "phone", ["s1"], her_number)
     _ = added("s2", "session", ["pw", "sim2"])
 

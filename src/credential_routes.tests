@@ -29,11 +29,11 @@ test "a customer's credential id is never used again, even after a crash" {
 test "a new phone displaces the last, and a new device doesn't" {
   with_server(() => {
     enroll()
-    _ = added("tablet", "device", ["session"])
-    _ = added("laptop", "device", ["session"])
-    _ = added("polish", "phone", ["session"], "+48512345678")
-    expect active() == "passport password session tablet laptop polish"
-    expect system().get("/customers/olena/credentials/phone").json_at("is_active") == "false"
+    _ = added("tablet", "device", ["s1"])
+    _ = added("laptop", "device", ["s1"])
+    _ = added("polish", "phone", ["s1"], "+48512345678")
+    expect active() == "passport pw s1 tablet laptop polish"
+    expect system().get("/customers/olena/credentials/sim").json_at("is_active") == "false"
     expect system().get("/customers/olena/credentials/polish").json_at("is_active") == "true"
     expect system().get("/customers/taras/credentials/polish").status() == 404
   })
@@ -43,18 +43,17 @@ test "a change is refused unless its proofs are the customer's, active and enoug
   with_server(() => {
     expect add(system(), "s2", "session", []).text_at("error") == "unknown_customer"
     enroll()
-    _ = added("home", "address", ["session"], "Львів, Ринок 1")
-    _ = added("polish", "phone", ["session"], "+48512345678")
+    _ = added("home", "address", ["s1"], "Львів, Ринок 1")
+    _ = added("polish", "phone", ["s1"], "+48512345678")
     _ = staff().post("/customers/taras/credentials", `{"id":"his","kind":"identity_document"}`)
     before = active()
 
-    expect add(system(), "s2", "session", ["password"]).text_at("error") == "not_enough_proof"
-    expect add(system(), "s2", "session", ["password", "phone"]).text_at("error")
-      == "inactive_proof"
+    expect add(system(), "s2", "session", ["pw"]).text_at("error") == "not_enough_proof"
+    expect add(system(), "s2", "session", ["pw", "sim"]).text_at("error") == "inactive_proof"
     expect add(staff(), "s2", "session", ["his"]).text_at("error") == "unknown_proof"
-    expect add(system(), "d", "device", ["session", "home"]).text_at("error") == "not_a_proof"
+    expect add(system(), "d", "device", ["s1", "home"]).text_at("error") == "not_a_proof"
     expect add(system(), "d", "device", ["passport"]).text_at("error") == "staff_only"
-    expect add(system(), "p", "phone", ["session"], "067").text_at("field") == "detail"
+    expect add(system(), "p", "phone", ["s1"], "067").text_at("field") == "detail"
     expect active() == before
   })
 }
@@ -62,9 +61,9 @@ test "a change is refused unless its proofs are the customer's, active and enoug
 test "changes stay in order when the clock is set back" {
   with_server(() => {
     enroll()
-    first = added("tablet", "device", ["session"])
+    first = added("tablet", "device", ["s1"])
     move_clock(-1h)
-    expect added("laptop", "device", ["session"]) > first
+    expect added("laptop", "device", ["s1"]) > first
   })
 }
 
@@ -72,7 +71,7 @@ test "when two changes use up one phone at once, only one is accepted" {
   with_server(() => {
     enroll()
     statuses = simulate(only: [], () => tasks.map_index(2, i => {
-      add(system(), "phone{i}", "phone", ["session", "phone"], "+4851234567{i}").status()
+      add(system(), "phone{i}", "phone", ["s1", "sim"], "+4851234567{i}").status()
     }))
 
     expect statuses.sorted() == [201, 422]
@@ -83,45 +82,45 @@ test "whatever fails, a retry records a change once" {
   with_server(() => {
     enroll()
     client = system().with_header("idempotency-key", "pairing-1")
-    first = simulate(() => add(client, "tablet", "device", ["session"]))
+    first = simulate(() => add(client, "tablet", "device", ["s1"]))
     if first.end is :status(201) { expect active().ends_with("tablet") }
-    expect add(client, "tablet", "device", ["session"]).int_at("number") == 4
-    expect active() == "passport password phone session tablet"
+    expect add(client, "tablet", "device", ["s1"]).int_at("number") == 4
+    expect active() == "passport pw sim s1 tablet"
   })
 }
 
 test "a revocation needs proofs, unless it ends a session" {
   with_server(() => {
     enroll()
-    expect revoke(system(), "phone", []).text_at("error") == "not_enough_proof"
-    expect revoke(system(), "passport", ["session"]).text_at("error") == "staff_only"
-    expect revoke(system(), "tablet", ["session"]).status() == 404
-    expect revoke(system(), "phone", ["session"]).status() == 201
-    expect revoke(system(), "session", []).status() == 201
-    expect revoke(system(), "session", []).text_at("error") == "already_ended"
-    expect active() == "passport password"
+    expect revoke(system(), "sim", []).text_at("error") == "not_enough_proof"
+    expect revoke(system(), "passport", ["s1"]).text_at("error") == "staff_only"
+    expect revoke(system(), "tablet", ["s1"]).status() == 404
+    expect revoke(system(), "sim", ["s1"]).status() == 201
+    expect revoke(system(), "s1", []).status() == 201
+    expect revoke(system(), "s1", []).text_at("error") == "already_ended"
+    expect active() == "passport pw"
   })
 }
 
 test "revoking a displaced phone leaves the new one, unless it's the same number" {
   with_server(() => {
     enroll()
-    _ = added("polish", "phone", ["session"], "+48512345678")
-    expect revoke(system(), "phone", ["session"]).status() == 201
-    expect active() == "passport password session polish"
+    _ = added("polish", "phone", ["s1"], "+48512345678")
+    expect revoke(system(), "sim", ["s1"]).status() == 201
+    expect active() == "passport pw s1 polish"
 
-    _ = added("polish-again", "phone", ["session"], "+48512345678")
-    expect revoke(system(), "polish", ["session"]).status() == 201
-    expect active() == "passport password session"
+    _ = added("polish-again", "phone", ["s1"], "+48512345678")
+    expect revoke(system(), "polish", ["s1"]).status() == 201
+    expect active() == "passport pw s1"
   })
 }
 
 test "a change may have 16 proofs, and a detail 500 bytes" {
   with_server(() => {
     enroll()
-    proofs = List.filled_by(17, _ => "session")
+    proofs = List.filled_by(17, _ => "s1")
     expect add(system(), "d", "device", proofs.map(id => id[..])).text_at("field") == "proofs"
-    expect add(system(), "d", "device", ["session"], "x".repeat(501)).text_at("field") == "detail"
+    expect add(system(), "d", "device", ["s1"], "x".repeat(501)).text_at("field") == "detail"
     at = added("d", "device", proofs[..16].map(id => id[..]), "x".repeat(500))
     expect system().get("/customers/olena/credentials/d").text_at("credential.added_at") == at
   })

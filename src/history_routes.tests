@@ -6,8 +6,8 @@ with scenarios
 test "the history keeps an undone change, and says which of its proofs were tainted" {
   with_server(() => {
     enroll()
-    from = added("theirs", "password", ["session", "password"])
-    expect report(staff(), ["session"], from).status() == 201
+    from = added("theirs", "password", ["s1", "pw"])
+    expect report(staff(), ["s1"], from).status() == 201
 
     history = staff().get("/customers/olena/history")
     expect history.text_at("changes.0.at") == from
@@ -23,7 +23,7 @@ test "staff read the history in pages, newest first" {
   with_server(() => {
     enroll()
     first = staff().get("/customers/olena/history?limit=3")
-    expect ids(first, "changes") == "session phone password"
+    expect ids(first, "changes") == "s1 sim pw"
     second = staff().get("/customers/olena/history?cursor={first.text_at("next").percent_encode()}")
     expect ids(second, "changes") == "passport" and second.json_at("next") == "null"
 

@@ -3,7 +3,9 @@ import tasks
 import time
 import server/scenarios { kill, start }
 import ./model { Summary }
-import ./scenes { add, added, enroll_with_tablet, flags, her_number, listed, lists, previewed }
+import ./scenes {
+  add, added, enroll_with_tablet, flags, her_number, listed, lists, other_number, previewed,
+}
 import ./scenes { preview_and_hold, record, refusal, release, release_all, report_and_hold }
 import ./scenes { staff, summary, system, with_server }
 
@@ -15,7 +17,7 @@ fn phish() -> (Text, Text) {
   enroll_with_tablet()
   signed_in = added("s2", "session", ["pw", "sim"])
   paired = added("theirs", "device", ["s2"])
-  _ = added("burner", "phone", ["s2"], "+380501111111")
+  _ = added("burner", "phone", ["s2"], other_number)
   (signed_in, paired)
 }
 

@@ -3,7 +3,7 @@ import server/scenarios { power_loss, start }
 import ./model { Summary }
 import ./scenes {
   add, added, enroll_with_tablet, flags, her_number, hold, hold_all, listed, lists, ids,
-  sign_in_on_tablet,
+  other_number, sign_in_on_tablet,
 }
 import ./scenes {
   record, refusal, release, release_all, reported, revoke, staff, system, with_server,
@@ -226,7 +226,7 @@ test "of several bad ids, the first decides the error" {
 test "a hold of all doesn't cover what a report then restores" {
   with_server(() => {
     sign_in_on_tablet()
-    from = added("burner", "phone", ["s1"], "+380501111111")
+    from = added("burner", "phone", ["s1"], other_number)
     expect hold_all().status() == 201
     expect reported("s1", from) == Summary {
       removed: "s1 burner",

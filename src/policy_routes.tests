@@ -13,8 +13,8 @@ test "a new policy applies to later changes, and outlasts a restart" {
     kill()
     start([])
     expect system().get("/policy").json_at("add_device") == `[["session","phone"]]`
-    expect add(system(), "tablet", "device", ["session"]).status() == 422
-    expect add(system(), "tablet", "device", ["session", "phone"]).status() == 201
+    expect add(system(), "tablet", "device", ["s1"]).status() == 422
+    expect add(system(), "tablet", "device", ["s1", "sim"]).status() == 201
   })
 }
 

@@ -64,30 +64,32 @@ pub fn release_all() -> Reply { staff().post("/customers/olena/releases", `{"all
 
 pub fn refusal(reply: Reply) -> Text { "{reply.status()} {reply.text_at("error")}" }
 
-// Olena opens her account at a branch, and then signs in.
-pub fn enroll() {
-  expect add(staff(), "passport", "identity_document", []).status() == 201
-  expect add(staff(), "password", "password", ["passport"]).status() == 201
-  expect add(staff(), "phone", "phone", ["passport"], "+380671234567").status() == 201
-  _ = added("session", "session", ["password", "phone"])
-}
+// ## Olena's story, which a test can join at three points
 
 pub const her_number = "+380671234567"
+pub const other_number = "+380501111111"
 
-// The same under short ids, and she pairs a tablet. The next change is number 5.
-pub fn enroll_with_tablet() {
+// She opens her account at a branch, and then signs in. The next change is number 4.
+pub fn enroll() {
   expect add(staff(), "passport", "identity_document", []).status() == 201
   expect add(staff(), "pw", "password", ["passport"]).status() == 201
   expect add(staff(), "sim", "phone", ["passport"], her_number).status() == 201
   _ = added("s1", "session", ["pw", "sim"])
+}
+
+// Then she pairs a tablet. The next change is number 5.
+pub fn enroll_with_tablet() {
+  enroll()
   _ = added("tablet", "device", ["s1"])
 }
 
-// Olena has signed in on her tablet as `t1`. The next change is number 6.
+// Then she signs in on it. The next change is number 6.
 pub fn sign_in_on_tablet() {
   enroll_with_tablet()
   _ = added("t1", "session", ["tablet"])
 }
+
+// ## Reading replies
 
 // The ids in the list at this path, with spaces between them.
 pub fn ids(reply: Reply, path: Str) -> Text {

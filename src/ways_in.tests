@@ -1,13 +1,13 @@
 // The ways in that a report leaves an intruder, and has to expose. These use the real server.
 import server/scenarios
 import ./model { Summary }
-import ./scenes { add, added, her_number, lists, preview_and_hold, previewed, record, refusal }
+import ./scenes {
+  add, added, her_number, lists, other_number, preview_and_hold, previewed, record, refusal,
+}
 import ./scenes { release_all, report_and_hold, reported, revoke, sign_in_on_tablet, staff }
 import ./scenes { summary, system, with_server }
 
 with scenarios
-
-const other_number = "+380501111111"
 
 fn reported_and_held(stolen: Str, from: Str) -> Summary {
   summary(report_and_hold(staff(), stolen, from), "outcome")
