@@ -1,8 +1,10 @@
 // What comes of a number that's added again, through the real server.
 import server/scenarios { kill, start }
 import ./model { Summary }
-import ./scenes { added, enroll_with_tablet, her_number, other_number, previewed, reported, revoke }
-import ./scenes { staff, system, with_server }
+import ./scenes {
+  added, enroll_with_tablet, her_number, other_number, preview, report, revoke, staff, summary,
+  system, with_server,
+}
 
 with scenarios
 
@@ -20,7 +22,7 @@ fn carry_on_after_confirmation() -> (Text, Text, Text) {
 test "what she does with her own number stands, though an intruder added it again" {
   with_server(() => {
     (confirmed, _, _) = carry_on_after_confirmation()
-    expect reported("s1", confirmed) == Summary {
+    expect summary(report(staff(), ["s1"], confirmed)) == Summary {
       removed: "s1 sim2",
       restored: "sim",
       active: "passport pw sim s2 laptop",
@@ -39,10 +41,10 @@ test "what she does with her own number stands, though an intruder added it agai
 test "a theft of the confirmed id taints later proofs under an id that's undone" {
   with_server(() => {
     (confirmed, signed_in, paired) = carry_on_after_confirmation()
-    _ = reported("s1", confirmed)
+    _ = summary(report(staff(), ["s1"], confirmed))
     kill()
     start([])
-    expect previewed("sim", signed_in) == Summary {
+    expect summary(preview(["sim"], signed_in)) == Summary {
       removed: "sim s2 laptop",
       restored: "tablet",
       active: "passport pw tablet",
@@ -50,7 +52,7 @@ test "a theft of the confirmed id taints later proofs under an id that's undone"
       undone: [6, 7, 8],
     }
 
-    expect previewed("sim", paired) == Summary {
+    expect summary(preview(["sim"], paired)) == Summary {
       removed: "sim",
       restored: "",
       active: "passport pw s2 laptop",
@@ -66,7 +68,7 @@ test "a run of confirmations is followed to its start" {
     from = added("sim2", "phone", ["s1"], her_number)
     _ = added("sim3", "phone", ["s1"], her_number)
     _ = added("s2", "session", ["pw", "sim3"])
-    expect reported("s1", from) == Summary {
+    expect summary(report(staff(), ["s1"], from)) == Summary {
       removed: "s1 sim3",
       restored: "sim",
       active: "passport pw sim tablet s2",
@@ -83,9 +85,9 @@ test "a number that wasn't active when it was added again confirms nothing" {
     brought_back = added("sim2", "phone", ["s1"], her_number)
     _ = added("s2", "session", ["pw", "sim2"])
 
-    early = previewed("s1", displaced)
+    early = summary(preview(["s1"], displaced))
     expect (early.removed, early.restored, early.exposed) == ("s1 sim2 s2", "sim", "pw sim")
-    late = previewed("s1", brought_back)
+    late = summary(preview(["s1"], brought_back))
     expect (late.removed, late.restored, late.exposed) == ("s1 sim2 s2", "burner", "pw")
   })
 }
@@ -95,7 +97,7 @@ test "a stolen number that she confirmed after the theft is kept, and pointed ou
     enroll_with_tablet()
     swapped = added("s2", "session", ["pw", "sim"])
     confirmed = added("sim2", "phone", ["s1"], her_number)
-    expect reported("sim", swapped) == Summary {
+    expect summary(report(staff(), ["sim"], swapped)) == Summary {
       removed: "s2",
       restored: "",
       active: "passport pw s1 tablet sim2",
@@ -103,6 +105,6 @@ test "a stolen number that she confirmed after the theft is kept, and pointed ou
       undone: [5],
     }
 
-    expect previewed("tablet", confirmed).exposed == "pw"
+    expect summary(preview(["tablet"], confirmed)).exposed == "pw"
   })
 }

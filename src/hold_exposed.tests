@@ -4,10 +4,9 @@ import time
 import server/scenarios { kill, start }
 import ./model { Summary }
 import ./scenes {
-  add, added, enroll_with_tablet, flags, her_number, listed, lists, other_number, previewed,
+  add, added, enroll_with_tablet, flags, her_number, listed, lists, other_number, preview, record,
+  refusal, release, release_all, report, staff, summary, system, with_server,
 }
-import ./scenes { preview_and_hold, record, refusal, release, release_all, report_and_hold }
-import ./scenes { staff, summary, system, with_server }
 
 with scenarios
 
@@ -26,13 +25,13 @@ const phished = "passport s1 tablet / pw sim"
 test "a report holds the password and the number that opened a stolen session" {
   with_server(() => {
     (signed_in, paired) = phish()
-    plain = previewed("s2", signed_in)
+    plain = summary(preview(["s2"], signed_in))
     expect (plain.exposed, plain.held) == ("pw sim", "")
-    expect previewed("s2", paired).exposed == ""
+    expect summary(preview(["s2"], paired)).exposed == ""
 
-    shown = preview_and_hold("s2", signed_in)
-    reply = report_and_hold(staff(), "s2", signed_in)
-    expect summary(reply, "outcome") == Summary {
+    shown = preview(["s2"], signed_in, hold_exposed: true)
+    reply = report(staff(), ["s2"], signed_in, hold_exposed: true)
+    expect summary(reply) == Summary {
       removed: "s2 theirs burner",
       restored: "sim",
       active: "passport s1 tablet",
@@ -55,7 +54,7 @@ test "a report holds the password and the number that opened a stolen session" {
 
 test "she gets back in from abroad while her password and her number are held" {
   with_server(() => {
-    _ = report_and_hold(staff(), "s2", phish().0)
+    _ = report(staff(), ["s2"], phish().0, hold_exposed: true)
     kill()
     start([])
     expect listed() == phished
@@ -77,16 +76,16 @@ test "a preview holds all that's exposed but a document, and saves nothing" {
   with_server(() => {
     enroll_with_tablet()
     paired = added("theirs", "device", ["s1"])
-    at_once = summary(preview_and_hold("theirs", paired), "previews.0.outcome")
+    at_once = summary(preview(["theirs"], paired, hold_exposed: true))
     expect (at_once.removed, at_once.held, at_once.exposed) == ("theirs", "s1", "s1")
     expect at_once.undone == []
 
     just_after = (time.parse(paired) else never) + 1ms
-    later = summary(preview_and_hold("theirs", "{just_after}"), "previews.0.outcome")
+    later = summary(preview(["theirs"], "{just_after}", hold_exposed: true))
     expect (later.held, later.exposed) == ("", "")
 
     first = system().get("/customers/olena/credentials/pw").text_at("credential.added_at")
-    expect summary(preview_and_hold("pw", first), "previews.0.outcome") == Summary {
+    expect summary(preview(["pw"], first, hold_exposed: true)) == Summary {
       removed: "pw s1 tablet theirs",
       restored: "",
       active: "passport",
@@ -102,11 +101,11 @@ test "a preview holds all that's exposed but a document, and saves nothing" {
 test "a report holds even what staff released, and adds an entry only if it has something to hold" {
   with_server(() => {
     (signed_in, paired) = phish()
-    expect report_and_hold(staff(), "s2", paired).status() == 201 and record() == []
+    expect report(staff(), ["s2"], paired, hold_exposed: true).status() == 201 and record() == []
 
-    _ = report_and_hold(staff(), "s2", signed_in)
+    _ = report(staff(), ["s2"], signed_in, hold_exposed: true)
     _ = release(["pw"])
-    _ = report_and_hold(staff(), "tablet", paired)
+    _ = report(staff(), ["tablet"], paired, hold_exposed: true)
     expect listed() == "passport s1 / pw sim"
     expect record() == [`hold ["pw","sim"]`, `release ["pw"]`, `hold ["pw","sim"]`]
   })
@@ -117,10 +116,10 @@ test "whatever fails, a report and its holds take effect together" {
     (signed_in, _) = phish()
     before = listed()
     client = staff().with_header("idempotency-key", "case-1")
-    first = simulate(() => report_and_hold(client, "s2", signed_in))
+    first = simulate(() => report(client, ["s2"], signed_in, hold_exposed: true))
     expect listed() == phished or (first.end is not :status(201) and listed() == before)
 
-    expect report_and_hold(client, "s2", signed_in).status() == 201
+    expect report(client, ["s2"], signed_in, hold_exposed: true).status() == 201
     expect listed() == phished and record().size == 1
   })
 }
@@ -130,7 +129,7 @@ test "an intruder who races the report can't sign in again" {
   with_server(() => {
     (signed_in, _) = phish()
     statuses = simulate(only: [], () => tasks.map_index(3, i => match i {
-      1 => report_and_hold(staff(), "s2", signed_in).status()
+      1 => report(staff(), ["s2"], signed_in, hold_exposed: true).status()
       else => add(system(), "again{i}", "session", ["pw", "sim"]).status()
     }))
 

@@ -2,11 +2,9 @@ import tasks
 import server/scenarios { power_loss, start }
 import ./model { Summary }
 import ./scenes {
-  add, added, enroll_with_tablet, flags, her_number, hold, hold_all, listed, lists, ids,
-  other_number, sign_in_on_tablet,
-}
-import ./scenes {
-  record, refusal, release, release_all, reported, revoke, staff, system, with_server,
+  add, added, enroll_with_tablet, flags, her_number, hold, hold_all, ids, listed, lists,
+  other_number, record, refusal, release, release_all, report, revoke, sign_in_on_tablet, staff,
+  summary, system, with_server,
 }
 
 with scenarios
@@ -129,7 +127,7 @@ test "a report restores a number as held, if it's on hold under any id" {
 
     shown = staff().get("/customers/olena/preview?stolen=s1&from={from}&out_of_reach=tablet")
     expect shown.text_at("previews.0.sign_in.best_reach") == "at_a_branch"
-    expect reported("s1", from) == Summary {
+    expect summary(report(staff(), ["s1"], from)) == Summary {
       removed: "s1 sim2",
       restored: "sim",
       active: "passport pw tablet",
@@ -147,7 +145,7 @@ test "a password that's held while it's displaced is restored as held, and the r
     enroll_with_tablet()
     from = added("pw2", "password", ["s1", "pw"])
     expect ids(hold(["pw", "pw2"]), "held") == "pw2"
-    expect reported("s1", from) == Summary {
+    expect summary(report(staff(), ["s1"], from)) == Summary {
       removed: "s1 pw2",
       restored: "pw",
       active: "passport sim tablet",
@@ -228,7 +226,7 @@ test "a hold of all doesn't cover what a report then restores" {
     sign_in_on_tablet()
     from = added("burner", "phone", ["s1"], other_number)
     expect hold_all().status() == 201
-    expect reported("s1", from) == Summary {
+    expect summary(report(staff(), ["s1"], from)) == Summary {
       removed: "s1 burner",
       restored: "sim",
       active: "passport sim",

@@ -37,18 +37,17 @@ pub fn revoke(client: TestClient, id: Str, proofs: [Str]) -> Reply {
   client.post("/customers/olena/credentials/{id}/revocations", body)
 }
 
-pub fn report(client: TestClient, stolen: [Str], from: Str) -> Reply {
-  body = json.object().put("stolen", stolen).put("from", from).finish()
-  client.post("/customers/olena/thefts", body)
-}
-
-pub fn report_and_hold(client: TestClient, stolen: Str, from: Str) -> Reply {
-  body = json.object().put("stolen", [stolen]).put("from", from).put("hold_exposed", true)
+// This and `preview` send `hold_exposed` only if it's true, so that they try its default.
+pub fn report(client: TestClient, stolen: [Str], from: Str, hold_exposed: Bool = false) -> Reply {
+  var body = json.object().put("stolen", stolen).put("from", from)
+  if hold_exposed { body = body.put("hold_exposed", true) }
   client.post("/customers/olena/thefts", body.finish())
 }
 
-pub fn preview_and_hold(stolen: Str, from: Str) -> Reply {
-  staff().get("/customers/olena/preview?stolen={stolen}&from={from}&hold_exposed=true")
+pub fn preview(stolen: [Str], from: Str, hold_exposed: Bool = false) -> Reply {
+  var query = "stolen={stolen.join("&stolen=")}&from={from}"
+  if hold_exposed { query.add("&hold_exposed=true") }
+  staff().get("/customers/olena/preview?{query}")
 }
 
 pub fn hold(held_ids: [Str]) -> Reply {
@@ -117,8 +116,9 @@ pub fn record(customer: Str = "olena") -> List<Text> {
   })
 }
 
-// The outcome at this path.
-pub fn summary(reply: Reply, at: Str) -> Summary {
+// The outcome of a report, or that of a preview for the starting time at this position.
+pub fn summary(reply: Reply, position: Int = 0) -> Summary {
+  at: Text = if reply.status() == 201 { "outcome" } else { "previews.{position}.outcome" }
   Summary {
     removed: ids(reply, "{at}.removed"),
     restored: ids(reply, "{at}.restored"),
@@ -127,13 +127,4 @@ pub fn summary(reply: Reply, at: Str) -> Summary {
     exposed: ids(reply, "{at}.exposed"),
     undone: json.decode<List<Int>>(reply.json_at("{at}.undone_changes")),
   }
-}
-
-pub fn reported(stolen: Str, from: Str) -> Summary {
-  summary(report(staff(), [stolen], from), "outcome")
-}
-
-pub fn previewed(stolen: Str, from: Str) -> Summary {
-  reply = staff().get("/customers/olena/preview?stolen={stolen}&from={from}")
-  summary(reply, "previews.0.outcome")
 }

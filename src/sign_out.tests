@@ -3,8 +3,10 @@ import json
 import tasks
 import server/scenarios { Reply, kill, start }
 import ./model { Summary }
-import ./scenes { active, add, added, enroll_with_tablet, flags, hold, listed, previewed, refusal }
-import ./scenes { release_all, reported, revoke, sign_in_on_tablet, staff, system, with_server }
+import ./scenes {
+  active, add, added, flags, hold, listed, preview, refusal, release_all, report, revoke,
+  sign_in_on_tablet, staff, summary, system, with_server,
+}
 
 with scenarios
 
@@ -84,7 +86,7 @@ test "a device that was reported stolen keeps its earlier session until it's rev
   with_server(() => {
     sign_in_on_tablet()
     from = added("mail", "email", ["s1"], "olena@ukr.net")
-    expect reported("tablet", from).removed == "tablet"
+    expect summary(report(staff(), ["tablet"], from)).removed == "tablet"
     expect flags("t1") == "true false"
     expect ended(revoke(staff(), "tablet", ["passport"])) == "7: t1"
     expect flags("t1") == "false false"
@@ -121,13 +123,14 @@ test "a report restores a device that the intruder revoked, and not its sessions
       undone: [6],
     }
 
-    expect previewed("s1", from) == outcome and reported("s1", from) == outcome
+    expect summary(preview(["s1"], from)) == outcome
+      and summary(report(staff(), ["s1"], from)) == outcome
     expect ended_in_history()[0] == "t1"
     expect refusal(revoke(system(), "t1", [])) == "409 already_ended"
 
     // She signs in again, and a later report doesn't hold the undone revocation against that.
     _ = added("t2", "session", ["tablet"])
-    expect reported("s1", from).active == "passport pw sim tablet t2"
+    expect summary(report(staff(), ["s1"], from)).active == "passport pw sim tablet t2"
   })
 }
 

@@ -6,7 +6,7 @@ import time
 import server/scenarios
 import ./model { Account, Alarm, Attempt, Item, Order, ids_of, two_accounts }
 import ./policy { Policy, first_policy }
-import ./scenes { ids, lists, record, staff, summary, system, with_server }
+import ./scenes { ids, lists, record, report, staff, summary, system, with_server }
 
 with scenarios
 
@@ -91,7 +91,7 @@ fn preview_and_report(edit account: Account, policy: Policy, alarm: Alarm, missi
 
   for at, start in [Moment.epoch(), from] {
     asked = Alarm { ..alarm, from: start }
-    expect summary(shown, "previews.{at}.outcome") == account.summary(asked)
+    expect summary(shown, at) == account.summary(asked)
 
     var after = copy account
     after.report(asked)

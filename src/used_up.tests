@@ -3,8 +3,9 @@ import json
 import tasks
 import server/scenarios { Reply, TestClient, kill, start }
 import ./model { Summary }
-import ./scenes { active, added, enroll_with_tablet, refusal, reported, revoke, staff, system }
-import ./scenes { with_server }
+import ./scenes {
+  active, added, enroll_with_tablet, refusal, report, revoke, staff, summary, system, with_server,
+}
 
 with scenarios
 
@@ -20,7 +21,7 @@ test "a sheet that was used up in a stolen session doesn't come back" {
     _ = added("codes", "recovery_codes", ["s1"])
     from = added("s2", "session", ["pw", "codes"])
     expect use_up(system(), "codes", ["s2"]).status() == 201
-    expect reported("s2", from) == Summary {
+    expect summary(report(staff(), ["s2"], from)) == Summary {
       removed: "s2",
       restored: "",
       active: "passport pw sim s1 tablet",
@@ -52,7 +53,7 @@ test "a displaced sheet can be used up with no proof, and then isn't restored" {
     expect use_up(system(), "codes").status() == 201
     expect active().ends_with("codes2")
 
-    outcome = reported("s1", from)
+    outcome = summary(report(staff(), ["s1"], from))
     expect (outcome.removed, outcome.restored) == ("s1 codes2", "") and outcome.undone == [6]
   })
 }

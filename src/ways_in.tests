@@ -2,25 +2,20 @@
 import server/scenarios
 import ./model { Summary }
 import ./scenes {
-  add, added, her_number, lists, other_number, preview_and_hold, previewed, record, refusal,
+  add, added, her_number, lists, other_number, preview, record, refusal, release_all, report,
+  revoke, sign_in_on_tablet, staff, summary, system, with_server,
 }
-import ./scenes { release_all, report_and_hold, reported, revoke, sign_in_on_tablet, staff }
-import ./scenes { summary, system, with_server }
 
 with scenarios
-
-fn reported_and_held(stolen: Str, from: Str) -> Summary {
-  summary(report_and_hold(staff(), stolen, from), "outcome")
-}
 
 test "a session that was open on a stolen tablet is exposed, by that report and by later ones" {
   with_server(() => {
     sign_in_on_tablet()
     _ = added("t2", "session", ["tablet", "pw", "sim"])
     from = added("mail", "email", ["s1"], "olena@example.com")
-    expect reported("tablet", from).exposed == "t1 t2"
-    expect previewed("mail", from).exposed == "s1 t1 t2"
-    expect reported_and_held("tablet", from).held == "t1 t2"
+    expect summary(report(staff(), ["tablet"], from)).exposed == "t1 t2"
+    expect summary(preview(["mail"], from)).exposed == "s1 t1 t2"
+    expect summary(report(staff(), ["tablet"], from, hold_exposed: true)).held == "t1 t2"
     expect refusal(add(system(), "burner", "phone", ["t1"], other_number)) == "422 held_proof"
   })
 }
@@ -36,9 +31,9 @@ fn steal_tablet() -> Text {
 test "what a thief added with a stolen tablet's session is held with it" {
   with_server(() => {
     from = steal_tablet()
-    plain = previewed("tablet", from)
+    plain = summary(preview(["tablet"], from))
     expect (plain.exposed, plain.held) == ("t1 theirs", "")
-    expect reported_and_held("tablet", from) == Summary {
+    expect summary(report(staff(), ["tablet"], from, hold_exposed: true)) == Summary {
       removed: "tablet",
       restored: "",
       active: "passport pw sim s1 mail",
@@ -58,13 +53,13 @@ test "a chain is followed through a session that has ended, from each time by it
     _ = added("x", "session", ["theirs"])
     shown = staff().get("/customers/olena/preview?stolen=tablet&from={from}&from={ended}")
     for at, exposed in ["theirs x", ""] {
-      outcome = summary(shown, "previews.{at}.outcome")
+      outcome = summary(shown, at)
       expect (outcome.removed, outcome.exposed) == ("tablet", exposed) and outcome.undone == []
     }
 
     // An earlier report's time doesn't count.
-    _ = reported("tablet", from)
-    expect previewed("tablet", ended).exposed == ""
+    _ = summary(report(staff(), ["tablet"], from))
+    expect summary(preview(["tablet"], ended)).exposed == ""
   })
 }
 
@@ -78,8 +73,8 @@ test "the other sessions of an intruder who phished her are held, and what they 
     _ = added("hers", "session", ["pw", "codes"])
     _ = added("mail", "email", ["y", "t1"], "olena@example.com")
     _ = added("laptop", "device", ["hers"])
-    expect previewed("x", second).exposed == ""
-    expect reported_and_held("x", first) == Summary {
+    expect summary(preview(["x"], second)).exposed == ""
+    expect summary(report(staff(), ["x"], first, hold_exposed: true)) == Summary {
       removed: "x",
       restored: "",
       active: "passport s1 tablet t1 codes hers laptop",
@@ -100,7 +95,7 @@ test "an intruder can't hide a session by confirming her exposed number first" {
     from = added("x", "session", ["pw", "sim"])
     _ = added("sim2", "phone", ["x"], her_number)
     _ = added("y", "session", ["pw", "sim2"])
-    outcome = reported_and_held("x", from)
+    outcome = summary(report(staff(), ["x"], from, hold_exposed: true))
     expect (outcome.restored, outcome.held) == ("sim", "pw sim y")
   })
 }
@@ -111,7 +106,7 @@ test "what was added at a branch isn't exposed along with the passport" {
     expect add(staff(), "pw2", "password", ["passport"]).status() == 201
     expect add(staff(), "mail", "email", ["passport"], "olena@example.com").status() == 201
     from = system().get("/customers/olena/credentials/pw").text_at("credential.added_at")
-    expect summary(preview_and_hold("pw", from), "previews.0.outcome") == Summary {
+    expect summary(preview(["pw"], from, hold_exposed: true)) == Summary {
       removed: "s1 tablet t1",
       restored: "",
       active: "passport pw2 mail",
@@ -127,9 +122,9 @@ test "a number that an earlier report named is exposed when it's restored, and o
     sign_in_on_tablet()
     swapped = added("sim2", "phone", ["t1"], her_number)
     displaced = added("burner", "phone", ["s1"], other_number)
-    first = reported_and_held("sim", swapped)
+    first = summary(report(staff(), ["sim"], swapped, hold_exposed: true))
     expect (first.removed, first.exposed) == ("", "")
-    expect reported_and_held("s1", swapped) == Summary {
+    expect summary(report(staff(), ["s1"], swapped, hold_exposed: true)) == Summary {
       removed: "s1 burner",
       restored: "sim2",
       active: "passport pw tablet t1",
@@ -140,7 +135,7 @@ test "a number that an earlier report named is exposed when it's restored, and o
 
     expect refusal(add(system(), "x", "session", ["pw", "sim2"])) == "422 held_proof"
     _ = release_all()
-    later = previewed("t1", displaced)
+    later = summary(preview(["t1"], displaced))
     expect (later.removed, later.exposed) == ("t1", "")
   })
 }
@@ -151,7 +146,7 @@ test "a document that was added with a stolen passport is kept, and nothing is e
     from = add(staff(), "id2", "identity_document", ["passport"]).text_at("at")
     expect add(staff(), "x", "session", ["id2"]).status() == 201
     expect add(staff(), "y", "session", ["passport"]).status() == 201
-    expect reported_and_held("passport", from) == Summary {
+    expect summary(report(staff(), ["passport"], from, hold_exposed: true)) == Summary {
       removed: "passport y",
       restored: "",
       active: "pw sim s1 tablet t1 id2 x",
@@ -168,15 +163,14 @@ test "a number that only an earlier report named isn't an exposed proof" {
     sign_in_on_tablet()
     from = added("sim2", "phone", ["t1"], her_number)
     _ = added("x", "session", ["pw", "sim2"])
-    first = reported("sim", from)
+    first = summary(report(staff(), ["sim"], from))
     expect (first.removed, first.exposed) == ("", "sim2")
 
     _ = added("y", "session", ["pw", "sim2"])
     _ = added("z", "device", ["s1", "pw"])
-    alone = previewed("s1", from)
+    alone = summary(preview(["s1"], from))
     expect (alone.removed, alone.exposed) == ("s1 z", "pw") and alone.undone == [9]
-    shown = staff().get("/customers/olena/preview?stolen=s1&stolen=sim&from={from}")
-    both = summary(shown, "previews.0.outcome")
+    both = summary(preview(["s1", "sim"], from))
     expect (both.removed, both.exposed) == ("s1 z", "pw sim2 x y") and both.undone == [9]
   })
 }
