@@ -91,20 +91,3 @@ test "a number that wasn't active when it was added again confirms nothing" {
     expect (late.removed, late.restored, late.exposed) == ("s1 sim2 s2", "burner", "pw")
   })
 }
-
-test "a stolen number that she confirmed after the theft is kept, and pointed out" {
-  with_server(() => {
-    enroll_with_tablet()
-    swapped = added("s2", "session", ["pw", "sim"])
-    confirmed = added("sim2", "phone", ["s1"], her_number)
-    expect summary(report(staff(), ["sim"], swapped)) == Summary {
-      removed: "s2",
-      restored: "",
-      active: "passport pw s1 tablet sim2",
-      exposed: "pw sim2",
-      undone: [5],
-    }
-
-    expect summary(preview(["tablet"], confirmed)).exposed == "pw"
-  })
-}

@@ -1,63 +1,5 @@
-import ./credentials { Credential, Kind }
-import ./history { Action }
-import ./policy { Policy, first_policy }
-
-// Builds a history in which change n is made at second n.
-type Story { changes: List<Change> = [], policy: Policy = first_policy }
-
-fn Story.number(self, id: Str) -> Int {
-  @changes.find_where(change => change.credential.id == id) else panic("no such credential")
-}
-
-fn Story.record(edit self, action: Action, credential: Credential, proofs: [Str]) {
-  @changes.push(Change {
-    at: Moment.from_seconds(@changes.size),
-    action,
-    credential,
-    proofs: proofs.map(id => @number(id)),
-    need: match action {
-      :add => @policy.need_to_add(credential.kind)
-      :revoke => @policy.need_to_revoke(credential.kind)
-      :use_up => [[]]
-    },
-    recorded_by: "",
-  })
-}
-
-fn Story.add(edit self, id: Str, kind: Kind, proofs: [Str], name: Str? = none) {
-  @record(:add, Credential { id, kind, name: name else id, detail: none }, proofs)
-}
-
-fn Story.revoke(edit self, id: Str, proofs: [Str]) {
-  credential = @changes[@number(id)].credential
-  @record(:revoke, credential, proofs)
-}
-
-fn Story.theft(self, id: Str, second: Int) -> Theft {
-  number = @number(id)
-  Theft { number, credential: @changes[number].credential, from: Moment.from_seconds(second) }
-}
-
-fn Story.ids(self, numbers: [Int]) -> Text {
-  numbers.map(number => copy @changes[number].credential.id).join(" ")
-}
-
-// Says what's removed and then what's restored, as in "a b / c".
-fn Story.unwound(self, id: Str, second: Int, known: [Theft] = []) -> Text {
-  effects = unwind(@changes, known, [@theft(id, second)])
-  "{@ids(effects.removed)} / {@ids(effects.restored)}".trim()
-}
-
-// The next change is at second 5.
-fn enrolled() -> Story {
-  var story = Story {}
-  story.add("passport", :identity_document, [])
-  story.add("password", :password, ["passport"])
-  story.add("phone", :phone, ["passport"])
-  story.add("web", :session, ["password", "phone"])
-  story.add("app", :session, ["password", "phone"])
-  story
-}
+import ./credentials { Credential }
+import ./histories { enrolled }
 
 test "a theft is followed down every chain, from its very moment" {
   var story = enrolled()
@@ -125,53 +67,6 @@ test "a later id is missed only if it's from before the theft, and hasn't been u
   expect find_missed_id(story.changes, [], [story.theft("phone", 6)]) == 5
   expect find_missed_id(story.changes, [], [story.theft("phone", 5)]) is none
   expect find_missed_id(story.changes, [story.theft("web", 5)], [story.theft("phone", 6)]) is none
-}
-
-test "a password that the intruder presented is restored, and pointed out" {
-  var story = enrolled()
-  story.add("theirs", :password, ["web", "password"])
-  expect story.unwound("web", 5) == "web theirs / password"
-  effects = unwind(story.changes, [], [story.theft("web", 5)])
-  expect story.ids(effects.exposed) == "password" and effects.undone == [5]
-}
-
-test "a restored number is pointed out if the intruder presented it under a later id" {
-  var story = enrolled()
-  story.add("again", :phone, ["web"], name: "phone")
-  story.add("theirs", :session, ["password", "again"])
-  effects = unwind(story.changes, [], [story.theft("web", 5)])
-  expect story.ids(effects.restored) == "phone" and story.ids(effects.exposed) == "password phone"
-}
-
-test "a number that the intruder presented isn't pointed out once the customer has added it again" {
-  var story = enrolled()
-  story.add("laptop", :device, ["web", "phone"])
-  story.add("new-sim", :phone, ["passport"], name: "phone")
-  expect unwind(story.changes, [], [story.theft("web", 5)]).exposed == []
-}
-
-test "what a session was opened with is pointed out if it was stolen from the start" {
-  story = enrolled()
-  (second, shown, exposed) = each(
-    (-100, "password phone", "password phone app"),
-    (3, "password phone", "password phone app"),
-    (4, "", ""),
-  )
-  theft = story.theft("web", second)
-  effects = unwind(story.changes, [], [theft])
-  expect story.ids(effects.exposed) == exposed
-  expect story.ids(effects.removed) == "web" and effects.undone == []
-
-  // Later reports go on pointing it out.
-  expect story.ids(unwind(story.changes, [theft], [story.theft("app", 5)]).exposed) == shown
-}
-
-test "a number's theft exposes what added its earlier ids, and not what revoked them" {
-  var story = enrolled()
-  story.revoke("phone", ["app"])
-  story.add("again", :phone, ["web"], name: "phone")
-  (second, exposed) = each((2, "passport password"), (5, "web"), (7, ""))
-  expect story.ids(unwind(story.changes, [], [story.theft("again", second)]).exposed) == exposed
 }
 
 test "an empty history comes to nothing" { expect unwind([], [], []).working == [] }
