@@ -96,7 +96,7 @@ test "only staff hold or release, and a request that's refused changes nothing" 
   })
 }
 
-test "a request may have 100 ids, and one release lifts any number of holds" {
+test "a request may have 100 ids, and holding twice is the same as holding once" {
   with_server(() => {
     enroll_with_tablet()
     many = List.filled_by(101, _ => "pw"[..])

@@ -10,7 +10,9 @@ import ./state { State }
 
 pub const theft_time = Moment.from_seconds(1_000)
 
-pub fn tx_at(now: Moment, role: Int = 0) -> Tx { saved_state.fake_tx("someone", now, role) }
+pub fn tx_at(now: Moment, role: Int = access.system_role) -> Tx {
+  saved_state.fake_tx("someone", now, role)
+}
 
 pub fn add_new(edit state: State, tx: Tx, id: Id, kind: Kind, proof_ids: [Id]) {
   _ = add(edit state, tx, "olena", Credential { id, kind, name: id, detail: none }, proof_ids)

@@ -20,7 +20,11 @@ fn report_by(name: Str) -> Report {
 
 // Returns whether the rules allow this edit, once Olena has made one change, at second 10, and
 // has one report and one hold.
-fn is_allowed(make_edit: fn(edit State), role: Int = 0, now: Moment = Moment.epoch()) -> Bool {
+fn is_allowed(
+  make_edit: fn(edit State),
+  role: Int = access.system_role,
+  now: Moment = Moment.epoch(),
+) -> Bool {
   var before = State {}
   before.changes.insert(("olena", 0), change_at(10, []))
   before.reports.insert(("olena", 0), report_by("iryna"))
