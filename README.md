@@ -250,7 +250,7 @@ gap or a new row of the active table would overwrite another.
   test/confirmed.py unwinds a run of 90,000 confirmations, which is no slower. test/held.py holds
   all that the quotas allow, and lifts 95,000 holds in about 0.5 s. test/lost_devices.py revokes
   devices with nearly 5,000 sessions each, in under 0.1 s, and an inactive one when the history is
-  full. test/old_data.py opens data from before there were confirmations, test/before_holds.py from
+  full. test/before_confirmations.py opens data from before there were confirmations, test/before_holds.py from
   before there were holds, and test/before_sign_out.py from before devices were signed out.
   test/old_contacts.py adds contacts again that an early build compared in another way.
   test/many_keys.py sends over 100,000 writes with keys, and retries two after a restart.

@@ -4,40 +4,29 @@
 The build of commit 8435691 wrote before_sign_out.tar.gz. In it, Olena signed in on `tablet` as
 `t1`, and then revoked `tablet` with `s1`, in change 6.
 """
-import pathlib, subprocess
-from client import STAFF, SYSTEM, call, start
+from client import Customer, Server, ids
 
-
-def ids(credentials):
-    return " ".join(each["id"] for each in credentials)
+olena = Customer("olena")
 
 
 def check_active(expected):
-    """The list comes from the table of active credentials, and a preview from the history."""
-    assert ids(call(SYSTEM, "credentials", None, 200)["active"]) == f"passport {expected}"
-    last = call(STAFF, "history", None, 200)["changes"][0]["at"]
-    reply = call(STAFF, f"preview?stolen=passport&from={last}", None, 200)
-    assert ids(reply["previews"][0]["outcome"]["active"]) == expected
+    """The list comes from the table of working credentials, and a preview from the history."""
+    assert olena.active() == ["passport", *expected]
+    last = olena.get("history")["changes"][0]["at"]
+    assert ids(olena.preview("passport", last)["active"]) == expected
 
 
 def ended_in_history():
-    return [each["ended_sessions"] for each in call(STAFF, "history", None, 200)["changes"]]
+    return [each["ended_sessions"] for each in olena.get("history")["changes"]]
 
 
-archive = pathlib.Path(__file__).with_name("before_sign_out.tar.gz")
-subprocess.run(["tar", "-xzf", archive], check=True)
-server = start()
-try:
-    check_active("pw sim s1 t1")
+with Server("before_sign_out.tar.gz") as server:
+    check_active(["pw", "sim", "s1", "t1"])
     assert ended_in_history() == [[]] * 7
 
-    again = call(SYSTEM, "credentials/tablet/revocations", {"proofs": ["s1"]}, 201)
+    again = olena.revoke("tablet", proofs=["s1"])
     assert again["number"] == 7 and again["ended_sessions"] == ["t1"]
 
-    server.kill()
-    server.wait()
-    server = start()
-    check_active("pw sim s1")
+    server.kill_and_restart()
+    check_active(["pw", "sim", "s1"])
     assert ended_in_history() == [["t1"]] + [[]] * 7
-finally:
-    server.kill()

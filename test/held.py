@@ -1,8 +1,8 @@
 #!/usr/bin/env python3
 """Holds all that a customer's quotas allow on the built server, and releases it in one request."""
-from client import STAFF, SYSTEM, add, add_all, call, start, timed
+from client import MAX_CHANGES, MAX_WORKING, STAFF, SYSTEM, Customer, Server
 
-MAX_CHANGES, MAX_ACTIVE = 100_000, 5_000
+olena = Customer("olena")
 
 
 def large(id, kind, proofs):
@@ -13,49 +13,46 @@ def sizes(reply):
     return len(reply["active"]), len(reply["held"])
 
 
-server = start()
-try:
-    add(STAFF, "passport", "identity_document", [])
-    add(STAFF, "hers", "session", ["passport"])
-    devices = [f"{n:064}" for n in range(3, MAX_ACTIVE)]
-    add_all([large(id, "device", ["hers"]) for id in devices])
-    since = add(STAFF, "stolen", "session", ["passport"])["at"]
+with Server() as server:
+    olena.add(STAFF, "passport", "identity_document", [])
+    olena.add(STAFF, "hers", "session", ["passport"])
+    devices = [f"{n:064}" for n in range(3, MAX_WORKING)]
+    olena.add_all([large(id, "device", ["hers"]) for id in devices])
+    since = olena.add(STAFF, "stolen", "session", ["passport"])["at"]
 
     # The intruder fills the history, and presents every device.
-    addresses = [f"{n:064}" for n in range(MAX_ACTIVE, MAX_CHANGES)]
+    addresses = [f"{n:064}" for n in range(MAX_WORKING, MAX_CHANGES)]
     shown = [[devices[n % len(devices)], "stolen"] for n in range(len(addresses))]
-    add_all([large(id, "address", proofs) for id, proofs in zip(addresses, shown)])
+    olena.add_all([large(id, "address", proofs) for id, proofs in zip(addresses, shown)])
 
     # No quota stops a hold, or the revocation of what's held.
-    everything = timed("holds", {"all": True})
-    assert sizes(everything) == (1, MAX_ACTIVE)
-    assert sizes(timed("releases", {"ids": ["stolen"]})) == (2, MAX_ACTIVE - 1)
+    everything = olena.timed("holds", {"all": True})
+    assert sizes(everything) == (1, MAX_WORKING)
+    assert sizes(olena.timed("releases", {"ids": ["stolen"]})) == (2, MAX_WORKING - 1)
     address = everything["held"][-1]["id"]
-    call(SYSTEM, f"credentials/{address}/revocations", {"proofs": ["stolen"]}, 201)
-    assert sizes(timed("releases", {"all": True})) == (MAX_ACTIVE, 0)
+    olena.revoke(address, proofs=["stolen"])
+    assert sizes(olena.timed("releases", {"all": True})) == (MAX_WORKING, 0)
 
-    previews = timed("preview?stolen=stolen&hold_exposed=true" + f"&from={since}" * 10)["previews"]
-    outcome = timed("thefts", {"stolen": ["stolen"], "from": since, "hold_exposed": True})["outcome"]
+    query = "stolen=stolen&hold_exposed=true" + f"&from={since}" * 10
+    previews = olena.timed(f"preview?{query}")["previews"]
+    report = {"stolen": ["stolen"], "from": since, "hold_exposed": True}
+    outcome = olena.timed("thefts", report)["outcome"]
     assert outcome == previews[9]["outcome"] and sizes(outcome) == (2, len(devices))
-    assert sorted(timed("holds")["holds"][-1]["ids"]) == devices
+    assert sorted(olena.timed("holds")["holds"][-1]["ids"]) == devices
 
-    # What's held fills the quota of active credentials.
-    add(SYSTEM, "last", "device", ["hers"])
-    refused = call(SYSTEM, "credentials", dict(id="more", kind="device", proofs=["hers"]), 409)
+    # What's held fills the quota of working credentials.
+    olena.add(SYSTEM, "last", "device", ["hers"])
+    refused = olena.add(SYSTEM, "more", "device", ["hers"], status=409)
     assert refused["error"] == "too_many_active"
 
     # Every reply lists all that's left, so this goes first to keep the next thousand short.
-    timed("thefts", {"stolen": ["hers"], "from": "2022-02-24T00:00:00Z"})
+    olena.timed("thefts", {"stolen": ["hers"], "from": "2022-02-24T00:00:00Z"})
     for first in range(0, len(addresses), 100):
-        call(STAFF, "holds", {"ids": addresses[first : first + 100]}, 201)
-    assert len(timed("holds?limit=500")["holds"]) > 0
+        olena.post("holds", {"ids": addresses[first : first + 100]})
+    assert len(olena.timed("holds?limit=500")["holds"]) > 0
 
-    server.kill()
-    server.wait()
-    server = start()
+    server.kill_and_restart()
     again = dict(large(addresses[-1], "address", ["passport"]), id="again")
-    assert call(STAFF, "credentials", again, 409)["error"] == "on_hold"
-    timed("releases", {"all": True})
-    call(STAFF, "credentials", again, 201)
-finally:
-    server.kill()
+    assert olena.add(STAFF, **again, status=409)["error"] == "on_hold"
+    olena.timed("releases", {"all": True})
+    olena.add(STAFF, **again)

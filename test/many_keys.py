@@ -1,15 +1,8 @@
 #!/usr/bin/env python3
 """One system sends over 100,000 writes in a day, each with an Idempotency-Key of its own."""
-from client import STAFF, SYSTEM, add_all, call, start
+from client import HER_NUMBER, STAFF, SYSTEM, Customer, Server
 
-ENROLLMENT = [
-    dict(id="passport", kind="identity_document"),
-    dict(id="pw", kind="password", proofs=["passport"]),
-    dict(id="sim", kind="phone", detail="+380671234567", proofs=["passport"]),
-    dict(id="s1", kind="session", proofs=["pw", "sim"]),
-    dict(id="tablet", kind="device", proofs=["s1"]),
-    dict(id="t1", kind="session", proofs=["tablet"]),
-]
+olena, taras = Customer("olena"), Customer("taras")
 
 
 def address(n):
@@ -17,35 +10,33 @@ def address(n):
 
 
 def her_first_write():
-    return call(SYSTEM, "credentials", address(0), 201, key="first")
+    return olena.add(SYSTEM, **address(0), key="first")
 
 
 def his_last_write():
-    return call(SYSTEM, "credentials/s1/revocations", {}, 201, "taras", key="last")
+    return taras.revoke("s1", key="last")
 
 
 def last_number(customer):
-    return call(STAFF, "history?limit=1", None, 200, customer)["changes"][0]["number"]
+    return customer.get("history?limit=1")["changes"][0]["number"]
 
 
-server = start()
-try:
-    for customer in ["olena", "taras"]:
-        for body in ENROLLMENT:
-            call(STAFF, "credentials", body, 201, customer)
+with Server() as server:
+    for customer in [olena, taras]:
+        customer.add(STAFF, "passport", "identity_document", [])
+        customer.add(STAFF, "pw", "password", ["passport"])
+        customer.add(STAFF, "sim", "phone", ["passport"], HER_NUMBER)
+        customer.add(STAFF, "s1", "session", ["pw", "sim"])
+        customer.add(STAFF, "tablet", "device", ["s1"])
+        customer.add(STAFF, "t1", "session", ["tablet"])
 
     first = her_first_write()
-    add_all([address(n) for n in range(1, 99_990)], with_keys=True)
+    olena.add_all([address(n) for n in range(1, 99_990)], with_keys=True)
     for n in range(20):
-        session = dict(id=f"session-{n}", kind="session", proofs=["pw", "sim"])
-        call(SYSTEM, "credentials", session, 201, "taras", key=f"sign-in-{n}")
-    call(SYSTEM, "credentials/tablet/revocations", {"proofs": ["s1"]}, 201, "taras", key="lost")
+        taras.add(SYSTEM, f"session-{n}", "session", ["pw", "sim"], key=f"sign-in-{n}")
+    taras.revoke("tablet", key="lost", proofs=["s1"])
     last = his_last_write()
 
-    server.kill()
-    server.wait()
-    server = start()
+    server.kill_and_restart()
     assert her_first_write() == first and his_last_write() == last
-    assert (last_number("olena"), last_number("taras")) == (99_995, 27)
-finally:
-    server.kill()
+    assert (last_number(olena), last_number(taras)) == (99_995, 27)
