@@ -332,6 +332,7 @@ fn checked_proofs(state: State, tx: Tx, customer: Str, ids: [Id], need: Need) ->
     }
 
     if status is :not_working {
+      // Callers know this code from before there were holds. A held proof has its own, above.
       fail error.new(422, "proofs[{at}] is no longer active.", code: "inactive_proof")
     }
 

@@ -253,6 +253,8 @@ pub proof fn change_keeps_validity(
   prove is_valid_for(before.changes, before.reports, before.working, customer)
   prove has_no_gaps(after.changes, customer)
   prove if change.confirms is some(older) { stored.works(before, customer, older) }
+
+  // The longer history is still in order, and its needs and confirmations still fit.
   stays_well_kept(history, stored.history(after.changes, customer), change)
   what_works_after(history, stored.history(after.changes, customer), thefts, change)
   change_keeps_agreement(
